@@ -10,8 +10,8 @@ pub const hotspot_radius = 40_000
 
 // A new vent opens once the hotspot has rested, and the last volcano has moved out of the way. Both
 // vary from one volcano to the next, in a rhythm that's the same for every shove.
-const rest_ticks = [20, 17, 25, 19, 28, 18, 22]
-const clearance = [66_000, 60_000, 78_000, 63_000, 72_000]
+const rest_ticks = [23, 18, 15, 18, 16, 21, 17, 24, 19, 26, 20, 28]
+const clearance = [78_000, 60_000, 65_000, 61_000, 69_000, 63_000, 74_000]
 
 // A slow, spinning plate only circles over the hotspot. So a vent clogs in the end, and the magma
 // waits only so long for the way to clear.

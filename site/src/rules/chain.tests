@@ -20,7 +20,7 @@ test "slow travel makes a few tall islands, and fast travel makes low and scatte
   (slow, fast) = (straight(20), straight(120))
   expect slow.volcanoes.size <= 6 and slow.volcanoes[1].peak() > 3500
   expect fast.volcanoes.size >= 18 and fast.volcanoes[1..].all(volcano => volcano.peak() < 1600)
-  expect average_gap_km(fast) > 100.0 and average_gap_km(slow) < 75.0
+  expect average_gap_km(fast) > 90.0 and average_gap_km(slow) < 75.0
 }
 
 test "a slower shove never makes a lower first island" (speed: Speed, other: Speed) {

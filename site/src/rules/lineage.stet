@@ -1,0 +1,149 @@
+// The record of every flock and species that has lived on a chain. Nothing else can write it, and
+// it refuses whatever would break a rule. ecology.stet decides what the finches try.
+import ./chain { Chain }
+import ./flight { can_fly }
+import ./food { Food }
+import ./ticks { Tick, last_tick }
+import ./volcano { Volcano }
+
+// Islands, species and flocks are known by their places in their lists, which only grow.
+pub data Species { parent: Size?, origin: Size, born: Tick, food: Food }
+
+// The birds of one species on one island, from the tick `from` up to `until`. They descend from the
+// flock `source`. Only the founders have none, and only their species has no parent.
+pub data Flock { species: Size, island: Size, from: Tick, until: Int, source: Size? }
+
+pub fn Flock.is_alive(self, tick: Int) -> Bool { @from <= tick < @until }
+
+pub type Lineage {
+  pub readonly chain: Chain,
+  pub readonly now: Tick,
+  pub readonly species: List<Species>,
+  pub readonly flocks: List<Flock>,
+}
+  claim @species.size >= 1 and @species[0].parent is none and @flocks.size >= 1
+  claim every flock in @flocks {
+    flock.species < @species.size and flock.island < @chain.volcanoes.size and flock.from <= @now
+  }
+  // Finches live only on islands that are above water.
+  claim every flock in @flocks { is_on_land(flock, @chain.volcanoes[flock.island]) }
+  // Every flock but the founders comes from an earlier one, and can't have come by any other way.
+  claim every id in 1..@flocks.size {
+    @flocks[id].source is some(source)
+      and source < id
+      and descends(@chain, @species, @flocks[id], @flocks[source])
+  }
+  // Every species but the founders' has one older parent, which was living on its island of origin.
+  claim every id in 1..@species.size {
+    @species[id].parent is some(parent)
+      and parent < id
+      and @species[id].born <= @now
+      and any flock in @flocks { flock.species == parent and is_cradle(flock, @species[id]) }
+  }
+
+spec fn is_on_land(flock: Flock, island: Volcano) -> Bool {
+  every tick: Tick {
+    if flock.is_alive(tick) { island.height(tick) > 0 }
+  }
+}
+
+// A flock either flew in from its source's island, or became a new species where its source lived.
+spec fn descends(chain: Chain, species: [Species], flock: Flock, source: Flock) -> Bool {
+  (from, to) = (chain.volcanoes[source.island], chain.volcanoes[flock.island])
+  kind = species[flock.species]
+  source.is_alive(flock.from - 1)
+    and if flock.island != source.island {
+      flock.species == source.species and can_fly(chain.plate, from, to, flock.from)
+    } else {
+      kind.parent == some(source.species)
+        and kind.origin == flock.island
+        and kind.born == flock.from
+    }
+}
+
+spec fn is_cradle(flock: Flock, species: Species) -> Bool {
+  flock.island == species.origin and flock.is_alive(species.born - 1)
+}
+
+// One flock of seed eaters is on the first island when the plate is shoved.
+pub fn Lineage.new(chain: Chain) -> Lineage {
+  until = starves_at(chain.volcanoes[0], :seeds, 0)
+  Lineage {
+    chain,
+    now: 0,
+    species: [Species { parent: none, origin: 0, born: 0, food: :seeds }],
+    flocks: [Flock { species: 0, island: 0, from: 0, until, source: none }],
+  }
+}
+
+// The first tick from `start` on when an island is too low for a food, or else one past the last.
+fn starves_at(island: Volcano, food: Food, start: Tick) -> Int {
+  claim start <= result <= last_tick + 1
+  claim every tick: Tick {
+    if start <= tick < result { island.height(tick) >= food.lowest }
+  }
+
+  claim result > last_tick or island.height(result) < food.lowest
+
+  for tick in start..=last_tick {
+    if island.height(tick) < food.lowest { return tick }
+  }
+
+  last_tick + 1
+}
+
+pub fn Lineage.pass_tick(edit self) {
+  require @now < last_tick
+
+  @now += 1
+}
+
+pub fn Lineage.food_of(self, flock: Flock) -> Food { @species[flock.species].food }
+
+// Whether an island has this food now, and no flock that eats it.
+pub fn Lineage.has_room(self, island: Size, food: Food) -> Bool {
+  @chain.volcanoes[island].height(@now) >= food.lowest
+    and not @flocks.any(
+      flock => flock.island == island and flock.is_alive(@now) and @food_of(flock) == food
+    )
+}
+
+// A flock has no offshoots in its first tick, so nothing can hop along two straits at once.
+pub fn Lineage.is_settled(self, flock: Flock) -> Bool { flock.from < @now < flock.until }
+
+// Some of a flock fly to another island, and settle there. Returns false if they can't.
+pub fn Lineage.cross(edit self, source: Size, island: Size) -> Bool {
+  require source < @flocks.size and island < @chain.volcanoes.size
+  claim if not result { identical(self, old self) }
+  claim if result {
+    @flocks.size == old @flocks.size + 1 and @flocks[old @flocks.size].island == island
+  }
+
+  flock = @flocks[source]
+  (from, to) = (@chain.volcanoes[flock.island], @chain.volcanoes[island])
+  food = @food_of(flock)
+  if flock.island == island or not @is_settled(flock) { return false }
+  if not can_fly(@chain.plate, from, to, @now) or not @has_room(island, food) { return false }
+  until = starves_at(to, food, @now)
+  @flocks.push(Flock { species: flock.species, island, from: @now, until, source })
+  true
+}
+
+// A flock gives rise to a species that eats `food`, on its own island. If that's what it eats
+// already, the whole flock becomes the new species. Returns false if it can't.
+pub fn Lineage.branch(edit self, source: Size, food: Food) -> Bool {
+  require source < @flocks.size
+  claim if not result { identical(self, old self) }
+  claim if result {
+    @species.size == old @species.size + 1 and @species[old @species.size].food == food
+  }
+
+  flock = @flocks[source]
+  is_replaced = food == @food_of(flock)
+  if not @is_settled(flock) or not (is_replaced or @has_room(flock.island, food)) { return false }
+  until = starves_at(@chain.volcanoes[flock.island], food, @now)
+  if is_replaced { @flocks[source].until = @now }
+  @flocks.push(Flock { species: @species.size, island: flock.island, from: @now, until, source })
+  @species.push(Species { parent: flock.species, origin: flock.island, born: @now, food })
+  true
+}
