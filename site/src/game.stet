@@ -1,0 +1,45 @@
+// The state of the page: the shove that's being aimed, or the history that it made.
+import ./rules/chain { Chain }
+import ./rules/ecology
+import ./rules/lineage { Lineage }
+import ./rules/plate { Plate }
+import ./rules/shove { Shove }
+import ./rules/ticks { Tick, last_tick }
+
+const ticks_per_second = 12.5
+
+pub var aim = Shove { heading: 65, speed: 60, spin: 9 }
+
+// All twenty million years are worked out at the shove, and the page then shows one time of them.
+var history: Lineage? = none
+pub var time = 0.0
+pub var is_playing = false
+
+pub live is_aiming = @history is none
+pub live tick: Tick = @time.to_int_clamped(0, last_tick)
+pub live is_over = @tick == last_tick
+
+// Until the shove, only the first island and its founders are in view.
+pub live lineage = @history else Lineage(Chain(Plate(@aim)))
+
+pub fn shove() {
+  if not @is_aiming { return }
+  @history = ecology.play_out(@aim)
+  @is_playing = true
+}
+
+task pass_time {
+  run while @is_playing
+
+  var last_frame = await Window.next_frame()
+  while not @is_over {
+    now = await Window.next_frame()
+
+    // A hidden tab gets no frames, so a long gap counts as a short one.
+    seconds = min(now - last_frame, 250.0) / 1000.0
+    last_frame = now
+    @time = min(@time + seconds * ticks_per_second, F64(last_tick))
+  }
+
+  @is_playing = false
+}

@@ -1,0 +1,153 @@
+// The volcanoes, as a stack of contours. Each contour is painted for all of them before the next,
+// so neighbors run together as real islands do.
+import browser
+import math { tau }
+import ../rules/chain { Chain }
+import ../rules/food { Food }
+import ../rules/vector { Vector }
+import ../rules/volcano { Volcano, shore_radius }
+import ./colors { beach_color, habitat_color }
+import ./scene { Pen, Scene, circle, glow, path_through, scatter }
+
+const corners = 72
+
+// The contours under water, from the deepest up.
+const shallows = [
+  (-2600.0, "rgb(24 92 124 / 0.4)"),
+  (-1900.0, "rgb(26 108 138 / 0.45)"),
+  (-1200.0, "rgb(30 130 154 / 0.5)"),
+  (-600.0, "rgb(44 166 176 / 0.6)"),
+  (-220.0, "rgb(116 222 208 / 0.8)"),
+]
+
+// A volcano as it looks in this frame. `wear` goes from 0 to 1 as valleys cut into it, and `heat`
+// from 1 to 0 as its lava cools.
+data Cone { seed: Int, summit: Vector, height: F64, wear: F64, heat: F64 }
+
+fn cone_of(scene: Scene, seed: Int, volcano: Volcano) -> Cone {
+  age = scene.time - F64(volcano.quiet)
+  Cone {
+    seed,
+    summit: scene.summit(volcano),
+    height: scene.height(volcano),
+    wear: (age / 70.0).clamp(0.0, 1.0),
+    heat: (-age / 3.0 + 1.0).clamp(0.0, 1.0),
+  }
+}
+
+pub fn paint_islands(pen: Pen, scene: Scene, chain: Chain) {
+  var cones = List<Cone>()
+  for seed, volcano in chain.volcanoes {
+    if volcano.born <= scene.tick() { cones.push(cone_of(scene, seed, volcano)) }
+  }
+
+  for (level, color) in shallows { paint_contour(pen, scene, cones, level, color) }
+  paint_contour(pen, scene, cones, 0.0, beach_color)
+  for food in Food.all {
+    paint_contour(pen, scene, cones, F64(food.lowest), habitat_color(food))
+  }
+
+  for cone in cones.filter(cone => cone.height > 0.0) { paint_ridges(pen, scene, cone) }
+  for cone in cones.filter(cone => cone.heat > 0.0) { paint_eruption(pen, scene, cone) }
+}
+
+// How far a contour is from the summit, in kilometers.
+fn contour_km(height: F64, level: F64) -> F64 {
+  shore = F64(shore_radius(height.to_int_clamped(0, 10_000))) / 1000.0
+  if level >= 0.0 { return shore * (1.0 - level / height).pow(0.68) }
+  shore + 0.1 * (min(height, 0.0) - level).pow(0.66)
+}
+
+// The way from the summit to one corner of a contour, for a contour whose radius is 1.
+fn outline(cone: Cone, level: F64, corner: Int) -> Vector {
+  angle = F64(corner) * tau / F64(corners)
+  roughness = if level < 0.0 { 0.5 } else { 0.8 + cone.wear + level / 2500.0 }
+  var radius = 1.0
+  for (waves, depth) in [(2, 0.11), (3, 0.08), (5, 0.04), (8, 0.03), (13, 0.022), (19, 0.014)] {
+    phase = scatter(cone.seed, waves) * tau + level / 2200.0
+    radius += depth * (F64(waves) * angle + phase).sin() * if waves > 3 { roughness } else { 1.0 }
+  }
+
+  Vector { x: angle.cos(), y: angle.sin() } * radius
+}
+
+fn contour(scene: Scene, cone: Cone, level: F64) -> List<Vector> {
+  pixels = contour_km(cone.height, level) * scene.camera.zoom
+  List.filled_by(corners, corner => {
+    cone.summit + outline(cone, level, corner).turned(scene.pose.degrees) * pixels
+  })
+}
+
+fn paint_contour(pen: Pen, scene: Scene, cones: [Cone], level: F64, color: Str) {
+  pen.begin_path()
+  for cone in cones.filter(cone => cone.height > level) {
+    points = contour(scene, cone, level)
+    pen.move_to(points[0].x, points[0].y)
+    for point in points { pen.line_to(point.x, point.y) }
+    pen.close_path()
+  }
+
+  pen.fill_style = color
+  pen.fill()
+}
+
+// Lights each wedge of an island by how it faces a sun in the northwest.
+fn paint_ridges(pen: Pen, scene: Scene, cone: Cone) {
+  shore = contour(scene, cone, 0.0)
+  steepness = min(cone.height / 1500.0, 1.0)
+  for corner in 0..corners by 3 {
+    edge = List.filled_by(4, step => shore[(corner + step) % corners])
+    facing = (edge[3] - edge[0]).bearing() - 90.0 + 70.0 * (scatter(cone.seed, corner) - 0.5)
+    light = (facing - 315.0).to_radians().cos() * steepness
+    pen.fill_style = if light > 0.0 {
+      "rgb(255 250 215 / {light * 0.2})"
+    } else {
+      "rgb(8 30 50 / {light * -0.36})"
+    }
+
+    path_through(pen, edge + [cone.summit])
+    pen.fill()
+  }
+}
+
+fn paint_eruption(pen: Pen, scene: Scene, cone: Cone) {
+  zoom = scene.camera.zoom
+  pen.global_alpha = cone.heat
+  if cone.height > 0.0 { paint_lava(pen, scene, cone) }
+  glow(pen, cone.summit, 7.0 * zoom, "255 190 70", 0.95)
+  for puff in 0..12 {
+    age = (scene.clock / 4.0 + F64(puff) / 12.0).floor_mod(1.0)
+    drift = Vector { x: -62.0 * age, y: (16.0 * scatter(puff, 7) - 12.0) * age } * zoom
+    glow(
+      pen,
+      cone.summit + drift,
+      (3.0 + 13.0 * age) * zoom,
+      "235 230 228",
+      1.9 * age * (1.0 - age).powi(2),
+    )
+  }
+
+  pen.global_alpha = 1
+}
+
+fn paint_lava(pen: Pen, scene: Scene, cone: Cone) {
+  cap = contour(scene, cone, cone.height * 0.55)
+  pen.fill_style = "#40332f"
+  path_through(pen, cap)
+  pen.fill()
+
+  pen.stroke_style = "#ff6a26"
+  pen.line_width = max(0.7 * scene.camera.zoom, 1.0)
+  for flow in 0..6 {
+    way = (cap[flow * corners / 6] - cone.summit) * (0.8 + 0.8 * scatter(cone.seed, flow))
+    bend = cone.summit + way.turned(70.0 * scatter(flow, cone.seed) - 35.0) * 0.5
+    pen.begin_path()
+    pen.move_to(cone.summit.x, cone.summit.y)
+    pen.quadratic_curve_to(bend.x, bend.y, cone.summit.x + way.x, cone.summit.y + way.y)
+    pen.stroke()
+  }
+
+  pen.fill_style = "#ffe9a8"
+  circle(pen, cone.summit, 1.3 * scene.camera.zoom)
+  pen.fill()
+}

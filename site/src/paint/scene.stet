@@ -1,0 +1,51 @@
+// What every painter needs to know about the frame, and a few strokes that they share.
+import browser
+import math { tau }
+import ../rules/camera { Camera }
+import ../rules/plate { Pose }
+import ../rules/ticks { Tick, last_tick }
+import ../rules/vector { Vector }
+import ../rules/volcano { Volcano }
+
+pub type Pen = CanvasRenderingContext2D
+
+// `time` is in ticks. `clock` is in seconds, and moves the smoke and the wings even during a pause.
+pub data Scene { size: Vector, camera: Camera, pose: Pose, time: F64, clock: F64 }
+
+pub fn Scene.tick(self) -> Tick { @time.to_int_clamped(0, last_tick) }
+
+pub fn Scene.summit(self, volcano: Volcano) -> Vector {
+  @camera.on_screen(@pose.on_map(volcano.place.km()))
+}
+
+// A volcano's height, smoothed between ticks.
+pub fn Scene.height(self, volcano: Volcano) -> F64 {
+  (before, after) = (volcano.height(@tick()), volcano.height(min(@tick() + 1, last_tick)))
+  F64(before) + F64(after - before) * (@time - F64(@tick()))
+}
+
+// A number from 0 to 1 that looks random, and is always the same for the same arguments.
+pub fn scatter(seed: Int, salt: Int) -> F64 {
+  ((F64(seed) * 127.1 + F64(salt) * 311.7 + 1.0).sin() * 43758.5453).floor_mod(1.0)
+}
+
+pub fn circle(pen: Pen, center: Vector, radius: F64) {
+  pen.begin_path()
+  pen.arc(center.x, center.y, radius, 0, tau)
+}
+
+pub fn path_through(pen: Pen, points: [Vector]) {
+  pen.begin_path()
+  for point in points { pen.line_to(point.x, point.y) }
+}
+
+// A soft spot of color, given as "R G B", that fades to nothing at its edge.
+pub fn glow(pen: Pen, center: Vector, radius: F64, rgb: Str, opacity: F64) {
+  fade = pen.create_radial_gradient(center.x, center.y, 0, center.x, center.y, radius)
+  fade.add_color_stop(0, "rgb({rgb} / {opacity})")
+  fade.add_color_stop(0.5, "rgb({rgb} / {opacity * 0.4})")
+  fade.add_color_stop(1, "rgb({rgb} / 0)")
+  pen.fill_style = fade
+  circle(pen, center, radius)
+  pen.fill()
+}

@@ -1,0 +1,64 @@
+// The map: a canvas that's painted afresh in every frame.
+import browser
+import ../game
+import ../paint/islands { paint_islands }
+import ../paint/scene { Pen, Scene }
+import ../paint/sea
+import ../rules/camera { Camera }
+import ../rules/ticks { last_tick }
+import ../rules/vector { Vector }
+
+var size = Vector { x: 800.0, y: 600.0 }
+var lens = camera.centered(@size)
+
+// The camera follows the islands that are above water, and draws back at the end.
+live span = F64(if game.is_over { last_tick } else { camera.longest_life(game.lineage.chain) })
+live hotspot = camera.place_hotspot(game.lineage.chain.plate, @size, @span)
+
+fn wanted_camera() -> Camera {
+  if game.is_aiming { return camera.centered(@size) }
+  camera.framing(game.lineage.chain.plate, @hotspot, @size, @span, game.time)
+}
+
+fn animate(canvas: HTMLCanvasElement) {
+  pen = canvas.get_context("2d") else return
+  seafloor = sea.make_seafloor(pen) else return
+  var last_frame = await Window.next_frame()
+  loop {
+    now = await Window.next_frame()
+    was_resized = fit_to_screen(canvas, pen)
+    easing = if was_resized { 1.0 } else { 1.0 - ((last_frame - now) / 250.0).exp() }
+    last_frame = now
+    @lens = @lens.toward(wanted_camera(), easing)
+    paint(pen, seafloor, now / 1000.0)
+  }
+}
+
+// Gives the canvas a pixel for each of the screen's, and returns whether its size has changed.
+fn fit_to_screen(canvas: HTMLCanvasElement, pen: Pen) -> Bool {
+  ratio = min(window.device_pixel_ratio, 2.0)
+  shown = Vector { x: F64(max(canvas.client_width, 50)), y: F64(max(canvas.client_height, 50)) }
+  (width, height) = ((shown.x * ratio).floor(), (shown.y * ratio).floor())
+  if shown == @size and F64(canvas.width) == width { return false }
+  @size = shown
+  canvas.width = width
+  canvas.height = height
+  pen.scale(width / shown.x, height / shown.y)
+  true
+}
+
+fn paint(pen: Pen, seafloor: CanvasPattern, clock: F64) {
+  chain = game.lineage.chain
+  pose = chain.plate.pose(game.time)
+  scene = Scene { size: @size, camera: @lens, pose, time: game.time, clock }
+  pen.line_cap = :round
+  pen.line_join = :round
+  sea.paint_seafloor(pen, scene, seafloor)
+  sea.paint_hotspot(pen, scene)
+  sea.paint_wind(pen, scene)
+  paint_islands(pen, scene, chain)
+}
+
+pub view SeaMap() {
+  <canvas id="map" role="img" aria-label="The map" on.mount={await animate(element)}></canvas>
+}
