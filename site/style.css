@@ -40,6 +40,11 @@ main {
   height: 100%;
 }
 
+.sea canvas.aiming {
+  cursor: grab;
+  touch-action: none;
+}
+
 .notebook {
   display: flex;
   flex-direction: column;
@@ -54,4 +59,8 @@ main {
 h1 {
   font-size: 1.9rem;
   line-height: 1.1;
+}
+
+.intro {
+  font: 1.05rem/1.4 var(--font-heading);
 }

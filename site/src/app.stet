@@ -1,4 +1,5 @@
 import ./game
+import ./views/controls { Controls }
 import ./views/map { SeaMap }
 
 view Page() {
@@ -8,9 +9,13 @@ view Page() {
     </section>
     <aside class="notebook light">
       <h1>"Shove an Ocean Plate"</h1>
-      <button class="primary" disabled={not game.is_aiming} on.click={game.shove()}>
-        "Shove!"
-      </button>
+      if game.is_aiming {
+        <p class="intro">
+          "A hotspot builds volcanoes on whatever seafloor slides over it. One flock of finches "
+          "lives on the first. You get one push, and then twenty million years go by."
+        </p>
+        <Controls/>
+      }
     </aside>
   </main>
 }

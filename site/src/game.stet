@@ -22,6 +22,11 @@ pub live is_over = @tick == last_tick
 // Until the shove, only the first island and its founders are in view.
 pub live lineage = @history else Lineage(Chain(Plate(@aim)))
 
+// A plate gets one shove, which can't be changed once it's made.
+pub fn aim_at(wanted: Shove) {
+  if @is_aiming { @aim = wanted }
+}
+
 pub fn shove() {
   if not @is_aiming { return }
   @history = ecology.play_out(@aim)

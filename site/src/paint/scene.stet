@@ -49,3 +49,17 @@ pub fn glow(pen: Pen, center: Vector, radius: F64, rgb: Str, opacity: F64) {
   circle(pen, center, radius)
   pen.fill()
 }
+
+pub const small_font = "600 12px system-ui, sans-serif"
+
+// Writes centered text, with a dark edge so that it can be read over anything.
+pub fn label(pen: Pen, text: Str, at: Vector, color: Str, font: Str = small_font) {
+  pen.font = font
+  pen.text_align = :center
+  pen.text_baseline = :middle
+  pen.line_width = 3
+  pen.stroke_style = "rgb(5 25 42 / 0.75)"
+  pen.stroke_text(text, at.x, at.y)
+  pen.fill_style = color
+  pen.fill_text(text, at.x, at.y)
+}

@@ -69,8 +69,8 @@ pub fn paint_hotspot(pen: Pen, scene: Scene) {
   radius = F64(hotspot_radius) / 1000.0 * scene.camera.zoom
   throb = 0.06 * (scene.clock * 1.7).sin()
   pen.global_composite_operation = :screen
-  glow(pen, scene.camera.hotspot, radius * 1.9, "255 60 0", 0.8 + throb)
-  glow(pen, scene.camera.hotspot, radius * 0.9, "255 160 40", 0.75 + throb)
+  glow(pen, scene.camera.hotspot, radius * 1.5, "255 70 0", 0.9 + throb)
+  glow(pen, scene.camera.hotspot, radius * 1.1, "255 140 20", 0.9 + throb)
   pen.global_composite_operation = :source_over
 
   pen.stroke_style = "rgb(255 170 110 / 0.7)"

@@ -1,10 +1,13 @@
 // The map: a canvas that's painted afresh in every frame.
 import browser
 import ../game
+import ../paint/aim { paint_aim }
 import ../paint/islands { paint_islands }
 import ../paint/scene { Pen, Scene }
 import ../paint/sea
 import ../rules/camera { Camera }
+import ../rules/dial { Dial, Handle }
+import ../rules/shove { Shove }
 import ../rules/ticks { last_tick }
 import ../rules/vector { Vector }
 
@@ -57,8 +60,53 @@ fn paint(pen: Pen, seafloor: CanvasPattern, clock: F64) {
   sea.paint_hotspot(pen, scene)
   sea.paint_wind(pen, scene)
   paint_islands(pen, scene, chain)
+  if game.is_aiming { paint_aim(pen, scene, chain.plate) }
+}
+
+// The pointer that's aiming, and the aim to go back to if the browser takes that pointer away.
+data Drag { pointer: Int, handle: Handle, aim_before: Shove }
+
+var drag: Drag? = none
+
+fn point_of(event: PointerEvent) -> Vector { Vector { x: event.x, y: event.y } }
+
+fn press(event: PointerEvent) {
+  if event.button != 0 or not game.is_aiming or @drag is not none { return }
+  handle = Dial.filling(@size).handle_at(game.aim, point_of(event))
+  @drag = Drag { pointer: event.id, handle, aim_before: game.aim }
+  if handle == :arrow { follow(event) }
+}
+
+fn drag_of(event: PointerEvent) -> Drag? {
+  held = try @drag
+  if held.pointer == event.id { held } else { none }
+}
+
+fn follow(event: PointerEvent) {
+  held = drag_of(event) else return
+  game.aim_at(Dial.filling(@size).dragged(game.aim, held.handle, point_of(event)))
+}
+
+fn release(event: PointerEvent) {
+  if drag_of(event) is not none { @drag = none }
+}
+
+fn cancel(event: PointerEvent) {
+  held = drag_of(event) else return
+  game.aim_at(held.aim_before)
+  @drag = none
 }
 
 pub view SeaMap() {
-  <canvas id="map" role="img" aria-label="The map" on.mount={await animate(element)}></canvas>
+  <canvas
+    id="map"
+    class.aiming={game.is_aiming}
+    role="img"
+    aria-label="The map"
+    on.mount={await animate(element)}
+    on.pointerdown={press(event)}
+    on.pointermove={follow(event)}
+    on.pointerup={release(event)}
+    on.pointercancel={cancel(event)}
+  ></canvas>
 }

@@ -1,0 +1,54 @@
+// The sliders that aim a shove, for those who'd rather not drag, and the button that makes it.
+import ../game
+import ../rules/shove { Heading, Shove, Speed, Spin, fastest, most_spin, slowest }
+
+pub view Controls() {
+  live aim = game.aim
+
+  <form class="controls" on.submit={game.shove()}>
+    <Slider
+      name="Direction"
+      reading="{@aim.compass_point()}, {@aim.heading}°"
+      hint="Finches fly back toward the hotspot, and go farthest with the trade wind, which blows west."
+      low={0}
+      high={359}
+      position={@aim.heading}
+      on.slide={game.aim_at(Shove { ..@aim, heading: Heading.of(value) else return })}
+    />
+    <Slider
+      name="Speed"
+      reading={@aim.speed_in_words()}
+      hint="Slow makes a few tall islands. Fast makes many low ones, far apart."
+      low={slowest}
+      high={fastest}
+      position={@aim.speed}
+      on.slide={game.aim_at(Shove { ..@aim, speed: Speed.of(value) else return })}
+    />
+    <Slider
+      name="Spin"
+      reading={@aim.spin_in_words()}
+      hint="Spin curls the chain, and can bring old islands back round to meet new ones."
+      low={-most_spin}
+      high={most_spin}
+      position={@aim.spin}
+      on.slide={game.aim_at(Shove { ..@aim, spin: Spin.of(value) else return })}
+    />
+    <button class="primary shove">"Shove!"</button>
+  </form>
+}
+
+view Slider(name: Str, reading: Str, hint: Str, low: Int, high: Int, position: Int, on.slide: Int) {
+  <label class="slider">
+    <span><b>{name}</b> <span class="reading">{reading}</span></span>
+    <input
+      type="range"
+      aria-label={name}
+      aria-valuetext={reading}
+      min={low}
+      max={high}
+      value={position}
+      on.input={on.slide(value)}
+    />
+    <small>{hint}</small>
+  </label>
+}
