@@ -64,3 +64,19 @@ h1 {
 .intro {
   font: 1.05rem/1.4 var(--font-heading);
 }
+
+.shove-made {
+  display: flex;
+  align-items: center;
+  justify-content: space-between;
+  gap: 0.75rem;
+  color: var(--faded-ink);
+}
+
+.shove-made button {
+  flex: none;
+}
+
+.notebook :is(h1, h2, h3, p) {
+  margin: 0;
+}

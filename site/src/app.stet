@@ -1,11 +1,13 @@
 import ./game
 import ./views/controls { Controls }
 import ./views/map { SeaMap }
+import ./views/timeline { Timeline }
 
 view Page() {
   <main>
     <section class="stage dark" aria-label="The ocean">
       <div class="sea"><SeaMap/></div>
+      if not game.is_aiming { <Timeline/> }
     </section>
     <aside class="notebook light">
       <h1>"Shove an Ocean Plate"</h1>
@@ -15,7 +17,28 @@ view Page() {
           "lives on the first. You get one push, and then twenty million years go by."
         </p>
         <Controls/>
+      } else {
+        <ShoveMade/>
       }
     </aside>
   </main>
+}
+
+view ShoveMade() {
+  <div class="shove-made">
+    <p>
+      "Shoved {game.aim.compass_point()} at {game.aim.speed_in_words()}, "
+      if game.aim.spin == 0 { "with " } else { "turning " }
+      "{game.aim.spin_in_words()}."
+    </p>
+    <button
+      class.primary={game.is_over}
+      on.click={
+        game.start_over()
+        Window.focus("shove")
+      }
+    >
+      "New shove"
+    </button>
+  </div>
 }

@@ -24,7 +24,8 @@ test "the first island starts over the hotspot, and a shove carries it off" {
   (x, y) = on_dial(tab, 0.0, 0.0)
   expect tab.color_at(map(), x, y).r > 200
   tab.click("Shove!")
-  wait(33s)
+  tab.click("Skip to the end")
+  wait(3s)
   expect tab.color_at(map(), x, y).r < 100
 }
 

@@ -33,6 +33,25 @@ pub fn shove() {
   @is_playing = true
 }
 
+// Goes back to an unmoved plate, with the last shove still aimed.
+pub fn start_over() {
+  @history = none
+  @is_playing = false
+  @time = 0.0
+}
+
+pub fn play_or_pause() {
+  if @is_aiming { return }
+  if @is_over { @time = 0.0 }
+  @is_playing = not @is_playing
+}
+
+pub fn wind_to(wanted: Tick) {
+  if @is_aiming { return }
+  @is_playing = false
+  @time = F64(wanted)
+}
+
 task pass_time {
   run while @is_playing
 

@@ -2,10 +2,16 @@
 import ../game
 import ../rules/shove { Heading, Shove, Speed, Spin, fastest, most_spin, slowest }
 
+// The form goes at the shove, so the focus moves on to the timeline.
+fn make_shove() {
+  game.shove()
+  Window.focus("play")
+}
+
 pub view Controls() {
   live aim = game.aim
 
-  <form class="controls" on.submit={game.shove()}>
+  <form class="controls" on.submit={make_shove()}>
     <Slider
       name="Direction"
       reading="{@aim.compass_point()}, {@aim.heading}°"
@@ -33,7 +39,7 @@ pub view Controls() {
       position={@aim.spin}
       on.slide={game.aim_at(Shove { ..@aim, spin: Spin.of(value) else return })}
     />
-    <button class="primary shove">"Shove!"</button>
+    <button class="primary shove" id="shove">"Shove!"</button>
   </form>
 }
 

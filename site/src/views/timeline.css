@@ -1,0 +1,22 @@
+.timeline {
+  display: flex;
+  align-items: center;
+  gap: 0.9rem;
+  padding: 0.6rem 1rem;
+}
+
+.play {
+  min-width: 6.2rem;
+}
+
+input {
+  flex: 1;
+  min-width: 0;
+}
+
+.years {
+  min-width: 8.6rem;
+  font: 600 1.1rem var(--font-heading);
+  font-variant-numeric: tabular-nums;
+  text-align: right;
+}

@@ -1,0 +1,33 @@
+// The bar under the map, which pauses, winds and replays the twenty million years.
+import icons { Icon }
+import ../game
+import ../rules/ticks { Tick, last_tick }
+
+pub view Timeline() {
+  live years = "{ticks.in_words(game.tick)} million years"
+
+  <div class="timeline">
+    <button class="primary play" id="play" on.click={game.play_or_pause()}>
+      if game.is_playing {
+        <Icon name={icons.pause}/> "Pause"
+      } else if game.is_over {
+        <Icon name={icons.rotate_ccw}/> "Replay"
+      } else {
+        <Icon name={icons.play}/> "Play"
+      }
+    </button>
+    <input
+      type="range"
+      aria-label="Time"
+      aria-valuetext={@years}
+      min="0"
+      max={last_tick}
+      value={Int(game.tick)}
+      on.input={game.wind_to(Tick.of(value) else return)}
+    />
+    <span class="years">{@years}</span>
+    <button class="ghost" disabled={game.is_over} on.click={game.wind_to(last_tick)}>
+      <Icon name={icons.skip_forward}/> "Skip to the end"
+    </button>
+  </div>
+}

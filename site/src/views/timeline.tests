@@ -1,0 +1,69 @@
+import test_tabs { BrowserTab, css, wait }
+import ../helpers { map, open_page, shove, wind_to }
+
+with test_tabs
+
+fn years(tab: BrowserTab) -> Text { tab.texts(css(".years"))[0] }
+
+test "twenty million years take 32 seconds, and can then be replayed" {
+  tab = open_page()
+  tab.click("Shove!")
+  expect years(tab) == "0.0 million years" and tab.is_focused("Pause")
+  wait(31s)
+  expect years(tab).starts_with("19.")
+  wait(2s)
+  expect years(tab) == "20.0 million years" and tab.is_disabled("Skip to the end")
+  tab.click("Replay")
+  wait(1s)
+  expect years(tab).starts_with("0.") and tab.is_visible("Pause")
+}
+
+test "a pause holds the time, winding pauses, and Play goes on from there" {
+  tab = open_page()
+  tab.click("Shove!")
+  wait(2s)
+  tab.click("Pause")
+  paused_at = years(tab)
+  wait(2s)
+  expect years(tab) == paused_at and paused_at.starts_with("1.")
+  tab.click("Play")
+  wind_to(tab, 250)
+  expect years(tab) == "12.5 million years"
+  tab.click("Play")
+  wait(2s)
+  expect years(tab).starts_with("13.")
+}
+
+test "no time passes while the tab is hidden" {
+  tab = open_page()
+  tab.click("Shove!")
+  tab.hide()
+  wait(1m)
+  tab.show()
+  wait(1s)
+  expect years(tab).starts_with("0.")
+}
+
+test "a shove can't be changed once it's made" {
+  tab = open_page()
+  shove(tab, 180, 45, -3)
+  tab.point_at(map(), 100.0, 200.0)
+  tab.pointer_down()
+  tab.point_at(map(), 200.0, 200.0)
+  tab.pointer_up()
+  expect tab.is_visible("Shoved south at 4.5 cm a year, turning 3° left per million years.")
+}
+
+test "a new shove in the middle of one keeps the aim, and starts from the beginning" {
+  tab = open_page()
+  shove(tab, 180, 45)
+  expect tab.is_visible("Shoved south at 4.5 cm a year, with no spin.")
+  wait(3s)
+  tab.click("New shove")
+  wait(3s)
+  expect tab.value("Speed") == "45" and tab.is_focused("Shove!")
+  tab.click("Shove!")
+  expect years(tab) == "0.0 million years"
+  tab.click("Skip to the end")
+  expect years(tab) == "20.0 million years" and tab.is_visible("Replay")
+}
