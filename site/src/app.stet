@@ -1,6 +1,7 @@
 import ./game
 import ./views/controls { Controls }
 import ./views/map { SeaMap }
+import ./views/tally { Tally }
 import ./views/timeline { Timeline }
 
 view Page() {
@@ -19,6 +20,7 @@ view Page() {
         <Controls/>
       } else {
         <ShoveMade/>
+        <Tally/>
       }
     </aside>
   </main>

@@ -24,3 +24,18 @@ pub fn wind_to(tab: BrowserTab, tick: Int) {
   tab.type("Time", "{tick}")
   wait(3s)
 }
+
+// Makes a shove whose history is short enough to check by hand. Its ticks are these.
+//
+//   Island  Born  Dry  Quiet  Peak  Sinks  Flocks
+//   Alba      -6    0      7  1800    127  Alba ground 0 to 118, Alba cactus 12 to 81
+//   Brisa     12   17     19   900     79  Alba cactus 21 to 33, Alba ground 30 to 58, Brisa ground to 70
+//   Coral     27   32     34   900     94  Alba ground 40 to 85
+//   Duna      45   50     52   900    112  Alba ground 52 to 82, Duna ground to 103
+//   Espuma    61   66     68   900    128  Alba ground 80 to 119
+//   Faro      82   87     90  1050    160  none, and nor have the 15 islands after it
+pub fn open_doomed() -> BrowserTab {
+  tab = open_page()
+  shove(tab, 90, 120)
+  tab
+}

@@ -10,3 +10,6 @@ pub table habitat_color(food: Food) -> Literal {
 }
 
 pub const beach_color: Literal = "#f6e9c0"
+
+// Each species' hue is a golden angle on from the last, so those that live together look unalike.
+pub fn species_hue(species: Size) -> Int { (42 + species * 1375 / 10) % 360 }

@@ -5,9 +5,9 @@ import math { tau }
 import ../rules/chain { Chain }
 import ../rules/food { Food }
 import ../rules/vector { Vector }
-import ../rules/volcano { Volcano, shore_radius }
+import ../rules/volcano { Volcano }
 import ./colors { beach_color, habitat_color }
-import ./scene { Pen, Scene, circle, glow, path_through, scatter }
+import ./scene { Pen, Scene, circle, glow, path_through, scatter, shore_km }
 
 const corners = 72
 
@@ -21,8 +21,8 @@ const shallows = [
 ]
 
 // A volcano as it looks in this frame. `wear` goes from 0 to 1 as valleys cut into it, and `heat`
-// from 1 to 0 as its lava cools.
-data Cone { seed: Int, summit: Vector, height: F64, wear: F64, heat: F64 }
+// from 1 to 0 as its lava cools. The waves plane a shelf round it, which outlasts the island.
+data Cone { seed: Int, summit: Vector, height: F64, shelf_km: F64, wear: F64, heat: F64 }
 
 fn cone_of(scene: Scene, seed: Int, volcano: Volcano) -> Cone {
   age = scene.time - F64(volcano.quiet)
@@ -30,6 +30,7 @@ fn cone_of(scene: Scene, seed: Int, volcano: Volcano) -> Cone {
     seed,
     summit: scene.summit(volcano),
     height: scene.height(volcano),
+    shelf_km: if age > 0.0 { 0.5 * shore_km(F64(volcano.peak())) } else { 0.0 },
     wear: (age / 70.0).clamp(0.0, 1.0),
     heat: (-age / 3.0 + 1.0).clamp(0.0, 1.0),
   }
@@ -52,10 +53,10 @@ pub fn paint_islands(pen: Pen, scene: Scene, chain: Chain) {
 }
 
 // How far a contour is from the summit, in kilometers.
-fn contour_km(height: F64, level: F64) -> F64 {
-  shore = F64(shore_radius(height.to_int_clamped(0, 10_000))) / 1000.0
+fn contour_km(cone: Cone, level: F64) -> F64 {
+  (height, shore) = (cone.height, shore_km(cone.height))
   if level >= 0.0 { return shore * (1.0 - level / height).pow(0.68) }
-  shore + 0.1 * (min(height, 0.0) - level).pow(0.66)
+  max(shore, cone.shelf_km) + 0.1 * (min(height, 0.0) - level).pow(0.66)
 }
 
 // The way from the summit to one corner of a contour, for a contour whose radius is 1.
@@ -72,7 +73,7 @@ fn outline(cone: Cone, level: F64, corner: Int) -> Vector {
 }
 
 fn contour(scene: Scene, cone: Cone, level: F64) -> List<Vector> {
-  pixels = contour_km(cone.height, level) * scene.camera.zoom
+  pixels = contour_km(cone, level) * scene.camera.zoom
   List.filled_by(corners, corner => {
     cone.summit + outline(cone, level, corner).turned(scene.pose.degrees) * pixels
   })

@@ -5,7 +5,7 @@ import ../rules/camera { Camera }
 import ../rules/plate { Pose }
 import ../rules/ticks { Tick, last_tick }
 import ../rules/vector { Vector }
-import ../rules/volcano { Volcano }
+import ../rules/volcano { Volcano, shore_radius }
 
 pub type Pen = CanvasRenderingContext2D
 
@@ -13,6 +13,8 @@ pub type Pen = CanvasRenderingContext2D
 pub data Scene { size: Vector, camera: Camera, pose: Pose, time: F64, clock: F64 }
 
 pub fn Scene.tick(self) -> Tick { @time.to_int_clamped(0, last_tick) }
+
+pub fn Scene.is_over(self) -> Bool { @tick() == last_tick }
 
 pub fn Scene.summit(self, volcano: Volcano) -> Vector {
   @camera.on_screen(@pose.on_map(volcano.place.km()))
@@ -22,6 +24,12 @@ pub fn Scene.summit(self, volcano: Volcano) -> Vector {
 pub fn Scene.height(self, volcano: Volcano) -> F64 {
   (before, after) = (volcano.height(@tick()), volcano.height(min(@tick() + 1, last_tick)))
   F64(before) + F64(after - before) * (@time - F64(@tick()))
+}
+
+pub fn shore_km(height: F64) -> F64 { F64(shore_radius(height.to_int_clamped(0, 10_000))) / 1000.0 }
+
+pub fn Scene.shore_pixels(self, volcano: Volcano) -> F64 {
+  shore_km(@height(volcano)) * @camera.zoom
 }
 
 // A number from 0 to 1 that looks random, and is always the same for the same arguments.

@@ -19,8 +19,8 @@ const visiting_km = 18.0
 // Kin that are this far away may as well not be there.
 const isolated_km = 60.0
 
-// A flock stays as it came for at least this many ticks.
-const ticks_to_change = 10
+// A new flock takes this many ticks to settle in, before it explores or changes.
+pub const settling_ticks = 8
 
 // Plays out the twenty million years. The dice are seeded by the shove, so it always ends alike.
 pub fn play_out(shove: Shove) -> Lineage {
@@ -29,9 +29,9 @@ pub fn play_out(shove: Shove) -> Lineage {
   while lineage.now < last_tick {
     lineage.pass_tick()
     for id in 0..lineage.flocks.size {
-      if not lineage.is_settled(lineage.flocks[id]) { continue }
-      explore(edit lineage, id, edit dice)
-      if lineage.now - lineage.flocks[id].from >= ticks_to_change {
+      flock = lineage.flocks[id]
+      if flock.from + settling_ticks <= lineage.now < flock.until {
+        explore(edit lineage, id, edit dice)
         evolve(edit lineage, id, edit dice)
       }
     }

@@ -2,7 +2,9 @@
 import browser
 import ../game
 import ../paint/aim { paint_aim }
+import ../paint/finches { paint_finches }
 import ../paint/islands { paint_islands }
+import ../paint/labels
 import ../paint/scene { Pen, Scene }
 import ../paint/sea
 import ../rules/camera { Camera }
@@ -60,6 +62,9 @@ fn paint(pen: Pen, seafloor: CanvasPattern, clock: F64) {
   sea.paint_hotspot(pen, scene)
   sea.paint_wind(pen, scene)
   paint_islands(pen, scene, chain)
+  paint_finches(pen, scene, game.lineage)
+  labels.paint_names(pen, scene, chain)
+  labels.paint_scale(pen, scene)
   if game.is_aiming { paint_aim(pen, scene, chain.plate) }
 }
 

@@ -1,0 +1,88 @@
+// The flocks that wheel round their islands, and the crossings that brought them.
+import browser
+import math { tau }
+import ../rules/census { Crossing }
+import ../rules/ecology { settling_ticks }
+import ../rules/lineage { Flock, Lineage }
+import ../rules/vector { Vector }
+import ./colors { species_hue }
+import ./scene { Pen, Scene, path_through, scatter }
+
+// A flight is drawn while its flock settles in. An island that feeds finches is ten ticks or more
+// from sinking, so both ends are above water all the way.
+const flight_ticks = F64(settling_ticks)
+
+fn plumage(species: Size) -> Text { "hsl({species_hue(species)} 90% 70%)" }
+
+pub fn paint_finches(pen: Pen, scene: Scene, lineage: Lineage) {
+  for crossing in census.crossings(lineage, scene.tick()) {
+    paint_crossing(pen, scene, lineage, crossing)
+  }
+
+  for flock in census.living_flocks(lineage, scene.tick()) {
+    if not is_still_flying(scene, lineage, flock) { paint_flock(pen, scene, lineage, flock) }
+  }
+}
+
+// A flight that the end of time would cut short is drawn as finished.
+fn share_flown(scene: Scene, since: Int) -> F64 {
+  if scene.is_over() { 1.0 } else { min((scene.time - F64(since)) / flight_ticks, 1.0) }
+}
+
+fn is_still_flying(scene: Scene, lineage: Lineage, flock: Flock) -> Bool {
+  source = lineage.flocks[flock.source else return false]
+  source.island != flock.island and share_flown(scene, flock.from) < 1.0
+}
+
+// A route is bright while it's flown, and stays on the map as a faint line.
+fn paint_crossing(pen: Pen, scene: Scene, lineage: Lineage, crossing: Crossing) {
+  flown = share_flown(scene, crossing.tick)
+  route = List.filled_by(17, step => along(scene, lineage, crossing, flown * F64(step) / 16.0))
+  freshness = (1.0 - (scene.time - F64(crossing.tick)) / 40.0).clamp(0.0, 1.0)
+  pen.global_alpha = 0.55 + 0.45 * freshness
+  pen.stroke_style = plumage(crossing.species)
+  pen.line_width = 1.0 + freshness
+  path_through(pen, route)
+  pen.stroke()
+  pen.global_alpha = 1
+  if flown < 1.0 {
+    ahead = along(scene, lineage, crossing, flown + 0.02) - route[16]
+    paint_bird(pen, route[16], ahead.bearing(), 12.0, scene.clock * 22.0, plumage(crossing.species))
+  }
+}
+
+// Each food's route bows out by its own amount, so routes between the same islands don't overlap.
+fn along(scene: Scene, lineage: Lineage, crossing: Crossing, share: F64) -> Vector {
+  from = scene.summit(lineage.chain.volcanoes[crossing.from])
+  step = scene.summit(lineage.chain.volcanoes[crossing.to]) - from
+  bow = 0.8 + 0.45 * F64(Int(lineage.species[crossing.species].food))
+  side = if lineage.chain.plate.shove.spin < 0 { 90.0 } else { -90.0 }
+  from + step * share + step.turned(side) * (bow * share * (1.0 - share))
+}
+
+fn paint_flock(pen: Pen, scene: Scene, lineage: Lineage, flock: Flock) {
+  island = lineage.chain.volcanoes[flock.island]
+  band = F64(Int(lineage.food_of(flock)))
+  wingspan = (3.0 + 3.0 * scene.camera.zoom).clamp(4.5, 11.0)
+  for bird in 0..2 {
+    radius = scene.shore_pixels(island) + wingspan * (0.8 + 0.9 * F64(bird))
+    bearing = scene.clock * 34.0 + band * 72.0 + 360.0 * scatter(flock.island, 0) - F64(bird) * 28.0
+    at = scene.summit(island) + Vector.toward(bearing, radius)
+    beat = scene.clock * 11.0 + tau * scatter(flock.species, bird)
+    paint_bird(pen, at, bearing + 90.0, wingspan, beat, plumage(flock.species))
+  }
+}
+
+// A bird from above. `size` is the length of a wing, and `beat` is in radians.
+fn paint_bird(pen: Pen, at: Vector, bearing: F64, size: F64, beat: F64, color: Str) {
+  tip = (1.0 + 0.15 * beat.sin(), 0.1 - 0.35 * beat.sin())
+  half = [(0.0, -0.65), (0.13, -0.28), (0.45, -0.36), tip, (0.12, 0.1), (0.2, 0.75), (0.0, 0.58)]
+  right = half.map(((x, y)) => Vector { x, y })
+  left = right.reversed().map(point => Vector { x: -point.x, y: point.y })
+  path_through(pen, (right + left).map(point => at + point.turned(bearing) * size))
+  pen.stroke_style = "rgb(5 20 35 / 0.85)"
+  pen.line_width = 1.5
+  pen.stroke()
+  pen.fill_style = color
+  pen.fill()
+}

@@ -1,0 +1,60 @@
+// The words on the map.
+import browser
+import ../rules/chain { Chain, hotspot_radius }
+import ../rules/names { island_name }
+import ../rules/ticks { millions_of_years }
+import ../rules/vector { Vector }
+import ../rules/volcano { Volcano }
+import ./scene { Pen, Scene, label, path_through }
+
+const island_font = "600 14px Georgia, 'Liberation Serif', serif"
+const seamount_font = "italic 12px Georgia, 'Liberation Serif', serif"
+
+// Where names would overlap, the younger island keeps its own.
+pub fn paint_names(pen: Pen, scene: Scene, chain: Chain) {
+  var taken: List<Vector> = [paint_hotspot_name(pen, scene, chain)]
+  for id, volcano in reverse chain.volcanoes {
+    is_dry = volcano.is_above_water(scene.tick())
+    if not is_dry and not volcano.has_sunk(scene.tick()) { continue }
+    at = beside(scene, chain, volcano)
+    if taken.any(other => (other.x - at.x).abs() < 46.0 and (other.y - at.y).abs() < 15.0) {
+      continue
+    }
+
+    taken.push(at)
+    (color, font) = if is_dry { ("#fff8e6", island_font) } else { ("#8fbfd2", seamount_font) }
+    label(pen, island_name(id), at, color, font: font)
+  }
+}
+
+// A name goes on the outside of the chain's curve, and the routes on the inside.
+fn beside(scene: Scene, chain: Chain, volcano: Volcano) -> Vector {
+  shove = chain.plate.shove
+  age = millions_of_years(scene.time - F64(max(volcano.born, 0)))
+  side = if shove.spin < 0 { 90.0 } else { -90.0 }
+  way = Vector.toward(F64(shove.heading) + F64(shove.spin) * age + side, 1.0)
+  clear = max(scene.shore_pixels(volcano) + 8.0, 12.0 * scene.camera.zoom) + 4.0 * scene.camera.zoom
+  scene.summit(volcano) + Vector { x: way.x * (clear + 24.0), y: way.y * (clear + 12.0) }
+}
+
+// The name goes on the side that the seafloor comes from, where there are no islands.
+fn paint_hotspot_name(pen: Pen, scene: Scene, chain: Chain) -> Vector {
+  way = Vector.toward(F64(chain.plate.shove.heading) + 180.0, 1.0)
+  radius = F64(hotspot_radius) / 1000.0 * scene.camera.zoom
+  at = scene.camera.hotspot + Vector { x: way.x * (radius + 28.0), y: way.y * (radius + 12.0) }
+  label(pen, "hotspot", at, "#ffc08a")
+  at
+}
+
+pub fn paint_scale(pen: Pen, scene: Scene) {
+  km = [500, 200, 100, 50].first_where(km => F64(km) * scene.camera.zoom < 120.0) else 20
+  left = Vector { x: 18.0, y: scene.size.y - 16.0 }
+  right = left + Vector { x: F64(km) * scene.camera.zoom }
+  up = Vector { y: -5.0 }
+  pen.stroke_style = "#cfe6ef"
+  pen.line_width = 1.5
+  path_through(pen, [left + up, left, right, right + up])
+  pen.stroke()
+  label(pen, "{km} km", (left + right) / 2.0 + up * 2.4, "#cfe6ef")
+  label(pen, "← trade wind", scene.size - Vector { x: 62.0, y: 22.0 }, "#cfe6ef")
+}
