@@ -16,7 +16,7 @@
 
 main {
   display: grid;
-  grid-template-columns: minmax(0, 1fr) 26rem;
+  grid-template-columns: minmax(0, 1fr) 27rem;
   height: 100dvh;
 }
 
@@ -48,9 +48,9 @@ main {
 .notebook {
   display: flex;
   flex-direction: column;
-  gap: 1rem;
+  gap: 0.7rem;
   min-height: 0;
-  padding: 1.25rem 1.5rem;
+  padding: 1rem 1.25rem 0.75rem;
   overflow-y: auto;
   background: var(--paper);
   color: var(--ink);
@@ -79,4 +79,12 @@ h1 {
 
 .notebook :is(h1, h2, h3, p) {
   margin: 0;
+}
+
+.sheet {
+  display: flex;
+  flex: 1;
+  flex-direction: column;
+  min-height: 10rem;
+  overflow-y: auto;
 }

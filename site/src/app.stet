@@ -3,6 +3,7 @@ import ./views/controls { Controls }
 import ./views/map { SeaMap }
 import ./views/tally { Tally }
 import ./views/timeline { Timeline }
+import ./views/tree { FamilyTree }
 
 view Page() {
   <main>
@@ -21,6 +22,7 @@ view Page() {
       } else {
         <ShoveMade/>
         <Tally/>
+        <div class="sheet"><FamilyTree/></div>
       }
     </aside>
   </main>

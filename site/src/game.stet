@@ -1,6 +1,7 @@
 // The state of the page: the shove that's being aimed, or the history that it made.
 import ./rules/chain { Chain }
 import ./rules/ecology
+import ./rules/family
 import ./rules/lineage { Lineage }
 import ./rules/plate { Plate }
 import ./rules/shove { Shove }
@@ -22,6 +23,27 @@ pub live is_over = @tick == last_tick
 // Until the shove, only the first island and its founders are in view.
 pub live lineage = @history else Lineage(Chain(Plate(@aim)))
 
+// Something that the player has picked out for a closer look.
+pub type Choice = species(Size)
+
+var choice: Choice? = none
+
+// A choice lapses while the time is wound back to before it existed.
+pub live chosen: Choice? = match @choice {
+  some(:species(id)) if @lineage.species[id].born <= @tick => @choice
+  else => none
+}
+
+pub live chosen_line: List<Size> = if @chosen is some(:species(id)) {
+  family.ancestry(@lineage, id)
+} else {
+  []
+}
+
+pub fn toggle(wanted: Choice) {
+  @choice = if @chosen == wanted { none } else { wanted }
+}
+
 // A plate gets one shove, which can't be changed once it's made.
 pub fn aim_at(wanted: Shove) {
   if @is_aiming { @aim = wanted }
@@ -35,6 +57,7 @@ pub fn shove() {
 
 // Goes back to an unmoved plate, with the last shove still aimed.
 pub fn start_over() {
+  @choice = none
   @history = none
   @is_playing = false
   @time = 0.0
