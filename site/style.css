@@ -12,6 +12,7 @@
   --foam: #e6f3f7;
   --mist: #a3c3d1;
   --lava: #ffab5e;
+  --bar-height: 3.1rem;
 }
 
 main {
@@ -43,6 +44,23 @@ main {
 .sea canvas.aiming {
   cursor: grab;
   touch-action: none;
+}
+
+.prompt {
+  display: grid;
+  place-content: center;
+  min-height: var(--bar-height);
+  margin: 0;
+  padding: 0 1rem;
+  color: var(--lava);
+  font-weight: 600;
+  text-align: center;
+}
+
+.band {
+  display: grid;
+  grid-template: 8.25rem / minmax(0, 1.15fr) minmax(0, 1fr);
+  border-top: 1px solid #1b3c55;
 }
 
 .notebook {

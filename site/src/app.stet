@@ -1,4 +1,5 @@
 import ./game
+import ./views/card { Card }
 import ./views/controls { Controls }
 import ./views/map { SeaMap }
 import ./views/tally { Tally }
@@ -6,10 +7,17 @@ import ./views/timeline { Timeline }
 import ./views/tree { FamilyTree }
 
 view Page() {
-  <main>
+  <main on.keydown.escape={game.choose_nothing()}>
     <section class="stage dark" aria-label="The ocean">
       <div class="sea"><SeaMap/></div>
-      if not game.is_aiming { <Timeline/> }
+      if game.is_aiming {
+        <p class="prompt">
+          "Drag on the ocean to aim the arrow. Slide the blue knob round to add spin."
+        </p>
+      } else {
+        <Timeline/>
+      }
+      <div class="band"><Card/></div>
     </section>
     <aside class="notebook light">
       <h1>"Shove an Ocean Plate"</h1>

@@ -24,13 +24,14 @@ pub live is_over = @tick == last_tick
 pub live lineage = @history else Lineage(Chain(Plate(@aim)))
 
 // Something that the player has picked out for a closer look.
-pub type Choice = species(Size)
+pub type Choice = species(Size) | island(Size)
 
 var choice: Choice? = none
 
 // A choice lapses while the time is wound back to before it existed.
 pub live chosen: Choice? = match @choice {
   some(:species(id)) if @lineage.species[id].born <= @tick => @choice
+  some(:island(id)) if @lineage.chain.volcanoes[id].born <= @tick => @choice
   else => none
 }
 
@@ -43,6 +44,8 @@ pub live chosen_line: List<Size> = if @chosen is some(:species(id)) {
 pub fn toggle(wanted: Choice) {
   @choice = if @chosen == wanted { none } else { wanted }
 }
+
+pub fn choose_nothing() { @choice = none }
 
 // A plate gets one shove, which can't be changed once it's made.
 pub fn aim_at(wanted: Shove) {

@@ -2,6 +2,7 @@
 import browser
 import math { tau }
 import ../rules/camera { Camera }
+import ../rules/chain { Chain }
 import ../rules/plate { Pose }
 import ../rules/ticks { Tick, last_tick }
 import ../rules/vector { Vector }
@@ -30,6 +31,17 @@ pub fn shore_km(height: F64) -> F64 { F64(shore_radius(height.to_int_clamped(0, 
 
 pub fn Scene.shore_pixels(self, volcano: Volcano) -> F64 {
   shore_km(@height(volcano)) * @camera.zoom
+}
+
+// The volcano nearest to a point of the screen, if that's on it or just off its shore.
+pub fn Scene.volcano_at(self, chain: Chain, point: Vector) -> Size? {
+  var nearest: Size? = none, least_gap = 20.0
+  for id, volcano in chain.volcanoes {
+    gap = (@summit(volcano) - point).length() - @shore_pixels(volcano)
+    if volcano.born <= @tick() and gap < least_gap { (nearest, least_gap) = (id, gap) }
+  }
+
+  nearest
 }
 
 // A number from 0 to 1 that looks random, and is always the same for the same arguments.

@@ -5,6 +5,7 @@ import ../paint/aim { paint_aim }
 import ../paint/finches { paint_finches }
 import ../paint/islands { paint_islands }
 import ../paint/labels
+import ../paint/marks
 import ../paint/scene { Pen, Scene }
 import ../paint/sea
 import ../rules/camera { Camera }
@@ -35,7 +36,7 @@ fn animate(canvas: HTMLCanvasElement) {
     easing = if was_resized { 1.0 } else { 1.0 - ((last_frame - now) / 250.0).exp() }
     last_frame = now
     @lens = @lens.toward(wanted_camera(), easing)
-    paint(pen, seafloor, now / 1000.0)
+    paint(pen, seafloor, scene_at(now / 1000.0))
   }
 }
 
@@ -52,10 +53,13 @@ fn fit_to_screen(canvas: HTMLCanvasElement, pen: Pen) -> Bool {
   true
 }
 
-fn paint(pen: Pen, seafloor: CanvasPattern, clock: F64) {
+fn scene_at(clock: F64) -> Scene {
+  pose = game.lineage.chain.plate.pose(game.time)
+  Scene { size: @size, camera: @lens, pose, time: game.time, clock }
+}
+
+fn paint(pen: Pen, seafloor: CanvasPattern, scene: Scene) {
   chain = game.lineage.chain
-  pose = chain.plate.pose(game.time)
-  scene = Scene { size: @size, camera: @lens, pose, time: game.time, clock }
   pen.line_cap = :round
   pen.line_join = :round
   sea.paint_seafloor(pen, scene, seafloor)
@@ -63,6 +67,12 @@ fn paint(pen: Pen, seafloor: CanvasPattern, clock: F64) {
   sea.paint_wind(pen, scene)
   paint_islands(pen, scene, chain)
   paint_finches(pen, scene, game.lineage)
+  match game.chosen {
+    some(:island(id)) => marks.paint_range(pen, scene, chain.volcanoes[id])
+    some(:species(id)) => marks.paint_homes(pen, scene, game.lineage, id)
+    none => {}
+  }
+
   labels.paint_names(pen, scene, chain)
   labels.paint_scale(pen, scene)
   if game.is_aiming { paint_aim(pen, scene, chain.plate) }
@@ -102,6 +112,14 @@ fn cancel(event: PointerEvent) {
   @drag = none
 }
 
+fn choose_island(event: PointerEvent) {
+  if game.is_aiming { return }
+  match scene_at(0.0).volcano_at(game.lineage.chain, point_of(event)) {
+    some(id) => game.toggle(:island(id))
+    none => game.choose_nothing()
+  }
+}
+
 pub view SeaMap() {
   <canvas
     id="map"
@@ -109,6 +127,7 @@ pub view SeaMap() {
     role="img"
     aria-label="The map"
     on.mount={await animate(element)}
+    on.click={choose_island(event)}
     on.pointerdown={press(event)}
     on.pointermove={follow(event)}
     on.pointerup={release(event)}

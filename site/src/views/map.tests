@@ -1,4 +1,4 @@
-import test_tabs { BrowserTab, TestColor }
+import test_tabs { BrowserTab, TestColor, css, wait }
 import ../helpers { map, open_doomed, wind_to }
 import ../rules/plate { Plate }
 
@@ -40,4 +40,35 @@ test "a finch in its species' color is halfway from Brisa to Coral four ticks af
   expect color(tab, halfway) == TestColor { r: 247, g: 206, b: 110, a: 255 }
   wind_to(tab, 39)
   expect not is_land(color(tab, on_screen(tab, 39, 115.7 - 2.6, -2.5 + 17.6)))
+}
+
+fn click_map(tab: BrowserTab, at: Vector) {
+  tab.point_at(map(), at.x, at.y)
+  tab.pointer_down()
+  tab.pointer_up()
+  wait(1s)
+}
+
+test "a click on an island opens its card, and a click on open water closes it" {
+  tab = open_doomed()
+  wind_to(tab, 60)
+  click_map(tab, on_screen(tab, 60, 159.8, 4.0))
+  expect tab.texts(css(".note h2")) == ["Coral"]
+
+  // Espuma will be born here in the next tick.
+  click_map(tab, on_screen(tab, 60, 354.8, 10.0))
+  expect not tab.is_visible("Close the card")
+}
+
+test "a chosen island's flying range reaches 95 km downwind of its shore, and 45 km upwind" {
+  tab = open_doomed()
+  wind_to(tab, 60)
+
+  // Coral is 510 m high, so its shore is 9.6 km from its summit. The range is tinted white,
+  // which adds blue to both land and sea.
+  probes = [98.0, 111.0, -48.0, -61.0].map(west => on_screen(tab, 60, 159.8 + west, -8.0))
+  before = probes.map(at => color(tab, at).b)
+  click_map(tab, on_screen(tab, 60, 159.8, 4.0))
+  expect List.filled_by(4, i => color(tab, probes[i]).b > before[i] + 4)
+    == [true, false, true, false]
 }

@@ -2,7 +2,8 @@
   display: flex;
   align-items: center;
   gap: 0.9rem;
-  padding: 0.6rem 1rem;
+  min-height: var(--bar-height);
+  padding: 0 1rem;
 }
 
 .play {

@@ -1,0 +1,49 @@
+// What the map marks for the island or the species that's chosen.
+import browser
+import ../rules/describe
+import ../rules/flight { range_toward }
+import ../rules/lineage { Lineage }
+import ../rules/vector { Vector }
+import ../rules/volcano { Volcano }
+import ./colors { species_hue }
+import ./scene { Pen, Scene, circle, label, path_through }
+
+// A finch from this island can reach any shore that's inside the line.
+pub fn paint_range(pen: Pen, scene: Scene, island: Volcano) {
+  ring(pen, scene, island, "#ffffff")
+  if not island.is_above_water(scene.tick()) { return }
+  edge = List.filled_by(73, step => range_edge(scene, island, F64(step) * 5.0))
+  path_through(pen, edge)
+  pen.fill_style = "rgb(255 255 255 / 0.07)"
+  pen.fill()
+  pen.stroke_style = "rgb(255 255 255 / 0.8)"
+  pen.line_width = 1.2
+  pen.set_line_dash([6, 5])
+  pen.stroke()
+  pen.set_line_dash([0; 0])
+  label(pen, "flying range", range_edge(scene, island, 200.0), "#ffffff")
+}
+
+fn range_edge(scene: Scene, island: Volcano, bearing: F64) -> Vector {
+  water = F64(range_toward(bearing)) / 1000.0 * scene.camera.zoom
+  scene.summit(island) + Vector.toward(bearing, scene.shore_pixels(island) + water)
+}
+
+// Rings a species' homes in its color, and points out its island of origin.
+pub fn paint_homes(pen: Pen, scene: Scene, lineage: Lineage, species: Size) {
+  color = "hsl({species_hue(species)} 90% 75%)"
+  for home in describe.homes(lineage, species, scene.tick()) {
+    ring(pen, scene, lineage.chain.volcanoes[home], color)
+  }
+
+  origin = scene.summit(lineage.chain.volcanoes[lineage.species[species].origin])
+  label(pen, "★", origin, color, font: "22px system-ui, sans-serif")
+  label(pen, "arose here", origin + Vector { y: 20.0 }, color)
+}
+
+fn ring(pen: Pen, scene: Scene, island: Volcano, color: Str) {
+  pen.stroke_style = color
+  pen.line_width = 2.5
+  circle(pen, scene.summit(island), scene.shore_pixels(island) * 1.2 + 9.0)
+  pen.stroke()
+}

@@ -1,0 +1,59 @@
+// Islands and species, in words. Nothing here tells what comes after the tick that it's given.
+import ./census { living_flocks }
+import ./family
+import ./lineage { Lineage }
+import ./names { island_name }
+import ./ticks { Tick, in_words }
+import ./volcano { Volcano }
+
+pub fn listed(names: [Text]) -> Text {
+  last = names.last() else return ""
+  if names.size == 1 { last } else { "{names[..names.size - 1].join(", ")} and {last}" }
+}
+
+pub fn meters(height: Int) -> Text { "{height.with_commas()} m" }
+
+// The islands where a species lives, oldest first.
+pub fn homes(lineage: Lineage, species: Size, tick: Tick) -> List<Size> {
+  living_flocks(lineage, tick)
+    .filter(flock => flock.species == species)
+    .map(flock => flock.island)
+    .sorted()
+}
+
+// The species that live on an island, from its shore up.
+pub fn residents(lineage: Lineage, island: Size, tick: Tick) -> List<Size> {
+  living_flocks(lineage, tick)
+    .filter(flock => flock.island == island)
+    .map(flock => flock.species)
+    .sorted_by(species => lineage.species[species].food.lowest)
+}
+
+pub fn fate(lineage: Lineage, species: Size, tick: Tick) -> Text {
+  end = family.dies_out_at(lineage, species)
+  if end <= tick { return "It died out at {in_words(end)} million years." }
+  "It lives on {listed(homes(lineage, species, tick).map(island => "{island_name(island)}"))}."
+}
+
+pub fn birth(volcano: Volcano) -> Text {
+  if volcano.born < 0 { return "It was born just before the shove." }
+  "It was born at {in_words(volcano.born)} million years."
+}
+
+pub fn condition(volcano: Volcano, tick: Tick) -> Text {
+  height = volcano.height(tick)
+  if tick <= volcano.quiet {
+    if height > 0 { return "It's erupting, and is {meters(height)} high." }
+    return "It's erupting, {meters(-height)} under water."
+  }
+
+  now = if height > 0 {
+    "worn down to {meters(height)}"
+  } else {
+    "sunk {meters(-height)} under water"
+  }
+
+  "It rose to {meters(volcano.peak())}, and has {now}."
+}
+
+expect listed(["Alba", "Brisa", "Coral"]) == "Alba, Brisa and Coral"

@@ -1,0 +1,42 @@
+.note {
+  position: relative;
+  display: flex;
+  align-items: center;
+  gap: 0.9rem;
+  padding: 0.5rem 1rem;
+  overflow-y: auto;
+  outline: none;
+}
+
+.note > :global(svg) {
+  flex: none;
+  width: 5.5rem;
+}
+
+.note > div {
+  margin-block: auto;
+}
+
+h2 {
+  margin: 0 0 0.2rem;
+  padding-right: 1.5rem;
+  font-size: 1.15rem;
+}
+
+p {
+  margin: 0;
+  color: var(--mist);
+  font-size: 0.85rem;
+  line-height: 1.4;
+}
+
+.link {
+  color: var(--lava);
+  font: inherit;
+}
+
+.close {
+  position: absolute;
+  top: 0.4rem;
+  right: 0.4rem;
+}

@@ -1,0 +1,84 @@
+// The card under the map, about the species or the island that's chosen.
+import icons { Icon }
+import ../game
+import ../rules/describe
+import ../rules/names { island_name, species_name }
+import ../rules/ticks { in_words }
+import ./portrait { Portrait }
+
+pub view Card() {
+  <article class="note" tabindex="-1">
+    match game.chosen {
+      some(:species(id)) => <SpeciesCard id={id}/>
+      some(:island(id)) => <IslandCard id={id}/>
+      none => <Welcome/>
+    }
+    if game.chosen is not none {
+      <button
+        class="ghost icon small close"
+        aria-label="Close the card"
+        on.click={game.choose_nothing()}
+      >
+        <Icon name={icons.x}/>
+      </button>
+    }
+  </article>
+}
+
+view Welcome() {
+  <Portrait species={0} food={:seeds}/>
+  <div>
+    <h2>"One flock, on one volcano"</h2>
+    <p>
+      "The plate will carry Alba off, and the sea will take it. Its finches need new islands within flying range."
+    </p>
+  </div>
+}
+
+view SpeciesCard(id: Size) {
+  species = game.lineage.species[id]
+
+  <Portrait species={id} food={species.food}/>
+  <div>
+    <h2>{species_name(game.lineage, id)}</h2>
+    <p>
+      "It {species.food.beak}. "
+      if species.parent is some(parent) {
+        "It arose on " <IslandLink id={species.origin}/>
+        " at {in_words(species.born)} million years, from the " <SpeciesLink id={parent}/> ". "
+      } else {
+        "It was on "
+        <IslandLink id={species.origin}/>
+        " at the shove, and all the others descend from it. "
+      }
+      {describe.fate(game.lineage, id, game.tick)}
+    </p>
+  </div>
+}
+
+view IslandCard(id: Size) {
+  volcano = game.lineage.chain.volcanoes[id]
+  residents = describe.residents(game.lineage, id, game.tick)
+
+  <div>
+    <h2>{island_name(id)}</h2>
+    <p>"{describe.birth(volcano)} {describe.condition(volcano, game.tick)}"</p>
+    <p>
+      if residents.is_empty() { "No finches live here." } else { "Home to: " }
+      for at, species in residents key species {
+        if at > 0 { ", " }
+        <SpeciesLink id={species}/>
+      }
+    </p>
+  </div>
+}
+
+view SpeciesLink(id: Size) {
+  <button class="link" on.click={game.toggle(:species(id))}>
+    {species_name(game.lineage, id)}
+  </button>
+}
+
+view IslandLink(id: Size) {
+  <button class="link" on.click={game.toggle(:island(id))}>{island_name(id)}</button>
+}

@@ -1,0 +1,46 @@
+import test_tabs { BrowserTab, css }
+import ../helpers { open_doomed }
+
+with test_tabs
+
+fn card(tab: BrowserTab) -> List<Text> { tab.texts(css(".note h2, .note p")) }
+
+fn follow(tab: BrowserTab, link: Str) { tab.click(css(".note button", text: link)) }
+
+test "a species' card gives its parent, its island of origin and its fate" {
+  tab = open_doomed()
+  tab.type("Time", "60")
+  tab.click("Brisa ground finch")
+  origin = "It cracks seeds with a heavy beak. It arose on Brisa at 2.9 million years, from the Alba ground finch."
+  expect card(tab) == ["Brisa ground finch", "{origin} It lives on Brisa."]
+  tab.type("Time", "70")
+  expect card(tab)[1] == "{origin} It died out at 3.5 million years."
+
+  follow(tab, "Alba ground finch")
+  expect card(tab)[1].ends_with("all the others descend from it. It lives on Alba, Coral and Duna.")
+  tab.press("escape")
+  expect not tab.is_visible("Close the card")
+}
+
+test "an island's card follows it from its eruption to its drowning" {
+  tab = open_doomed()
+  tab.type("Time", "60")
+  tab.click("Brisa ground finch")
+  follow(tab, "Brisa")
+  for (tick, condition, residents) in [
+    (14, "It's erupting, 1,500 m under water.", "No finches live here."),
+    (18, "It's erupting, and is 600 m high.", "No finches live here."),
+    (
+      31,
+      "It rose to 900 m, and has worn down to 720 m.",
+      "Home to: Alba ground finch, Alba cactus finch",
+    ),
+    (99, "It rose to 900 m, and has sunk 100 m under water.", "No finches live here."),
+  ] {
+    tab.type("Time", "{tick}")
+    expect card(tab) == ["Brisa", "It was born at 0.6 million years. {condition}", residents]
+  }
+
+  tab.click("Close the card")
+  expect card(tab)[0] != "Brisa"
+}
