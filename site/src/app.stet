@@ -2,6 +2,7 @@ import ./game
 import ./views/card { Card }
 import ./views/controls { Controls }
 import ./views/map { SeaMap }
+import ./views/side { SideView }
 import ./views/tally { Tally }
 import ./views/timeline { Timeline }
 import ./views/tree { FamilyTree }
@@ -17,7 +18,7 @@ view Page() {
       } else {
         <Timeline/>
       }
-      <div class="band"><Card/></div>
+      <div class="band"><Card/><SideView/></div>
     </section>
     <aside class="notebook light">
       <h1>"Shove an Ocean Plate"</h1>

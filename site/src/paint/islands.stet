@@ -7,7 +7,7 @@ import ../rules/food { Food }
 import ../rules/vector { Vector }
 import ../rules/volcano { Volcano }
 import ./colors { beach_color, habitat_color }
-import ./scene { Pen, Scene, circle, glow, path_through, scatter, shore_km }
+import ./scene { Pen, Scene, circle, glow, path_through, scatter, shore_km, smooth_height }
 
 const corners = 72
 
@@ -29,7 +29,7 @@ fn cone_of(scene: Scene, seed: Int, volcano: Volcano) -> Cone {
   Cone {
     seed,
     summit: scene.summit(volcano),
-    height: scene.height(volcano),
+    height: smooth_height(volcano, scene.time),
     shelf_km: if age > 0.0 { 0.5 * shore_km(F64(volcano.peak())) } else { 0.0 },
     wear: (age / 70.0).clamp(0.0, 1.0),
     heat: (-age / 3.0 + 1.0).clamp(0.0, 1.0),

@@ -22,15 +22,16 @@ pub fn Scene.summit(self, volcano: Volcano) -> Vector {
 }
 
 // A volcano's height, smoothed between ticks.
-pub fn Scene.height(self, volcano: Volcano) -> F64 {
-  (before, after) = (volcano.height(@tick()), volcano.height(min(@tick() + 1, last_tick)))
-  F64(before) + F64(after - before) * (@time - F64(@tick()))
+pub fn smooth_height(volcano: Volcano, time: F64) -> F64 {
+  tick = time.to_int_clamped(0, last_tick - 1)
+  (before, after) = (volcano.height(tick), volcano.height(tick + 1))
+  F64(before) + F64(after - before) * (time - F64(tick))
 }
 
 pub fn shore_km(height: F64) -> F64 { F64(shore_radius(height.to_int_clamped(0, 10_000))) / 1000.0 }
 
 pub fn Scene.shore_pixels(self, volcano: Volcano) -> F64 {
-  shore_km(@height(volcano)) * @camera.zoom
+  shore_km(smooth_height(volcano, @time)) * @camera.zoom
 }
 
 // The volcano nearest to a point of the screen, if that's on it or just off its shore.

@@ -40,6 +40,11 @@ fn degrees_turned(shove: Shove, time: F64) -> F64 { F64(shove.spin) * millions_o
 
 pub fn Plate.over_hotspot(self, tick: Tick) -> Spot { @track[tick] }
 
+// How much seafloor has slid over the hotspot by a time, measured along the track.
+pub fn Plate.km_traveled(self, time: F64) -> F64 {
+  F64(@shove.speed) * millions_of_years(time) * (1.0 - speed_lost / 2.0 * time / F64(last_tick))
+}
+
 // `time` is in ticks, and may fall between two of them.
 pub fn Plate.pose(self, time: F64) -> Pose {
   tick = time.to_int_clamped(0, last_tick - 1)

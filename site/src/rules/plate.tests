@@ -24,3 +24,13 @@ test "whatever the spin, seafloor leaves the hotspot along the heading" (shove: 
   moved = plate.pose(F64(tick + 1)).on_map(plate.over_hotspot(tick).km())
   expect (moved / moved.length() - Vector.toward(F64(shove.heading), 1.0)).length() < 0.02
 }
+
+test "the distance traveled is the length of the track" (shove: Shove, tick: Tick) {
+  plate = Plate(shove)
+  var length = 0.0
+  for step in 0..tick {
+    length += (plate.track[step + 1].km() - plate.track[step].km()).length()
+  }
+
+  expect plate.km_traveled(F64(tick)).is_near(length, 0.1)
+}

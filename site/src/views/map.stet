@@ -2,6 +2,7 @@
 import browser
 import ../game
 import ../paint/aim { paint_aim }
+import ../paint/canvas { fit_to_screen }
 import ../paint/finches { paint_finches }
 import ../paint/islands { paint_islands }
 import ../paint/labels
@@ -26,31 +27,20 @@ fn wanted_camera() -> Camera {
   camera.framing(game.lineage.chain.plate, @hotspot, @size, @span, game.time)
 }
 
-fn animate(canvas: HTMLCanvasElement) {
-  pen = canvas.get_context("2d") else return
+fn animate(element: HTMLCanvasElement) {
+  pen = element.get_context("2d") else return
   seafloor = sea.make_seafloor(pen) else return
   var last_frame = await Window.next_frame()
   loop {
     now = await Window.next_frame()
-    was_resized = fit_to_screen(canvas, pen)
+    shown = fit_to_screen(element, pen)
+    was_resized = shown != @size
+    if was_resized { @size = shown }
     easing = if was_resized { 1.0 } else { 1.0 - ((last_frame - now) / 250.0).exp() }
     last_frame = now
     @lens = @lens.toward(wanted_camera(), easing)
     paint(pen, seafloor, scene_at(now / 1000.0))
   }
-}
-
-// Gives the canvas a pixel for each of the screen's, and returns whether its size has changed.
-fn fit_to_screen(canvas: HTMLCanvasElement, pen: Pen) -> Bool {
-  ratio = min(window.device_pixel_ratio, 2.0)
-  shown = Vector { x: F64(max(canvas.client_width, 50)), y: F64(max(canvas.client_height, 50)) }
-  (width, height) = ((shown.x * ratio).floor(), (shown.y * ratio).floor())
-  if shown == @size and F64(canvas.width) == width { return false }
-  @size = shown
-  canvas.width = width
-  canvas.height = height
-  pen.scale(width / shown.x, height / shown.y)
-  true
 }
 
 fn scene_at(clock: F64) -> Scene {

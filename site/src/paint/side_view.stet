@@ -1,0 +1,95 @@
+// The chain from the side, straightened out, with the hotspot on the left. Its scale never changes,
+// so one shove can be compared with another.
+import browser
+import ../rules/chain { Chain }
+import ../rules/food { Food }
+import ../rules/names { island_name }
+import ../rules/vector { Vector }
+import ../rules/volcano { seafloor }
+import ./colors { beach_color, habitat_color }
+import ./scene { Pen, glow, label, path_through, shore_km, smooth_height }
+
+const km_before_hotspot = 50.0
+const km_across = 620.0
+const top_meters = 5200.0
+
+// The deep is squeezed into this share of the height, which leaves the rest for the land.
+const sea_share = 0.3
+
+data Peak { name: Str, km: F64, height: F64 }
+
+fn across(size: Vector, km: F64) -> F64 { (km + km_before_hotspot) / km_across * size.x }
+
+fn down(size: Vector, height: F64) -> F64 {
+  sea_level = size.y * (1.0 - sea_share)
+  if height >= 0.0 { return sea_level * (1.0 - height / top_meters) }
+  sea_level + size.y * sea_share * height / F64(seafloor)
+}
+
+pub fn paint_side_view(pen: Pen, size: Vector, chain: Chain, time: F64) {
+  var peaks = List<Peak>()
+  for id, volcano in chain.volcanoes {
+    if F64(volcano.born) > time { break }
+    km = chain.plate.km_traveled(time) - chain.plate.km_traveled(F64(max(volcano.born, 0)))
+    peaks.push(Peak { name: island_name(id), km, height: smooth_height(volcano, time) })
+  }
+
+  pen.clear_rect(0, 0, size.x, size.y)
+  pen.line_join = :round
+  paint_heights(pen, size)
+  pen.fill_style = bands(pen, size)
+  for peak in peaks {
+    path_through(pen, silhouette(size, peak))
+    pen.fill()
+  }
+
+  pen.fill_style = "rgb(16 88 128 / 0.6)"
+  pen.fill_rect(0, down(size, 0.0), size.x, size.y)
+  glow(pen, Vector { x: across(size, 0.0), y: size.y }, size.y * 0.42, "255 110 20", 1.0)
+  for peak in peaks.filter(peak => peak.height > 0.0) {
+    at = Vector { x: across(size, peak.km), y: down(size, 0.0) + 11.0 }
+    label(pen, peak.name[..1], at, "#e6f3f7")
+  }
+}
+
+fn paint_heights(pen: Pen, size: Vector) {
+  pen.font = "10px system-ui, sans-serif"
+  pen.text_align = :right
+  pen.text_baseline = :top
+  for (height, words) in [(2000.0, "2,000 m"), (4000.0, "4,000 m")] {
+    pen.fill_style = "rgb(163 195 209 / 0.18)"
+    pen.fill_rect(0, down(size, height), size.x, 1)
+    pen.fill_style = "#a3c3d1"
+    pen.fill_text(words, size.x - 8.0, down(size, height) + 3.0)
+  }
+}
+
+// The same colors as on the map, each from its height up.
+fn bands(pen: Pen, size: Vector) -> CanvasGradient {
+  gradient = pen.create_linear_gradient(0, size.y, 0, 0)
+  var below: Literal = "#5d8ea0"
+  var steps: List<(F64, Literal)> = [(0.0, beach_color)]
+  for food in Food.all { steps.push((F64(food.lowest), habitat_color(food))) }
+  for (height, color) in steps {
+    gradient.add_color_stop(1.0 - down(size, height) / size.y, below)
+    gradient.add_color_stop(1.0 - down(size, height) / size.y, color)
+    below = color
+  }
+
+  gradient
+}
+
+fn silhouette(size: Vector, peak: Peak) -> List<Vector> {
+  shore = shore_km(peak.height)
+  slope = [
+    (2.0, peak.height),
+    (2.0 + shore * 0.45, min(peak.height, peak.height * 0.5)),
+    (4.0 + shore, min(peak.height, 0.0)),
+    (30.0 + shore, F64(seafloor)),
+  ]
+  left = slope.reversed().map(((km, height)) => (-km, height))
+  (left + slope).map(((km, height)) => Vector {
+    x: across(size, peak.km + km),
+    y: down(size, height),
+  })
+}

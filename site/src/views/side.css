@@ -1,0 +1,20 @@
+.side-view {
+  position: relative;
+  margin: 0;
+  border-left: 1px solid #1b3c55;
+}
+
+canvas {
+  position: absolute;
+  width: 100%;
+  height: 100%;
+}
+
+figcaption {
+  position: absolute;
+  top: 0.15rem;
+  right: 0.5rem;
+  margin: 0;
+  color: var(--mist);
+  font-size: 0.72rem;
+}
