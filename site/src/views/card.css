@@ -20,7 +20,7 @@
 h2 {
   margin: 0 0 0.2rem;
   padding-right: 1.5rem;
-  font-size: 1.15rem;
+  font: 700 1.25rem/1.2 var(--font-heading);
 }
 
 p {
@@ -28,6 +28,11 @@ p {
   color: var(--mist);
   font-size: 0.85rem;
   line-height: 1.4;
+}
+
+.tip {
+  color: var(--lava);
+  font-size: 0.78rem;
 }
 
 .link {

@@ -2,6 +2,7 @@
 import icons { Icon }
 import ../game
 import ../rules/describe
+import ../rules/ending
 import ../rules/names { island_name, species_name }
 import ../rules/ticks { in_words }
 import ./portrait { Portrait }
@@ -11,7 +12,7 @@ pub view Card() {
     match game.chosen {
       some(:species(id)) => <SpeciesCard id={id}/>
       some(:island(id)) => <IslandCard id={id}/>
-      none => <Welcome/>
+      none => <News/>
     }
     if game.chosen is not none {
       <button
@@ -23,6 +24,50 @@ pub view Card() {
       </button>
     }
   </article>
+}
+
+// With nothing chosen, the card tells the story so far.
+view News() {
+  live newest = game.lineage.species.count(species => species.born <= game.tick) - 1
+  live gone_at = ending.all_gone_at(game.lineage)
+
+  if @gone_at is some(tick) and tick <= game.tick {
+    <Ending title="The finches are gone" story={ending.extinction_story(game.lineage)}/>
+  } else if game.is_over {
+    <Ending title="The finches made it" story={ending.survival_story(game.lineage)}/>
+  } else if @newest > 0 {
+    <Newcomer id={@newest}/>
+  } else {
+    <Welcome/>
+  }
+}
+
+view Ending(title: Str, story: Str) {
+  <div role="status">
+    <h2>{title}</h2>
+    <p>{story}</p>
+    <p class="tip">"Choose an island on the map, or a species in the tree, for its story."</p>
+  </div>
+}
+
+view Newcomer(id: Size) {
+  species = game.lineage.species[id]
+  parent = species.parent else return
+  is_new_food = game.lineage.species[parent].food != species.food
+
+  <Portrait species={id} food={species.food}/>
+  <div>
+    <p class="tip">"Newest species"</p>
+    <h2>{species_name(game.lineage, id)}</h2>
+    <p>
+      if is_new_food {
+        "Found a new food, and split from the "
+      } else {
+        "Cut off by the sea from the "
+      }
+      "{species_name(game.lineage, parent)}."
+    </p>
+  </div>
 }
 
 view Welcome() {

@@ -1,5 +1,5 @@
 import test_tabs { BrowserTab, css }
-import ../helpers { open_doomed }
+import ../helpers { open_doomed, open_page, shove }
 
 with test_tabs
 
@@ -43,4 +43,32 @@ test "an island's card follows it from its eruption to its drowning" {
 
   tab.click("Close the card")
   expect card(tab)[0] != "Brisa"
+}
+
+test "with nothing chosen, the card tells of the newest species, and then of the end" {
+  tab = open_doomed()
+  tab.type("Time", "11")
+  expect card(tab)[0] == "One flock, on one volcano"
+  tab.type("Time", "12")
+  expect card(tab)[1..]
+    == ["Alba cactus finch", "Found a new food, and split from the Alba ground finch."]
+  tab.type("Time", "118")
+  expect card(tab)[1..] == ["Duna ground finch", "Cut off by the sea from the Alba ground finch."]
+
+  // When Faro peaks, 117.7 km between summits less shores of 13.4 and 10.0 km leave 94.4 km of sea.
+  tab.type("Time", "119")
+  expect card(tab)[0] == "The finches are gone"
+  expect card(tab)[1]
+    == "The last of them starved as Espuma wore away, at 5.9 million years. "
+      + "Faro came within range, but none of them found it in time."
+}
+
+test "if the finches survive, the ending agrees with the tree" {
+  tab = open_page()
+  shove(tab, 90, 20)
+  tab.click("Skip to the end")
+  expect (tab.count(css(".tree li")), tab.count(css(".tree .extinct"))) == (10, 5)
+  expect card(tab)[0] == "The finches made it"
+  expect card(tab)[1]
+    == "One flock became 10 species, with 5 still living on 4 islands. The tallest peak reached 4,200 m."
 }

@@ -1,0 +1,28 @@
+import ./ecology { play_out }
+import ./shove { Shove }
+
+test "the finches are gone from just the tick that's given, and the story can be told" (
+  shove: Shove,
+) {
+  lineage = play_out(shove)
+  if all_gone_at(lineage) is some(tick) {
+    expect Census.at(lineage, tick - 1).living > 0 and Census.at(lineage, tick).living == 0
+    expect extinction_story(lineage).contains("at {in_words(tick)} million years")
+  } else {
+    expect Census.at(lineage, last_tick).living > 0
+  }
+}
+
+// Brisa first feeds finches in tick 17, when it's 300 m high and Alba is 1,650 m. Two ticks later
+// they're 900 m and 1,620 m, so 72.1 km between summits leave 42.5 km of sea.
+test "a story doesn't blame the distance if an island was in range" {
+  expect extinction_story(play_out(Shove { heading: 270, speed: 120, spin: 0 }))
+    == "The last of them starved as Alba wore away, at 5.9 million years. "
+      + "Brisa came within range, but none of them found it in time."
+}
+
+// When Duna peaks, it's 78.4 km upwind of Coral, and their shores take up 15.5 and 13.6 km of that.
+test "a story gives the narrowest strait that was too wide" {
+  expect extinction_story(play_out(Shove { heading: 270, speed: 90, spin: 0 }))
+    .ends_with("At best, Duna lay across 50 km of sea, and they could fly 45 km that way.")
+}
