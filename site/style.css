@@ -104,5 +104,13 @@ h1 {
   flex: 1;
   flex-direction: column;
   min-height: 10rem;
+  margin: 0;
+  padding: 0;
   overflow-y: auto;
+}
+
+.notebook [role="tablist"] {
+  flex: none;
+  margin: -0.5rem 0 0;
+  border-color: var(--rule);
 }

@@ -21,7 +21,6 @@ pub fn paint_range(pen: Pen, scene: Scene, island: Volcano) {
   pen.set_line_dash([6, 5])
   pen.stroke()
   pen.set_line_dash([0; 0])
-  label(pen, "flying range", range_edge(scene, island, 200.0), "#ffffff")
 }
 
 fn range_edge(scene: Scene, island: Volcano, bearing: F64) -> Vector {

@@ -115,6 +115,9 @@ view IslandCard(id: Size) {
         <SpeciesLink id={species}/>
       }
     </p>
+    if volcano.is_above_water(game.tick) {
+      <small class="tip">"The dashed line is a finch's flying range."</small>
+    }
   </div>
 }
 

@@ -1,0 +1,46 @@
+.key {
+  color: var(--faded-ink);
+  font-size: 0.8rem;
+}
+
+.habitats {
+  display: grid;
+  grid-template-columns: repeat(5, 1fr);
+  gap: 2px;
+  margin: 0.3rem 0 0.6rem;
+  padding: 0;
+  font-size: 0.72rem;
+  list-style: none;
+}
+
+.habitats li {
+  display: grid;
+  margin: 0;
+  padding-top: 0.15rem;
+  border-top: 0.5rem solid;
+  line-height: 1.25;
+}
+
+.habitats small {
+  color: var(--faded-ink);
+  font-size: inherit;
+}
+
+.islands {
+  --border: var(--rule);
+  flex: none;
+}
+
+.islands,
+.islands :global(:is(table, thead, th, tbody, tr:not(:hover, :has([aria-current])))) {
+  background-color: var(--paper);
+}
+
+.islands :global(td) {
+  height: auto;
+  padding-block: 0.2rem;
+}
+
+.under-water {
+  color: #1d6488;
+}

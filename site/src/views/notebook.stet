@@ -1,0 +1,68 @@
+// The page beside the map: the controls before a shove, and its results afterward.
+import widgets/tabs
+import ../game
+import ./controls { Controls }
+import ./islands { IslandTable }
+import ./tally { Tally }
+import ./tree { FamilyTree }
+
+table Sheet | title: Str {
+  tree      | "Family tree"
+  islands   | "Islands"
+}
+
+pub view Notebook() {
+  <aside class="notebook light">
+    <h1>"Shove an Ocean Plate"</h1>
+    if game.is_aiming {
+      <p class="intro">
+        "A hotspot builds volcanoes on the seafloor that slides over it, and finches follow them. "
+        "You get one push. Then twenty million years go by."
+      </p>
+      <Controls/>
+    } else {
+      <ShoveMade/>
+      <Tally/>
+      <Sheets/>
+    }
+  </aside>
+}
+
+view Sheets() {
+  var open = Sheet.tree
+
+  <tabs.Tabs
+    id="sheets"
+    aria-label="Results"
+    items={Sheet.all}
+    selected={@open}
+    on.select={@open = value}
+  >
+    view label(sheet) { {sheet.title} }
+  </tabs.Tabs>
+  <tabs.Panel id="sheets" class="sheet">
+    match @open {
+      :tree => <FamilyTree/>
+      :islands => <IslandTable/>
+    }
+  </tabs.Panel>
+}
+
+view ShoveMade() {
+  <div class="shove-made">
+    <p>
+      "Shoved {game.aim.compass_point()} at {game.aim.speed_in_words()}, "
+      if game.aim.spin == 0 { "with " } else { "turning " }
+      "{game.aim.spin_in_words()}."
+    </p>
+    <button
+      class.primary={game.is_over}
+      on.click={
+        game.start_over()
+        Window.focus("shove")
+      }
+    >
+      "New shove"
+    </button>
+  </div>
+}
