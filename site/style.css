@@ -114,3 +114,12 @@ h1 {
   margin: -0.5rem 0 0;
   border-color: var(--rule);
 }
+
+.notebook h2 {
+  font: 700 1.1rem/1.8 var(--font-heading);
+}
+
+/* A toast goes over the sea, and not over the tree. */
+.toasts {
+  --toasts-inset: 1rem auto auto 1rem;
+}

@@ -1,3 +1,4 @@
+import widgets/toasts
 import ./game
 import ./views/card { Card }
 import ./views/map { SeaMap }
@@ -19,5 +20,6 @@ view Page() {
       <div class="band"><Card/><SideView/></div>
     </section>
     <Notebook/>
+    <toasts.ToastList/>
   </main>
 }

@@ -1,3 +1,5 @@
+import json { Json }
+
 pub const slowest = 20
 pub const fastest = 120
 pub const most_spin = 30
@@ -13,6 +15,7 @@ pub type Spin = Int where -most_spin <= it <= most_spin
 
 // The player's one move. All that follows is worked out from it.
 pub data Shove { heading: Heading, speed: Speed, spin: Spin }
+pub Shove is Json
 
 const compass = [
   "north", "northeast", "east", "southeast", "south", "southwest", "west", "northwest",

@@ -1,7 +1,10 @@
 // The page beside the map: the controls before a shove, and its results afterward.
 import widgets/tabs
 import ../game
+import ../rules/goals { Goal }
+import ../trophies
 import ./controls { Controls }
+import ./goal_list { GoalList }
 import ./islands { IslandTable }
 import ./tally { Tally }
 import ./tree { FamilyTree }
@@ -9,6 +12,7 @@ import ./tree { FamilyTree }
 table Sheet | title: Str {
   tree      | "Family tree"
   islands   | "Islands"
+  goals     | "Goals"
 }
 
 pub view Notebook() {
@@ -20,12 +24,20 @@ pub view Notebook() {
         "You get one push. Then twenty million years go by."
       </p>
       <Controls/>
+      <Goals/>
     } else {
       <ShoveMade/>
       <Tally/>
       <Sheets/>
     }
   </aside>
+}
+
+view Goals() {
+  <section>
+    <h2>"Goals: {trophies.count} of {Goal.all.size} met"</h2>
+    <GoalList/>
+  </section>
 }
 
 view Sheets() {
@@ -44,6 +56,7 @@ view Sheets() {
     match @open {
       :tree => <FamilyTree/>
       :islands => <IslandTable/>
+      :goals => <Goals/>
     }
   </tabs.Panel>
 }

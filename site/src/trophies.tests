@@ -1,0 +1,48 @@
+import test_tabs { BrowserTab, css, open_blank_tab, role, wait }
+import ./helpers { open_page, shove }
+
+with test_tabs
+
+fn met(tab: BrowserTab) -> List<Text> { tab.texts(css(".met b")) }
+
+test "goals are met at the end and not before, once each, and are kept" {
+  tab = open_page()
+  shove(tab, 90, 20)
+  tab.click(role(:tab, "Goals"))
+  tab.type("Time", "399")
+  expect tab.is_visible("Goals: 0 of 7 met")
+  tab.click("Skip to the end")
+  expect met(tab) == ["Keep up", "High life"] and tab.is_visible("Goal met: Keep up and High life")
+  tab.click("Replay")
+  tab.click("Skip to the end")
+  expect tab.count(css(".toast")) == 1
+
+  tab.reload()
+  expect met(tab) == ["Keep up", "High life"] and tab.is_visible("Goals: 2 of 7 met")
+}
+
+test "a goal remembers the shove that first met it" {
+  tab = open_page()
+  shove(tab, 90, 20)
+  tab.click("Skip to the end")
+  tab.click("New shove")
+  shove(tab, 90, 100)
+  tab.click("Skip to the end")
+  tab.click(role(:tab, "Goals"))
+  expect met(tab) == ["Keep up", "High life", "Tailwind"]
+  tab.click("Met. Aim again for Keep up")
+  expect tab.value("Speed") == "20"
+  tab.click("Met. Aim again for Tailwind")
+  expect tab.value("Speed") == "100"
+}
+
+test "saved goals that make no sense are ignored" {
+  tab = open_blank_tab()
+  tab.store(
+    :local,
+    "goals",
+    `{"trophies":[{"goal":"aviary","shove":{"heading":9,"speed":900,"spin":0}}]}`,
+  )
+  tab.visit("/")
+  expect tab.is_visible("Goals: 0 of 7 met")
+}
