@@ -86,9 +86,13 @@ h1 {
 .shove-made {
   display: flex;
   align-items: center;
-  justify-content: space-between;
-  gap: 0.75rem;
+  gap: 0.3rem;
   color: var(--faded-ink);
+}
+
+.shove-made p {
+  flex: 1;
+  font-size: 0.82rem;
 }
 
 .shove-made button {

@@ -1,4 +1,5 @@
 import widgets/toasts
+import widgets/tooltips
 import ./game
 import ./views/card { Card }
 import ./views/map { SeaMap }
@@ -21,5 +22,6 @@ view Page() {
     </section>
     <Notebook/>
     <toasts.ToastList/>
+    <tooltips.Tooltips/>
   </main>
 }

@@ -1,4 +1,5 @@
 // The state of the page: the shove that's being aimed, or the history that it made.
+import ./link
 import ./rules/chain { Chain }
 import ./rules/ecology
 import ./rules/family
@@ -9,7 +10,7 @@ import ./rules/ticks { Tick, last_tick }
 
 const ticks_per_second = 12.5
 
-pub var aim = Shove { heading: 65, speed: 60, spin: 9 }
+pub var aim = link.shove_in_address() else Shove { heading: 65, speed: 60, spin: 9 }
 
 // All twenty million years are worked out at the shove, and the page then shows one time of them.
 var history: Lineage? = none
@@ -56,6 +57,7 @@ pub fn shove() {
   if not @is_aiming { return }
   @history = ecology.play_out(@aim)
   @is_playing = true
+  link.put_in_address(@aim)
 }
 
 // Goes back to an unmoved plate, with the last shove still aimed.

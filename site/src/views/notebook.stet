@@ -1,6 +1,8 @@
 // The page beside the map: the controls before a shove, and its results afterward.
+import icons { Icon }
 import widgets/tabs
 import ../game
+import ../link
 import ../rules/goals { Goal }
 import ../trophies
 import ./controls { Controls }
@@ -68,6 +70,14 @@ view ShoveMade() {
       if game.aim.spin == 0 { "with " } else { "turning " }
       "{game.aim.spin_in_words()}."
     </p>
+    <button
+      class="ghost icon"
+      aria-label="Copy link"
+      data-tip="Copy link"
+      on.click={link.copy_address()}
+    >
+      <Icon name={icons.link}/>
+    </button>
     <button
       class.primary={game.is_over}
       on.click={
