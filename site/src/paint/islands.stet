@@ -1,7 +1,6 @@
 // The volcanoes, as a stack of contours. Each contour is painted for all of them before the next,
 // so neighbors run together as real islands do.
 import browser
-import math { tau }
 import ../rules/chain { Chain }
 import ../rules/food { Food }
 import ../rules/vector { Vector }
@@ -10,6 +9,12 @@ import ./colors { beach_color, habitat_color }
 import ./scene { Pen, Scene, circle, glow, path_through, scatter, shore_km, smooth_height }
 
 const corners = 72
+
+// The way to each corner of a contour. Looking these up spares some 50,000 sines in each frame.
+const spokes = List.filled_by(corners, corner => Vector.toward(F64(corner * 360 / corners), 1.0))
+
+// How many times each ripple goes in and out round a contour, and how deeply.
+const ripples = [(2, 0.11), (3, 0.08), (5, 0.04), (8, 0.03), (13, 0.022), (19, 0.014)]
 
 // The contours under water, from the deepest up.
 const shallows = [
@@ -59,23 +64,24 @@ fn contour_km(cone: Cone, level: F64) -> F64 {
   max(shore, cone.shelf_km) + 0.1 * (min(height, 0.0) - level).pow(0.66)
 }
 
-// The way from the summit to one corner of a contour, for a contour whose radius is 1.
-fn outline(cone: Cone, level: F64, corner: Int) -> Vector {
-  angle = F64(corner) * tau / F64(corners)
+// A contour is a circle with ripples in it. They shift from one level to the next, and the fine
+// ones deepen as the island wears.
+fn contour(scene: Scene, cone: Cone, level: F64) -> List<Vector> {
   roughness = if level < 0.0 { 0.5 } else { 0.8 + cone.wear + level / 2500.0 }
-  var radius = 1.0
-  for (waves, depth) in [(2, 0.11), (3, 0.08), (5, 0.04), (8, 0.03), (13, 0.022), (19, 0.014)] {
-    phase = scatter(cone.seed, waves) * tau + level / 2200.0
-    radius += depth * (F64(waves) * angle + phase).sin() * if waves > 3 { roughness } else { 1.0 }
+  var radii = List.filled(corners, 1.0)
+  for (waves, depth) in ripples {
+    phase = scatter(cone.seed, waves) * 360.0 + level / 40.0
+    swing = Vector.toward(phase, if waves > 3 { depth * roughness } else { depth })
+    for corner in 0..corners {
+      spoke = spokes[corner * waves % corners]
+      radii[corner] += swing.x * spoke.x + swing.y * spoke.y
+    }
   }
 
-  Vector { x: angle.cos(), y: angle.sin() } * radius
-}
-
-fn contour(scene: Scene, cone: Cone, level: F64) -> List<Vector> {
-  pixels = contour_km(cone, level) * scene.camera.zoom
+  east = Vector { x: contour_km(cone, level) * scene.camera.zoom }.turned(scene.pose.degrees)
+  south = Vector { x: -east.y, y: east.x }
   List.filled_by(corners, corner => {
-    cone.summit + outline(cone, level, corner).turned(scene.pose.degrees) * pixels
+    cone.summit + (east * spokes[corner].x + south * spokes[corner].y) * radii[corner]
   })
 }
 
