@@ -46,6 +46,14 @@ main {
   touch-action: none;
 }
 
+.zoom {
+  position: absolute;
+  top: 0.75rem;
+  right: 0.75rem;
+  background: rgb(7 31 51 / 0.8);
+  color: var(--foam);
+}
+
 .prompt {
   display: grid;
   place-content: center;

@@ -24,6 +24,13 @@ pub live is_over = @tick == last_tick
 // Until the shove, only the first island and its founders are in view.
 pub live lineage = @history else Lineage(Chain(Plate(@aim)))
 
+// The map follows the islands that are above water and draws back at the end, unless the player
+// has said which they want.
+var wants_whole_chain: Bool? = none
+pub live shows_whole_chain = @wants_whole_chain else @is_over
+
+pub fn switch_zoom() { @wants_whole_chain = not @shows_whole_chain }
+
 // Something that the player has picked out for a closer look.
 pub type Choice = species(Size) | island(Size)
 
@@ -63,6 +70,7 @@ pub fn shove() {
 // Goes back to an unmoved plate, with the last shove still aimed.
 pub fn start_over() {
   @choice = none
+  @wants_whole_chain = none
   @history = none
   @is_playing = false
   @time = 0.0

@@ -56,4 +56,14 @@ pub fn condition(volcano: Volcano, tick: Tick) -> Text {
   "It rose to {meters(volcano.peak())}, and has {now}."
 }
 
+// The map, for someone who can't see it.
+pub fn chart(lineage: Lineage, tick: Tick) -> Text {
+  var dry = List<Text>()
+  for id, volcano in lineage.chain.volcanoes {
+    if volcano.is_above_water(tick) { dry.push(island_name(id)) }
+  }
+
+  "A map of the sea round the hotspot, with {if dry.is_empty() { "no islands" } else { listed(dry) }}"
+}
+
 expect listed(["Alba", "Brisa", "Coral"]) == "Alba, Brisa and Coral"

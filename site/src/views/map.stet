@@ -1,5 +1,6 @@
 // The map: a canvas that's painted afresh in every frame.
 import browser
+import icons { Icon }
 import ../game
 import ../paint/aim { paint_aim }
 import ../paint/canvas { fit_to_screen }
@@ -10,6 +11,7 @@ import ../paint/marks
 import ../paint/scene { Pen, Scene }
 import ../paint/sea
 import ../rules/camera { Camera }
+import ../rules/describe
 import ../rules/dial { Dial, Handle }
 import ../rules/shove { Shove }
 import ../rules/ticks { last_tick }
@@ -18,8 +20,9 @@ import ../rules/vector { Vector }
 var size = Vector { x: 800.0, y: 600.0 }
 var lens = camera.centered(@size)
 
-// The camera follows the islands that are above water, and draws back at the end.
-live span = F64(if game.is_over { last_tick } else { camera.longest_life(game.lineage.chain) })
+live span =
+  F64(if game.shows_whole_chain { last_tick } else { camera.longest_life(game.lineage.chain) })
+
 live hotspot = camera.place_hotspot(game.lineage.chain.plate, @size, @span)
 
 fn wanted_camera() -> Camera {
@@ -30,16 +33,22 @@ fn wanted_camera() -> Camera {
 fn animate(element: HTMLCanvasElement) {
   pen = element.get_context("2d") else return
   seafloor = sea.make_seafloor(pen) else return
+  calm = window.match_media("(prefers-reduced-motion: reduce)")
   var last_frame = await Window.next_frame()
   loop {
     now = await Window.next_frame()
     shown = fit_to_screen(element, pen)
     was_resized = shown != @size
     if was_resized { @size = shown }
-    easing = if was_resized { 1.0 } else { 1.0 - ((last_frame - now) / 250.0).exp() }
+    easing = if was_resized or calm.matches {
+      1.0
+    } else {
+      1.0 - ((last_frame - now) / 250.0).exp()
+    }
+
     last_frame = now
     @lens = @lens.toward(wanted_camera(), easing)
-    paint(pen, seafloor, scene_at(now / 1000.0))
+    paint(pen, seafloor, scene_at(if calm.matches { 0.0 } else { now / 1000.0 }))
   }
 }
 
@@ -115,7 +124,7 @@ pub view SeaMap() {
     id="map"
     class.aiming={game.is_aiming}
     role="img"
-    aria-label="The map"
+    aria-label={describe.chart(game.lineage, game.tick)}
     on.mount={await animate(element)}
     on.click={choose_island(event)}
     on.pointerdown={press(event)}
@@ -123,4 +132,13 @@ pub view SeaMap() {
     on.pointerup={release(event)}
     on.pointercancel={cancel(event)}
   ></canvas>
+  if not game.is_aiming {
+    <button class="small zoom" on.click={game.switch_zoom()}>
+      if game.shows_whole_chain {
+        <Icon name={icons.zoom_in}/> "Close up"
+      } else {
+        <Icon name={icons.zoom_out}/> "Whole chain"
+      }
+    </button>
+  }
 }

@@ -1,5 +1,6 @@
 import test_tabs { BrowserTab, TestColor, css, wait }
 import ../helpers { map, open_doomed, wind_to }
+import ../rules/chain { Chain }
 import ../rules/plate { Plate }
 
 with test_tabs
@@ -71,4 +72,38 @@ test "a chosen island's flying range reaches 95 km downwind of its shore, and 45
   click_map(tab, on_screen(tab, 60, 159.8, 4.0))
   expect List.filled_by(4, i => color(tab, probes[i]).b > before[i] + 4)
     == [true, false, true, false]
+}
+
+test "the map draws back at the end, and a button overrides that until the next shove" {
+  tab = open_doomed()
+  wind_to(tab, 400)
+  roca = Chain(Plate(Shove { heading: 90, speed: 120, spin: 0 })).volcanoes[17].place.km()
+  in_close_up = on_screen(tab, 400, -roca.x, roca.y)
+  expect not is_land(color(tab, in_close_up))
+  tab.click("Close up")
+  wait(3s)
+  expect is_land(color(tab, in_close_up))
+  tab.click("Whole chain")
+  tab.type("Time", "60")
+  expect tab.is_visible("Close up")
+  tab.click("New shove")
+  tab.click("Shove!")
+  expect tab.is_visible("Whole chain")
+}
+
+test "the map's name lists the islands that are above water" {
+  tab = open_doomed()
+  tab.type("Time", "80")
+  expect tab.name_of(map())
+    == "A map of the sea round the hotspot, with Alba, Coral, Duna and Espuma"
+}
+
+test "someone who has asked for less motion gets a still map during a pause" {
+  tab = open_doomed()
+  tab.set_reduced_motion(true)
+  wind_to(tab, 120)
+  hotspot_glow = on_screen(tab, 120, 676.8, 20.0)
+  before = color(tab, hotspot_glow)
+  wait(1s)
+  expect before.r > before.b and color(tab, hotspot_glow) == before
 }

@@ -3,6 +3,12 @@ import icons { Icon }
 import ../game
 import ../rules/ticks { Tick, last_tick }
 
+// The button is disabled at the end, so it hands the focus on.
+fn skip_to_end() {
+  game.wind_to(last_tick)
+  Window.focus("play")
+}
+
 pub view Timeline() {
   live years = "{ticks.in_words(game.tick)} million years"
 
@@ -26,7 +32,7 @@ pub view Timeline() {
       on.input={game.wind_to(Tick.of(value) else return)}
     />
     <span class="years">{@years}</span>
-    <button class="ghost" disabled={game.is_over} on.click={game.wind_to(last_tick)}>
+    <button class="ghost" disabled={game.is_over} on.click={skip_to_end()}>
       <Icon name={icons.skip_forward}/> "Skip to the end"
     </button>
   </div>

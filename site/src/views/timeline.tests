@@ -65,5 +65,5 @@ test "a new shove in the middle of one keeps the aim, and starts from the beginn
   tab.click("Shove!")
   expect years(tab) == "0.0 million years"
   tab.click("Skip to the end")
-  expect years(tab) == "20.0 million years" and tab.is_visible("Replay")
+  expect years(tab) == "20.0 million years" and tab.is_focused("Replay")
 }
