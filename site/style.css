@@ -17,11 +17,12 @@
 
 main {
   display: grid;
-  grid-template-columns: minmax(0, 1fr) 27rem;
+  grid-template: "stage title" auto "stage notebook" minmax(0, 1fr) / minmax(0, 1fr) 27rem;
   height: 100dvh;
 }
 
 .stage {
+  grid-area: stage;
   display: flex;
   flex-direction: column;
   min-height: 0;
@@ -72,22 +73,29 @@ main {
 }
 
 .notebook {
+  grid-area: notebook;
   display: flex;
   flex-direction: column;
   gap: 0.7rem;
   min-height: 0;
-  padding: 1rem 1.25rem 0.75rem;
+  padding: 0.25rem 1.25rem 0.75rem;
   overflow-y: auto;
   background: var(--paper);
   color: var(--ink);
 }
 
 h1 {
+  grid-area: title;
+  margin: 0;
+  padding: 1rem 1.25rem 0.4rem;
+  background: var(--paper);
+  color: var(--ink);
   font-size: 1.9rem;
   line-height: 1.1;
 }
 
 .intro {
+  padding-bottom: 0.5rem;
   font: 1.05rem/1.4 var(--font-heading);
 }
 
@@ -107,7 +115,7 @@ h1 {
   flex: none;
 }
 
-.notebook :is(h1, h2, h3, p) {
+.notebook :is(h2, p) {
   margin: 0;
 }
 
@@ -134,4 +142,45 @@ h1 {
 /* A toast goes over the sea, and not over the tree. */
 .toasts {
   --toasts-inset: 1rem auto auto 1rem;
+}
+
+@media (width < 72rem) {
+  main {
+    grid-template-columns: minmax(0, 1fr) 23rem;
+  }
+
+  .band {
+    grid-template: 10rem / minmax(0, 1.6fr) minmax(0, 1fr);
+  }
+}
+
+/* On a narrow screen the parts are stacked, and the page scrolls. */
+@media (width < 56rem) {
+  main {
+    grid-template: "title" "stage" "notebook" / minmax(0, 1fr);
+    height: auto;
+  }
+
+  h1 {
+    padding: 0.6rem 1rem;
+    font-size: 1.4rem;
+  }
+
+  .sea {
+    flex: none;
+    height: clamp(17rem, 56svh, 110vw);
+  }
+
+  .band {
+    grid-template: 8.25rem 6.5rem / minmax(0, 1fr);
+  }
+
+  .notebook {
+    padding: 1rem 1rem 9rem;
+  }
+
+  .notebook,
+  .sheet {
+    overflow: visible;
+  }
 }

@@ -1,5 +1,5 @@
-import test_tabs { BrowserTab, css, wait }
-import ./helpers { map, open_page }
+import test_tabs { BrowserTab, css, role, wait }
+import ./helpers { map, open_page, shove }
 
 with test_tabs
 
@@ -77,4 +77,29 @@ test "the right button doesn't aim" {
   point_on_dial(tab, 0.0, 0.58)
   tab.right_click(map())
   expect readings(tab) == first_readings
+}
+
+test "the page fits its window, and the button to shove is in view from the start" {
+  (width, height) = each((360, 700), (800, 1000), (1000, 640))
+  tab = open_page()
+  tab.resize(width, height)
+  button = tab.bounding_box("Shove!")
+  expect button.y + button.height <= F64(height)
+  shove(tab, 90, 60)
+  expect tab.bounding_box(map()).y >= -1.0
+  tab.click("Skip to the end")
+  for sheet in ["Islands", "Goals", "Family tree"] {
+    tab.click(role(:tab, sheet))
+    expect not tab.overflows_horizontally(css("html, .sheet, .timeline"))
+  }
+
+  tab.click(css(".tree li:last-child button"))
+  card = tab.bounding_box(css(".note"))
+  expect card.y >= 0.0 and card.y + card.height <= F64(height)
+}
+
+test "nothing panics under random use" {
+  set_time_limit(120s)
+  tab = open_page()
+  tab.run_random_steps(80)
 }

@@ -45,3 +45,15 @@ p {
   top: 0.4rem;
   right: 0.4rem;
 }
+
+/* On a phone the tree is far below the card's place, so a card that was asked for stays in view. */
+@media (width < 56rem) {
+  .chosen {
+    position: fixed;
+    z-index: 1;
+    inset: auto 0 0;
+    min-height: 7rem;
+    border-top: 1px solid #1b3c55;
+    background: var(--deep);
+  }
+}

@@ -8,7 +8,7 @@ import ../rules/ticks { in_words }
 import ./portrait { Portrait }
 
 pub view Card() {
-  <article class="note" tabindex="-1">
+  <article class="note" class.chosen={game.chosen is not none} tabindex="-1">
     match game.chosen {
       some(:species(id)) => <SpeciesCard id={id}/>
       some(:island(id)) => <IslandCard id={id}/>

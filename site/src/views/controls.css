@@ -26,3 +26,14 @@ small {
   min-height: 3rem;
   font: 700 1.35rem var(--font-heading);
 }
+
+/* The sliders are below the fold on a phone, so the button stays in reach of the map. */
+@media (width < 56rem) {
+  .shove {
+    position: fixed;
+    z-index: 1;
+    inset: auto 1rem 0.75rem;
+    width: calc(100% - 2rem);
+    box-shadow: 0 2px 12px rgb(0 0 0 / 0.4);
+  }
+}

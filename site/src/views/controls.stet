@@ -2,10 +2,12 @@
 import ../game
 import ../rules/shove { Heading, Shove, Speed, Spin, fastest, most_spin, slowest }
 
-// The form goes at the shove, so the focus moves on to the timeline.
+// The form goes at the shove, so the focus moves on to the timeline. On a phone, the map may have
+// been scrolled away.
 fn make_shove() {
   game.shove()
   Window.focus("play")
+  Window.scroll_into_view("map")
 }
 
 pub view Controls() {
@@ -15,7 +17,7 @@ pub view Controls() {
     <Slider
       name="Direction"
       reading="{@aim.compass_point()}, {@aim.heading}°"
-      hint="Finches fly back toward the hotspot, and go farthest with the trade wind, which blows west."
+      hint="Finches have to fly the opposite way, to the new islands. The trade wind helps them west, and hinders them east."
       low={0}
       high={359}
       position={@aim.heading}
@@ -24,7 +26,7 @@ pub view Controls() {
     <Slider
       name="Speed"
       reading={@aim.speed_in_words()}
-      hint="Slow makes a few tall islands. Fast makes many low ones, far apart."
+      hint="Slow makes tall islands. Fast makes low, scattered ones."
       low={slowest}
       high={fastest}
       position={@aim.speed}

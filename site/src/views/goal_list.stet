@@ -9,7 +9,7 @@ pub view GoalList() {
     for goal in Goal.all {
       winner = trophies.winner(goal)
       <li class.met={winner is not none}>
-        <Icon name={if winner is none { icons.circle } else { icons.circle_check }}/>
+        <Icon name={if winner is none { icons.flag } else { icons.circle_check }}/>
         <b>{goal.title}</b>
         <span>{goal.task}</span>
         if winner is some(shove) {

@@ -29,10 +29,13 @@
 .islands {
   --border: var(--rule);
   flex: none;
+
+  /* The table otherwise reaches out past its sheet. */
+  margin-inline: 0;
 }
 
 .islands,
-.islands :global(:is(table, thead, th, tbody, tr:not(:hover, :has([aria-current])))) {
+.islands :global(:is(table, thead, th, tbody, tr:not(:hover, :has([aria-current])) td)) {
   background-color: var(--paper);
 }
 

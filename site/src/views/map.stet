@@ -120,18 +120,20 @@ fn choose_island(event: PointerEvent) {
 }
 
 pub view SeaMap() {
-  <canvas
-    id="map"
-    class.aiming={game.is_aiming}
-    role="img"
-    aria-label={describe.chart(game.lineage, game.tick)}
-    on.mount={await animate(element)}
-    on.click={choose_island(event)}
-    on.pointerdown={press(event)}
-    on.pointermove={follow(event)}
-    on.pointerup={release(event)}
-    on.pointercancel={cancel(event)}
-  ></canvas>
+  // A click is only a shortcut, since the keyboard chooses an island from the table of islands.
+  <div role="presentation" on.click={choose_island(event)}>
+    <canvas
+      id="map"
+      class.aiming={game.is_aiming}
+      role="img"
+      aria-label={describe.chart(game.lineage, game.tick)}
+      on.mount={await animate(element)}
+      on.pointerdown={press(event)}
+      on.pointermove={follow(event)}
+      on.pointerup={release(event)}
+      on.pointercancel={cancel(event)}
+    ></canvas>
+  </div>
   if not game.is_aiming {
     <button class="small zoom" on.click={game.switch_zoom()}>
       if game.shows_whole_chain {

@@ -19,7 +19,6 @@ table Sheet | title: Str {
 
 pub view Notebook() {
   <aside class="notebook light">
-    <h1>"Shove an Ocean Plate"</h1>
     if game.is_aiming {
       <p class="intro">
         "A hotspot builds volcanoes on the seafloor that slides over it, and finches follow them. "

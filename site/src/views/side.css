@@ -18,3 +18,10 @@ figcaption {
   color: var(--mist);
   font-size: 0.72rem;
 }
+
+@media (width < 56rem) {
+  .side-view {
+    grid-row: 2;
+    border-left: none;
+  }
+}

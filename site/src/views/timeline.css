@@ -21,3 +21,23 @@ input {
   font-variant-numeric: tabular-nums;
   text-align: right;
 }
+
+@media (width < 72rem) {
+  .skip {
+    display: none;
+  }
+}
+
+@media (width < 36rem) {
+  .timeline {
+    flex-wrap: wrap;
+    justify-content: space-between;
+    gap: 0.2rem 0.9rem;
+    padding-block: 0.4rem;
+  }
+
+  input {
+    flex-basis: 100%;
+    order: -1;
+  }
+}

@@ -32,8 +32,13 @@ pub view Timeline() {
       on.input={game.wind_to(Tick.of(value) else return)}
     />
     <span class="years">{@years}</span>
-    <button class="ghost" disabled={game.is_over} on.click={skip_to_end()}>
-      <Icon name={icons.skip_forward}/> "Skip to the end"
+    <button
+      class="ghost"
+      aria-label="Skip to the end"
+      disabled={game.is_over}
+      on.click={skip_to_end()}
+    >
+      <Icon name={icons.skip_forward}/> <span class="skip">"Skip to the end"</span>
     </button>
   </div>
 }
