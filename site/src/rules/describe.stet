@@ -40,19 +40,18 @@ pub fn birth(volcano: Volcano) -> Text {
   "It was born at {in_words(volcano.born)} million years."
 }
 
+fn depth(height: Int) -> Text {
+  if height == 0 { "just under water" } else { "{meters(-height)} under water" }
+}
+
 pub fn condition(volcano: Volcano, tick: Tick) -> Text {
   height = volcano.height(tick)
   if tick <= volcano.quiet {
     if height > 0 { return "It's erupting, and is {meters(height)} high." }
-    return "It's erupting, {meters(-height)} under water."
+    return "It's erupting, {depth(height)}."
   }
 
-  now = if height > 0 {
-    "worn down to {meters(height)}"
-  } else {
-    "sunk {meters(-height)} under water"
-  }
-
+  now = if height > 0 { "worn down to {meters(height)}" } else { "sunk {depth(height)}" }
   "It rose to {meters(volcano.peak())}, and has {now}."
 }
 

@@ -29,6 +29,7 @@ test "an island's card follows it from its eruption to its drowning" {
   follow(tab, "Brisa")
   for (tick, condition, residents) in [
     (14, "It's erupting, 1,500 m under water.", "No finches live here."),
+    (16, "It's erupting, just under water.", "No finches live here."),
     (18, "It's erupting, and is 600 m high.", "No finches live here."),
     (
       31,
