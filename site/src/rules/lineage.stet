@@ -21,7 +21,12 @@ pub type Lineage {
   pub readonly species: List<Species>,
   pub readonly flocks: List<Flock>,
 }
-  claim @species.size >= 1 and @species[0].parent is none and @flocks.size >= 1
+  // The founders are on the first island from the start.
+  claim @species.size >= 1 and @species[0].parent is none
+  claim @flocks.size >= 1
+    and @flocks[0].species == 0
+    and @flocks[0].island == 0
+    and @flocks[0].from == 0
   claim every flock in @flocks {
     flock.species < @species.size and flock.island < @chain.volcanoes.size and flock.from <= @now
   }
@@ -114,6 +119,13 @@ pub fn Lineage.is_settled(self, flock: Flock) -> Bool { flock.from < @now < floc
 // Some of a flock fly to another island, and settle there. Returns false if they can't.
 pub fn Lineage.cross(edit self, source: Size, island: Size) -> Bool {
   require source < @flocks.size and island < @chain.volcanoes.size
+  spec flier = old @flocks[source]
+  claim result
+    == (flier.island != island
+      and flier.from < @now < flier.until
+      and can_fly(@chain.plate, @chain.volcanoes[flier.island], @chain.volcanoes[island], @now)
+      and old @has_room(island, @food_of(flier)))
+  claim @species == old @species and @flocks[..old @flocks.size] == old @flocks
   claim if not result { identical(self, old self) }
   claim if result {
     @flocks.size == old @flocks.size + 1 and @flocks[old @flocks.size].island == island
@@ -133,9 +145,15 @@ pub fn Lineage.cross(edit self, source: Size, island: Size) -> Bool {
 // already, the whole flock becomes the new species. Returns false if it can't.
 pub fn Lineage.branch(edit self, source: Size, food: Food) -> Bool {
   require source < @flocks.size
+  spec parent = old @flocks[source]
+  claim result
+    == (parent.from < @now < parent.until
+      and (food == old @food_of(parent) or old @has_room(parent.island, food)))
   claim if not result { identical(self, old self) }
   claim if result {
-    @species.size == old @species.size + 1 and @species[old @species.size].food == food
+    @species
+      == old @species
+        + [Species { parent: parent.species, origin: parent.island, born: @now, food }]
   }
 
   flock = @flocks[source]

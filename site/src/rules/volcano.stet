@@ -44,6 +44,11 @@ pub fn Volcano.has_sunk(self, tick: Tick) -> Bool { tick > @quiet and @height(ti
 pub fn shore_radius(height: Int) -> Int {
   claim (result > 0) == (height > 0)
 
+  // A wider shore would stretch the flying range, which is measured from it.
+  claim if height > 0 {
+    4 * height <= result <= min(19 * height, 12_000 + 4 * height)
+  }
+
   land = max(height, 0)
   12 * min(land, 500) + 3 * min(land, 2000) + 4 * land
 }
@@ -57,7 +62,7 @@ pub proof fn rises_and_then_sinks(volcano: Volcano, tick: Tick) {
 
 // An island is under water once it has been quiet for a tick for each 15 m of its peak.
 pub proof fn sinks_in_time(volcano: Volcano, tick: Tick) {
-  require tick > volcano.quiet and (tick - volcano.quiet - 3) * 15 >= volcano.peak()
+  require tick > volcano.quiet and (tick - volcano.quiet) * 15 >= volcano.peak()
   claim volcano.has_sunk(tick)
 }
 
