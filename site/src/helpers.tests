@@ -1,5 +1,10 @@
 // Steps that the page tests share.
-import test_tabs { BrowserTab, css, open_tab, wait }
+import test_tabs { BrowserTab, TestColor, css, open_tab, wait }
+import ./rules/camera { Camera }
+import ./rules/chain { Chain }
+import ./rules/plate { Plate }
+import ./rules/shove { Shove }
+import ./rules/vector { Vector }
 
 pub fn map() -> Text { css("#map") }
 
@@ -39,3 +44,29 @@ pub fn open_doomed() -> BrowserTab {
   shove(tab, 90, 120)
   tab
 }
+
+pub const doomed = Shove { heading: 90, speed: 120, spin: 0 }
+
+pub fn map_size(tab: BrowserTab) -> Vector {
+  box = tab.bounding_box(map())
+  Vector { x: box.width, y: box.height }
+}
+
+// Where the close-up camera comes to rest.
+pub fn close_up(tab: BrowserTab, made: Shove, tick: Int) -> Camera {
+  (plate, size) = (Plate(made), map_size(tab))
+  span = F64(camera.longest_life(Chain(plate)))
+  camera.framing(plate, camera.place_hotspot(plate, size, span), size, span, F64(tick))
+}
+
+// Where a point of the doomed shove's plate is on the screen. It's given in kilometers west and
+// south of Alba, which has gone east by 6 km a tick, less the drag.
+pub fn on_screen(tab: BrowserTab, tick: Int, west: F64, south: F64) -> Vector {
+  time = F64(tick)
+  close_up(tab, doomed, tick)
+    .on_screen(Vector { x: 6.0 * time - 0.003 * time * time - west, y: south })
+}
+
+pub fn color(tab: BrowserTab, at: Vector) -> TestColor { tab.color_at(map(), at.x, at.y) }
+
+pub fn is_land(seen: TestColor) -> Bool { seen.r > seen.b }

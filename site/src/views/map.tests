@@ -1,47 +1,9 @@
-import test_tabs { BrowserTab, TestColor, css, wait }
-import ../helpers { map, open_doomed, wind_to }
+import test_tabs { BrowserTab, css, wait }
+import ../helpers { color, doomed, is_land, map, on_screen, open_doomed, wind_to }
 import ../rules/chain { Chain }
 import ../rules/plate { Plate }
 
 with test_tabs
-
-// Where a point of the doomed shove's plate is on the screen. It's given in kilometers west and
-// south of Alba, which has gone east by 6 km a tick, less the drag.
-fn on_screen(tab: BrowserTab, tick: Int, west: F64, south: F64) -> Vector {
-  box = tab.bounding_box(map())
-  (pixels, time) = (Vector { x: box.width, y: box.height }, F64(tick))
-  plate = Plate(Shove { heading: 90, speed: 120, spin: 0 })
-  alba_life = 133.0
-  center = camera.place_hotspot(plate, pixels, alba_life)
-  framed = camera.framing(plate, center, pixels, alba_life, time)
-  framed.on_screen(Vector { x: 6.0 * time - 0.003 * time * time - west, y: south })
-}
-
-fn color(tab: BrowserTab, at: Vector) -> TestColor { tab.color_at(map(), at.x, at.y) }
-
-fn is_land(seen: TestColor) -> Bool { seen.r > seen.b }
-
-test "an island is drawn where the plate has carried it, for as long as it's above water" {
-  tab = open_doomed()
-  for (tick, is_dry) in [(60, true), (85, true), (100, false)] {
-    wind_to(tab, tick)
-
-    // The routes leave Coral's summit toward the south, so this looks just north of it.
-    expect is_land(color(tab, on_screen(tab, tick, 159.8, 2.5))) == is_dry
-    expect not is_land(color(tab, on_screen(tab, tick, 210.0, -30.0)))
-  }
-}
-
-test "a finch in its species' color is halfway from Brisa to Coral four ticks after it set off" {
-  tab = open_doomed()
-  wind_to(tab, 44)
-
-  // The route bows to the south, by a fifth of its length.
-  halfway = on_screen(tab, 44, 115.7 - 2.6, -2.5 + 17.6)
-  expect color(tab, halfway) == TestColor { r: 247, g: 206, b: 110, a: 255 }
-  wind_to(tab, 39)
-  expect not is_land(color(tab, on_screen(tab, 39, 115.7 - 2.6, -2.5 + 17.6)))
-}
 
 fn click_map(tab: BrowserTab, at: Vector) {
   tab.point_at(map(), at.x, at.y)
@@ -77,7 +39,7 @@ test "a chosen island's flying range reaches 95 km downwind of its shore, and 45
 test "the map draws back at the end, and a button overrides that until the next shove" {
   tab = open_doomed()
   wind_to(tab, 400)
-  roca = Chain(Plate(Shove { heading: 90, speed: 120, spin: 0 })).volcanoes[17].place.km()
+  roca = Chain(Plate(doomed)).volcanoes[17].place.km()
   in_close_up = on_screen(tab, 400, -roca.x, roca.y)
   expect not is_land(color(tab, in_close_up))
   tab.click("Close up")

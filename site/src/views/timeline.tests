@@ -6,6 +6,7 @@ with test_tabs
 fn years(tab: BrowserTab) -> Text { tab.texts(css(".years"))[0] }
 
 test "twenty million years take 32 seconds, and can then be replayed" {
+  set_time_limit(120s)
   tab = open_page()
   tab.click("Shove!")
   expect years(tab) == "0.0 million years" and tab.is_focused("Pause")

@@ -1,5 +1,5 @@
 import test_tabs { BrowserTab, css }
-import ../helpers { open_doomed }
+import ../helpers { open_doomed, open_page, shove }
 
 with test_tabs
 
@@ -51,4 +51,18 @@ test "a choice lapses before its species is born, and is forgotten at a new shov
   tab.click("Shove!")
   tab.type("Time", "60")
   expect tab.count(css(".in-line")) == 0
+}
+
+test "in a deep tree, each line hangs from the parent that its species' card names" {
+  tab = open_page()
+  shove(tab, 90, 20)
+  tab.click("Skip to the end")
+  listed = names(tab).map(name => name.replace(" †", ""))
+  for row in 1..listed.size {
+    tab.click(css(".tree li:nth-child({row + 1}) button"))
+    parent_row = listed.find(tab.texts(css(".note .link"))[1]) else panic("the parent has no row")
+    line = tab.bounding_box(css(".tree li:nth-child({row + 1}) .descent"))
+    bar = tab.bounding_boxes(css(".life"))[parent_row]
+    expect line.y.is_near(bar.y + 3.0, 1.0) and bar.x <= line.x <= bar.x + bar.width + 0.5
+  }
 }

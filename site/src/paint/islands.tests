@@ -1,0 +1,35 @@
+import test_tabs
+import ../helpers { close_up, color, is_land, on_screen, open_doomed, open_page, wind_to }
+import ../rules/shove { Shove }
+
+with test_tabs
+
+test "an island is drawn where the plate has carried it, for as long as it's above water" {
+  tab = open_doomed()
+  for (tick, is_dry) in [(60, true), (85, true), (100, false)] {
+    wind_to(tab, tick)
+
+    // The routes leave Coral's summit toward the south, so this looks just north of it.
+    expect is_land(color(tab, on_screen(tab, tick, 159.8, 2.5))) == is_dry
+    expect not is_land(color(tab, on_screen(tab, tick, 210.0, -30.0)))
+  }
+}
+
+// At tick 20 Alba is 1,605 m high, so its woodland reaches about 4 km from its summit.
+test "an island is green only where it's high enough for woodland" {
+  tab = open_doomed()
+  wind_to(tab, 20)
+  (summit, slope) =
+    (color(tab, on_screen(tab, 20, 1.5, -1.5)), color(tab, on_screen(tab, 20, 6.0, -6.0)))
+  expect summit.g > summit.r + 40 and slope.g < slope.r + 30 and is_land(slope)
+}
+
+// In three million years the plate makes a quarter turn. Alba's 175 km are then an arc of a circle
+// whose radius is about 111 km, and it ends up northeast of the hotspot.
+test "a spin to the right carries an island round to the right of the heading" {
+  tab = open_page()
+  helpers.shove(tab, 0, 60, 30)
+  wind_to(tab, 60)
+  lens = close_up(tab, Shove { heading: 0, speed: 60, spin: 30 }, 60)
+  expect is_land(color(tab, lens.on_screen(Vector { x: 122.0, y: -110.0 })))
+}
