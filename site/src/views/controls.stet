@@ -26,7 +26,7 @@ pub view Controls() {
     <Slider
       name="Speed"
       reading={@aim.speed_in_words()}
-      hint="Slow makes tall islands. Fast makes low, scattered ones."
+      hint="Slow makes tall islands. Fast makes low, scattered ones. The plate loses some of its speed as it goes."
       low={slowest}
       high={fastest}
       position={@aim.speed}
