@@ -22,16 +22,22 @@ pub type Lineage {
   pub readonly flocks: List<Flock>,
 }
   // The founders are on the first island from the start.
-  claim @species.size >= 1 and @species[0].parent is none
+  claim @species.size >= 1
+    and @species[0] == Species { parent: none, origin: 0, born: 0, food: :seeds }
   claim @flocks.size >= 1
     and @flocks[0].species == 0
     and @flocks[0].island == 0
     and @flocks[0].from == 0
+    and @flocks[0].source is none
   claim every flock in @flocks {
     flock.species < @species.size and flock.island < @chain.volcanoes.size and flock.from <= @now
   }
   // Finches live only on islands that are above water.
   claim every flock in @flocks { is_on_land(flock, @chain.volcanoes[flock.island]) }
+  // A flock lives only while its island is high enough for its food.
+  claim every flock in @flocks {
+    is_fed(flock, @chain.volcanoes[flock.island], @species[flock.species].food)
+  }
   // Every flock but the founders comes from an earlier one, and can't have come by any other way.
   claim every id in 1..@flocks.size {
     @flocks[id].source is some(source)
@@ -45,10 +51,21 @@ pub type Lineage {
       and @species[id].born <= @now
       and any flock in @flocks { flock.species == parent and is_cradle(flock, @species[id]) }
   }
+  // Every species begins as a flock on its island of origin, and has none before that.
+  claim every id, species in @species {
+    any flock in @flocks { flock.species == id and is_first(flock, species) }
+  }
+  claim every flock in @flocks { @species[flock.species].born <= flock.from < flock.until }
 
 spec fn is_on_land(flock: Flock, island: Volcano) -> Bool {
   every tick: Tick {
     if flock.is_alive(tick) { island.height(tick) > 0 }
+  }
+}
+
+spec fn is_fed(flock: Flock, island: Volcano, food: Food) -> Bool {
+  flock.until <= last_tick + 1 and every tick: Tick {
+    if flock.from <= tick < flock.until { island.height(tick) >= food.lowest }
   }
 }
 
@@ -70,8 +87,15 @@ spec fn is_cradle(flock: Flock, species: Species) -> Bool {
   flock.island == species.origin and flock.is_alive(species.born - 1)
 }
 
+spec fn is_first(flock: Flock, species: Species) -> Bool {
+  flock.island == species.origin and flock.from == species.born
+}
+
 // One flock of seed eaters is on the first island when the plate is shoved.
 pub fn Lineage.new(chain: Chain) -> Lineage {
+  claim result.chain == chain and result.now == 0
+  claim result.species.size == 1 and result.flocks.size == 1
+
   until = starves_at(chain.volcanoes[0], :seeds, 0)
   Lineage {
     chain,
@@ -99,6 +123,8 @@ fn starves_at(island: Volcano, food: Food, start: Tick) -> Int {
 
 pub fn Lineage.pass_tick(edit self) {
   require @now < last_tick
+  claim @now == old @now + 1 and @species == old @species and @flocks == old @flocks
+  claim @chain == old @chain
 
   @now += 1
 }
@@ -116,6 +142,14 @@ pub fn Lineage.has_room(self, island: Size, food: Food) -> Bool {
 // A flock has no offshoots in its first tick, so nothing can hop along two straits at once.
 pub fn Lineage.is_settled(self, flock: Flock) -> Bool { flock.from < @now < flock.until }
 
+spec fn is_offshoot(flock: Flock, source: Int, species: Int, island: Int, now: Tick) -> Bool {
+  flock.source is some(id)
+    and id == source
+    and flock.species == species
+    and flock.island == island
+    and flock.from == now
+}
+
 // Some of a flock fly to another island, and settle there. Returns false if they can't.
 pub fn Lineage.cross(edit self, source: Size, island: Size) -> Bool {
   require source < @flocks.size and island < @chain.volcanoes.size
@@ -127,8 +161,10 @@ pub fn Lineage.cross(edit self, source: Size, island: Size) -> Bool {
       and old @has_room(island, @food_of(flier)))
   claim @species == old @species and @flocks[..old @flocks.size] == old @flocks
   claim if not result { identical(self, old self) }
+  claim @now == old @now and @chain == old @chain
   claim if result {
-    @flocks.size == old @flocks.size + 1 and @flocks[old @flocks.size].island == island
+    @flocks.size == old @flocks.size + 1
+      and is_offshoot(@flocks[old @flocks.size], source, flier.species, island, @now)
   }
 
   flock = @flocks[source]
@@ -154,6 +190,21 @@ pub fn Lineage.branch(edit self, source: Size, food: Food) -> Bool {
     @species
       == old @species
         + [Species { parent: parent.species, origin: parent.island, born: @now, food }]
+  }
+
+  // It adds one flock. The only one that it can end is the parent, and it leaves the rest alone.
+  claim @now == old @now and @chain == old @chain
+  claim if result {
+    @flocks.size == old @flocks.size + 1
+      and is_offshoot(@flocks[old @flocks.size], source, old @species.size, parent.island, @now)
+  }
+
+  claim every id, flock in old @flocks {
+    if result and id == source and food == old @food_of(parent) {
+      @flocks[id] == Flock { ..flock, until: @now }
+    } else {
+      @flocks[id] == flock
+    }
   }
 
   flock = @flocks[source]
