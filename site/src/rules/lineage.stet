@@ -38,6 +38,21 @@ pub type Lineage {
   claim every flock in @flocks {
     is_fed(flock, @chain.volcanoes[flock.island], @species[flock.species].food)
   }
+  // A band feeds one flock at a time.
+  claim every later in 0..@flocks.size {
+    every earlier in 0..later {
+      if share_a_band(@species, @flocks[earlier], @flocks[later]) {
+        @flocks[earlier].until <= @flocks[later].from
+      }
+    }
+  }
+  // A flock lasts until its band wears away, unless it has become a new species.
+  claim every id, flock in @flocks {
+    lasts_while_fed(flock, @chain.volcanoes[flock.island], @species[flock.species].food)
+      or any heir in @flocks {
+        heir.source == some(id) and heir.from == flock.until and share_a_band(@species, flock, heir)
+      }
+  }
   // Every flock but the founders comes from an earlier one, and can't have come by any other way.
   claim every id in 1..@flocks.size {
     @flocks[id].source is some(source)
@@ -56,6 +71,21 @@ pub type Lineage {
     any flock in @flocks { flock.species == id and is_first(flock, species) }
   }
   claim every flock in @flocks { @species[flock.species].born <= flock.from < flock.until }
+  // Nothing changes the islands, or what has already happened.
+  claim every method { keeps_the_past(old self, self) }
+
+spec fn keeps_the_past(was: Lineage, later: Lineage) -> Bool {
+  later.chain == was.chain
+    and later.now >= was.now
+    and later.species.size >= was.species.size
+    and later.species[..was.species.size] == was.species
+    and later.flocks.size >= was.flocks.size
+    and (every id, flock in was.flocks {
+      later.flocks[id] == flock
+        or (flock.is_alive(was.now) and later.flocks[id] == Flock { ..flock, until: was.now })
+    })
+    and every flock in later.flocks[was.flocks.size..] { flock.from >= was.now }
+}
 
 spec fn is_on_land(flock: Flock, island: Volcano) -> Bool {
   every tick: Tick {
@@ -67,6 +97,16 @@ spec fn is_fed(flock: Flock, island: Volcano, food: Food) -> Bool {
   flock.until <= last_tick + 1 and every tick: Tick {
     if flock.from <= tick < flock.until { island.height(tick) >= food.lowest }
   }
+}
+
+spec fn lasts_while_fed(flock: Flock, island: Volcano, food: Food) -> Bool {
+  every tick: Tick {
+    if tick == flock.until { island.height(tick) < food.lowest }
+  }
+}
+
+spec fn share_a_band(species: [Species], a: Flock, b: Flock) -> Bool {
+  a.island == b.island and species[a.species].food == species[b.species].food
 }
 
 // A flock either flew in from its source's island, or became a new species where its source lived.
@@ -124,7 +164,6 @@ fn starves_at(island: Volcano, food: Food, start: Tick) -> Int {
 pub fn Lineage.pass_tick(edit self) {
   require @now < last_tick
   claim @now == old @now + 1 and @species == old @species and @flocks == old @flocks
-  claim @chain == old @chain
 
   @now += 1
 }
@@ -133,6 +172,13 @@ pub fn Lineage.food_of(self, flock: Flock) -> Food { @species[flock.species].foo
 
 // Whether an island has this food now, and no flock that eats it.
 pub fn Lineage.has_room(self, island: Size, food: Food) -> Bool {
+  require island < @chain.volcanoes.size
+  claim never panics
+  claim result
+    == (@chain.volcanoes[island].height(@now) >= food.lowest and every flock in @flocks {
+      flock.island != island or @species[flock.species].food != food or flock.until <= @now
+    })
+
   @chain.volcanoes[island].height(@now) >= food.lowest
     and not @flocks.any(
       flock => flock.island == island and flock.is_alive(@now) and @food_of(flock) == food
@@ -158,10 +204,10 @@ pub fn Lineage.cross(edit self, source: Size, island: Size) -> Bool {
     == (flier.island != island
       and flier.from < @now < flier.until
       and can_fly(@chain.plate, @chain.volcanoes[flier.island], @chain.volcanoes[island], @now)
-      and old @has_room(island, @food_of(flier)))
+      and old @has_room(island, @species[flier.species].food))
   claim @species == old @species and @flocks[..old @flocks.size] == old @flocks
   claim if not result { identical(self, old self) }
-  claim @now == old @now and @chain == old @chain
+  claim @now == old @now
   claim if result {
     @flocks.size == old @flocks.size + 1
       and is_offshoot(@flocks[old @flocks.size], source, flier.species, island, @now)
@@ -182,9 +228,9 @@ pub fn Lineage.cross(edit self, source: Size, island: Size) -> Bool {
 pub fn Lineage.branch(edit self, source: Size, food: Food) -> Bool {
   require source < @flocks.size
   spec parent = old @flocks[source]
+  spec is_same_food = food == old @species[parent.species].food
   claim result
-    == (parent.from < @now < parent.until
-      and (food == old @food_of(parent) or old @has_room(parent.island, food)))
+    == (parent.from < @now < parent.until and (is_same_food or old @has_room(parent.island, food)))
   claim if not result { identical(self, old self) }
   claim if result {
     @species
@@ -193,14 +239,14 @@ pub fn Lineage.branch(edit self, source: Size, food: Food) -> Bool {
   }
 
   // It adds one flock. The only one that it can end is the parent, and it leaves the rest alone.
-  claim @now == old @now and @chain == old @chain
+  claim @now == old @now
   claim if result {
     @flocks.size == old @flocks.size + 1
       and is_offshoot(@flocks[old @flocks.size], source, old @species.size, parent.island, @now)
   }
 
   claim every id, flock in old @flocks {
-    if result and id == source and food == old @food_of(parent) {
+    if result and id == source and is_same_food {
       @flocks[id] == Flock { ..flock, until: @now }
     } else {
       @flocks[id] == flock
