@@ -1,16 +1,11 @@
 // The flocks that wheel round their islands, and the crossings that brought them.
 import browser
 import math { tau }
-import ../rules/census { Crossing }
-import ../rules/ecology { settling_ticks }
+import ../rules/census { Crossing, flight_ticks }
 import ../rules/lineage { Flock, Lineage }
 import ../rules/vector { Vector }
 import ./colors { species_hue }
 import ./scene { Pen, Scene, path_through, scatter }
-
-// A flight is drawn while its flock settles in. An island that feeds finches is ten ticks or more
-// from sinking, so both ends are above water all the way.
-const flight_ticks = F64(settling_ticks)
 
 fn plumage(species: Size) -> Text { "hsl({species_hue(species)} 90% 70%)" }
 
@@ -26,7 +21,7 @@ pub fn paint_finches(pen: Pen, scene: Scene, lineage: Lineage) {
 
 // A flight that the end of time would cut short is drawn as finished.
 fn share_flown(scene: Scene, since: Int) -> F64 {
-  if scene.is_over() { 1.0 } else { min((scene.time - F64(since)) / flight_ticks, 1.0) }
+  if scene.is_over() { 1.0 } else { min((scene.time - F64(since)) / F64(flight_ticks), 1.0) }
 }
 
 fn is_still_flying(scene: Scene, lineage: Lineage, flock: Flock) -> Bool {

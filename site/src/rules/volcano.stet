@@ -60,6 +60,15 @@ pub proof fn rises_and_then_sinks(volcano: Volcano, tick: Tick) {
   claim if tick >= volcano.quiet { volcano.height(tick + 1) <= volcano.height(tick) - 5 }
 }
 
+// No volcano loses more than 15 m in a tick.
+pub proof fn sinks_slowly(volcano: Volcano, from: Tick) {
+  claim every tick: Tick {
+    if tick >= from {
+      volcano.height(tick) >= volcano.height(from) - 15 * (tick - from)
+    }
+  }
+}
+
 // An island is under water once it has been quiet for a tick for each 15 m of its peak.
 pub proof fn sinks_in_time(volcano: Volcano, tick: Tick) {
   require tick > volcano.quiet and (tick - volcano.quiet) * 15 >= volcano.peak()
