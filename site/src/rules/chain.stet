@@ -3,7 +3,7 @@ import ./plate { Plate }
 import ./spot { Spot }
 import ./ticks { Tick, last_tick }
 import ./vector { Vector }
-import ./volcano { BirthTick, Volcano, head_start }
+import ./volcano { BirthTick, Volcano, head_start, seafloor }
 
 // Seafloor is above the hotspot while it's this many meters from its center, or fewer.
 pub const hotspot_radius = 40_000
@@ -21,9 +21,13 @@ const longest_wait = 30
 // Vents open a little to each side of the center in turn, as they do in Hawaii.
 const vent_offset_km = [7.0, -9.0, 4.0, -5.0, 10.0, -3.0]
 
+// One for each letter of the alphabet, which names them.
+pub const most_volcanoes = 26
+
 pub type Chain { pub readonly plate: Plate, pub readonly volcanoes: List<Volcano> }
   // The first island is there from the start.
   claim @volcanoes.size >= 1 and @volcanoes[0].height(0) >= 600
+  claim @volcanoes.size <= most_volcanoes
   // A volcano erupts only while it's above the hotspot.
   claim every volcano in @volcanoes { is_fed_by_hotspot(@plate, volcano) }
   // They're listed in birth order, and each has gone quiet before the next is born.
@@ -46,9 +50,36 @@ spec fn is_elder(elder: Volcano, younger: Volcano) -> Bool {
   elder.born < younger.born and elder.quiet <= younger.born
 }
 
+// Whatever counts as an eruption, no seafloor rises unless it's above the hotspot. Only the first
+// volcano has risen before the shove.
+pub proof fn grows_only_above_hotspot(chain: Chain, id: Size, tick: Tick) {
+  require id < chain.volcanoes.size and tick < last_tick
+
+  spec volcano = chain.volcanoes[id]
+  claim if volcano.height(tick + 1) > volcano.height(tick) {
+    is_above_hotspot(chain.plate, volcano.place, tick)
+  }
+
+  claim id == 0 or volcano.height(0) == seafloor
+}
+
+// No volcano leaves the seafloor before every older one has done all its growing.
+pub proof fn rises_in_turn(chain: Chain, elder: Size, younger: Size, tick: Tick) {
+  require elder < younger < chain.volcanoes.size and tick < last_tick
+  claim if chain.volcanoes[younger].height(tick) > seafloor {
+    chain.volcanoes[elder].height(tick + 1) < chain.volcanoes[elder].height(tick)
+  }
+}
+
 pub fn Chain.new(plate: Plate) -> Chain {
+  claim result.plate == plate
+
   var volcanoes: List<Volcano> = [erupt(plate, Spot {}, -head_start)]
   for tick in 1..last_tick {
+    // The rests average over 16 ticks, and the only shorter one follows a longer one.
+    invariant volcanoes[volcanoes.size - 1].born + head_start
+      >= 16 * (volcanoes.size - 1) + if volcanoes.size % rest_ticks.size == 2 { 1 } else { 0 }
+
     count = volcanoes.size
     newest = volcanoes[count - 1]
     if tick < newest.quiet or tick <= newest.born { continue }
