@@ -1,28 +1,31 @@
 // The state of the page: the shove that's being aimed, or the history that it made.
 import ./link
 import ./rules/chain { Chain }
-import ./rules/ecology
 import ./rules/family
 import ./rules/lineage { Lineage }
 import ./rules/plate { Plate }
 import ./rules/shove { Shove }
 import ./rules/ticks { Tick, last_tick }
+import ./rules/turn { Turn }
 
 const ticks_per_second = 12.5
 
-pub var aim = link.shove_in_address() else Shove { heading: 65, speed: 60, spin: 9 }
+var turn = Turn(link.shove_in_address() else Shove { heading: 65, speed: 60, spin: 9 })
 
-// All twenty million years are worked out at the shove, and the page then shows one time of them.
-var history: Lineage? = none
+// The page shows one time of the history.
 pub var time = 0.0
 pub var is_playing = false
 
-pub live is_aiming = @history is none
+// No time passes before the shove.
+tested claim if @is_aiming { @time == 0.0 and not @is_playing }
+
+pub live aim = @turn.aim
+pub live is_aiming = @turn.history is none
 pub live tick: Tick = @time.to_int_clamped(0, last_tick)
 pub live is_over = @tick == last_tick
 
 // Until the shove, only the first island and its founders are in view.
-pub live lineage = @history else Lineage(Chain(Plate(@aim)))
+pub live lineage = @turn.history else Lineage(Chain(Plate(@aim)))
 
 // The map follows the islands that are above water and draws back at the end, unless the player
 // has said which they want.
@@ -55,14 +58,10 @@ pub fn toggle(wanted: Choice) {
 
 pub fn choose_nothing() { @choice = none }
 
-// A plate gets one shove, which can't be changed once it's made.
-pub fn aim_at(wanted: Shove) {
-  if @is_aiming { @aim = wanted }
-}
+pub fn aim_at(wanted: Shove) { @turn.aim_at(wanted) }
 
 pub fn shove() {
-  if not @is_aiming { return }
-  @history = ecology.play_out(@aim)
+  if not @turn.shove() { return }
   @is_playing = true
   link.put_in_address(@aim)
 }
@@ -71,7 +70,7 @@ pub fn shove() {
 pub fn start_over() {
   @choice = none
   @wants_whole_chain = none
-  @history = none
+  @turn = Turn(@aim)
   @is_playing = false
   @time = 0.0
 }

@@ -24,6 +24,8 @@ pub const settling_ticks = 8
 
 // Plays out the twenty million years. The dice are seeded by the shove, so it always ends alike.
 pub fn play_out(shove: Shove) -> Lineage {
+  claim result.chain.plate.shove == shove and result.now == last_tick
+
   var lineage = Lineage(Chain(Plate(shove)))
   var dice = random.new(shove.heading * 1_000_000 + shove.speed * 1000 + shove.spin)
   while lineage.now < last_tick {

@@ -55,6 +55,19 @@ test "a shove can't be changed once it's made" {
   expect tab.is_visible("Shoved south at 4.5 cm a year, turning 3° left per million years.")
 }
 
+test "a drag that's still held at the shove can't change it, by moving on or by being undone" {
+  tab = open_page()
+  box = tab.bounding_box(map())
+  tab.finger_down(map(), box.width / 2.0, box.height - 20.0)
+  tab.press_in("Shove!", "enter")
+  made = "Shoved south at 12.0 cm a year, turning 9° right per million years."
+  expect tab.is_visible(made)
+  tab.finger_move(map(), 100.0, 200.0)
+  expect tab.is_visible(made)
+  tab.cancel_touch()
+  expect tab.is_visible(made)
+}
+
 test "a new shove in the middle of one keeps the aim, and starts from the beginning" {
   tab = open_page()
   shove(tab, 180, 45)
