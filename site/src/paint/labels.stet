@@ -12,6 +12,15 @@ const seamount_font = "italic 12px Georgia, 'Liberation Serif', serif"
 
 // Where names would overlap, the younger island keeps its own.
 pub fn paint_names(pen: Pen, scene: Scene, chain: Chain) {
+  // A name is only ever written beside its own volcano, and never before that's born.
+  claim before label(_, text, at, _, _) {
+    text == "hotspot" or any id, volcano in chain.volcanoes {
+      volcano.born <= scene.tick()
+        and text == island_name(id)
+        and identical(at, beside(scene, chain, volcano))
+    }
+  }
+
   var taken: List<Vector> = [paint_hotspot_name(pen, scene, chain)]
   for id, volcano in reverse chain.volcanoes {
     is_dry = volcano.is_above_water(scene.tick())

@@ -1,9 +1,39 @@
-import test_tabs
-import ../helpers { close_up, color, doomed, map_size, open_doomed, wind_to }
+import test_tabs { BrowserTab, TestColor }
+import ../helpers { close_up, color, doomed, map_size, on_screen, open_doomed, wind_to }
 
 test "the scale bar is as long as 50 km of the map" with test_tabs {
   tab = open_doomed()
   wind_to(tab, 60)
   end = Vector { x: 18.0 + 50.0 * close_up(tab, doomed, 60).zoom, y: map_size(tab).y - 16.0 }
   expect color(tab, end - Vector { x: 3.0 }).r > 120 and color(tab, end + Vector { x: 3.0 }).r < 60
+}
+
+// The pixels along the middle of the name that's north of a summit, in tick 80.
+fn name_row(tab: BrowserTab, west: F64, south: F64, shore_km: F64) -> List<TestColor> {
+  zoom = close_up(tab, doomed, 80).zoom
+  above = max(shore_km * zoom + 8.0, 12.0 * zoom) + 4.0 * zoom + 12.0
+  middle = on_screen(tab, 80, west, south) - Vector { y: above }
+  List.filled_by(61, step => color(tab, middle + Vector { x: F64(step - 30) }))
+}
+
+fn is_white(seen: TestColor) -> Bool { seen.r > 170 and seen.b > 150 }
+
+fn width_of_white(row: [TestColor]) -> Int {
+  first = row.find_where(is_white) else return 0
+  last = row.find_last_where(is_white) else return 0
+  last - first + 1
+}
+
+// A test can't read a canvas's text, but in any font "Espuma" is the longest of these names, and
+// "Alba" the shortest.
+test "each island has its own name beside it, and one that has sunk has a dim one" with test_tabs {
+  tab = open_doomed()
+  wind_to(tab, 80)
+  alba = width_of_white(name_row(tab, 0.0, 0.0, 10.9))
+  coral = width_of_white(name_row(tab, 159.8, 4.0, 4.0))
+  espuma = width_of_white(name_row(tab, 354.8, 10.0, 11.0))
+  expect 20 < alba < coral and coral + 8 < espuma
+
+  brisa = name_row(tab, 71.6, -9.0, 0.0)
+  expect not brisa.any(is_white) and brisa.any(seen => seen.r > 90)
 }

@@ -5,7 +5,7 @@ import ../rules/chain { Chain }
 import ../rules/food { Food }
 import ../rules/names { island_name }
 import ../rules/vector { Vector }
-import ../rules/volcano { seafloor }
+import ../rules/volcano { Volcano, seafloor }
 import ./colors { beach_color, habitat_color }
 import ./scene { Pen, glow, label, path_through, shore_km, smooth_height }
 
@@ -27,10 +27,25 @@ fn down(size: Vector, height: F64) -> F64 {
 }
 
 pub fn paint_side_view(pen: Pen, size: Vector, chain: Chain, time: F64) {
+  // A letter is only ever written under its own island.
+  claim before label(_, letter, at, _, _) {
+    any id, volcano in chain.volcanoes {
+      letter == island_name(id)[..1]
+        and smooth_height(volcano, time) > 0.0
+        and identical(at.x, across(size, km_from_hotspot(chain, volcano, time)))
+    }
+  }
+
   var peaks = List<Peak>()
   for id, volcano in chain.volcanoes {
+    invariant peaks.size == id and every at, peak in peaks {
+      peak.name == island_name(at)
+        and identical(peak.km, km_from_hotspot(chain, chain.volcanoes[at], time))
+        and identical(peak.height, smooth_height(chain.volcanoes[at], time))
+    }
+
     if F64(volcano.born) > time { break }
-    km = chain.plate.km_traveled(time) - chain.plate.km_traveled(F64(max(volcano.born, 0)))
+    km = km_from_hotspot(chain, volcano, time)
     peaks.push(Peak { name: island_name(id), km, height: smooth_height(volcano, time) })
   }
 
@@ -50,6 +65,10 @@ pub fn paint_side_view(pen: Pen, size: Vector, chain: Chain, time: F64) {
     at = Vector { x: across(size, peak.km), y: down(size, 0.0) + 11.0 }
     label(pen, peak.name[..1], at, "#e6f3f7")
   }
+}
+
+fn km_from_hotspot(chain: Chain, volcano: Volcano, time: F64) -> F64 {
+  chain.plate.km_traveled(time) - chain.plate.km_traveled(F64(max(volcano.born, 0)))
 }
 
 fn paint_heights(pen: Pen, size: Vector) {
