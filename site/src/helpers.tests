@@ -70,3 +70,8 @@ pub fn on_screen(tab: BrowserTab, tick: Int, west: F64, south: F64) -> Vector {
 pub fn color(tab: BrowserTab, at: Vector) -> TestColor { tab.color_at(map(), at.x, at.y) }
 
 pub fn is_land(seen: TestColor) -> Bool { seen.r > seen.b }
+
+// A thin line is blended a little with what's under it.
+pub fn is_near(seen: TestColor, wanted: TestColor) -> Bool {
+  [seen.r - wanted.r, seen.g - wanted.g, seen.b - wanted.b].all(gap => gap.abs() < 30)
+}

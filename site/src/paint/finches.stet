@@ -10,6 +10,18 @@ import ./scene { Pen, Scene, path_through, scatter }
 fn plumage(species: Size) -> Text { "hsl({species_hue(species)} 90% 70%)" }
 
 pub fn paint_finches(pen: Pen, scene: Scene, lineage: Lineage) {
+  // It draws every crossing so far, and no other.
+  spec flown = census.crossings(lineage, scene.tick())
+  claim before paint_crossing(_, _, _, crossing) { flown.has(crossing) }
+  claim every flight in flown { paint_crossing(crossing: flight) called }
+
+  // No bird wheels round an island that's under water.
+  claim before paint_flock(_, _, _, flock) {
+    lineage.flocks.has(flock)
+      and flock.is_alive(scene.tick())
+      and lineage.chain.volcanoes[flock.island].height(scene.tick()) > 0
+  }
+
   for crossing in census.crossings(lineage, scene.tick()) {
     paint_crossing(pen, scene, lineage, crossing)
   }

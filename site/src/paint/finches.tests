@@ -1,5 +1,5 @@
 import test_tabs { BrowserTab, TestColor }
-import ../helpers { close_up, color, doomed, is_land, on_screen, open_doomed, wind_to }
+import ../helpers { close_up, color, doomed, is_land, is_near, on_screen, open_doomed, wind_to }
 
 with test_tabs
 
@@ -14,14 +14,45 @@ test "a finch in its species' color is halfway from Brisa to Coral four ticks af
   expect not is_land(color(tab, on_screen(tab, 39, 115.7 - 2.6, -2.5 + 17.6)))
 }
 
-// Whether a bird in the founders' color is anywhere on a circle just off Coral's shore.
-fn has_founders(tab: BrowserTab, tick: Int, shore_km: F64) -> Bool {
+const cactus_finch = TestColor { r: 110, g: 247, b: 245 }
+const brisa_finch = TestColor { r: 247, g: 110, b: 208 }
+
+// The brightest pixel where a route from Alba to Brisa is at its middle. It bows to the south by
+// this share of its length.
+fn middle_of_route(tab: BrowserTab, tick: Int, bow: F64) -> TestColor {
+  middle = on_screen(tab, tick, 35.8 + 9.0 * bow, -4.5 + 71.6 * bow)
+  seen = [-1.0, 0.0, 1.0].map(y => color(tab, middle + Vector { y }))
+  seen.max_by(pixel => pixel.g) else panic("there are three")
+}
+
+// The cactus finches set off in tick 21, and the founders in tick 30. Both islands have sunk by
+// tick 130.
+test "each route is in the color of the species that flew it, and stays on the map" {
+  tab = open_doomed()
+  wind_to(tab, 25)
+  expect is_near(middle_of_route(tab, 25, 0.3125), cactus_finch)
+  expect middle_of_route(tab, 25, 0.2).g < 100
+  for tick in [39, 130] {
+    wind_to(tab, tick)
+    (gold, cyan) = (middle_of_route(tab, tick, 0.2), middle_of_route(tab, tick, 0.3125))
+    expect gold.r > 80 and gold.r > gold.b - 10
+    expect cyan.g > 100 and cyan.b > cyan.r + 60
+  }
+}
+
+// The pixels on a circle just off an island's shore.
+fn off_shore(tab: BrowserTab, tick: Int, west: F64, south: F64, shore_km: F64) -> List<TestColor> {
   wind_to(tab, tick)
-  summit = on_screen(tab, tick, 159.8, 4.0)
+  summit = on_screen(tab, tick, west, south)
   radius = shore_km * close_up(tab, doomed, tick).zoom + 6.0
-  List
-    .filled_by(60, step => color(tab, summit + Vector.toward(F64(step) * 6.0, radius)))
-    .any(seen => seen.r > 225 and 185 < seen.g < 215 and seen.b < 125)
+  List.filled_by(60, step => color(tab, summit + Vector.toward(F64(step) * 6.0, radius)))
+}
+
+fn is_founder(seen: TestColor) -> Bool { seen.r > 225 and 185 < seen.g < 215 and seen.b < 125 }
+
+// Whether a bird in the founders' color is anywhere just off Coral's shore.
+fn has_founders(tab: BrowserTab, tick: Int, shore_km: F64) -> Bool {
+  off_shore(tab, tick, 159.8, 4.0, shore_km).any(is_founder)
 }
 
 test "a flock wheels round its island only while it lives there" {
@@ -29,4 +60,18 @@ test "a flock wheels round its island only while it lives there" {
   expect not has_founders(tab, 39, 11.8)
   expect has_founders(tab, 60, 9.6)
   expect not has_founders(tab, 86, 2.3)
+}
+
+test "a flock doesn't wheel round its new island until it has flown there" {
+  tab = open_doomed()
+  expect not has_founders(tab, 44, 11.3)
+  expect has_founders(tab, 48, 10.8)
+}
+
+test "a flock that becomes a new species takes that one's color" {
+  tab = open_doomed()
+  before = off_shore(tab, 57, 71.6, -9.0, 6.3)
+  expect before.any(is_founder) and not before.any(seen => is_near(seen, brisa_finch))
+  after = off_shore(tab, 58, 71.6, -9.0, 6.0)
+  expect after.any(seen => is_near(seen, brisa_finch)) and not after.any(is_founder)
 }

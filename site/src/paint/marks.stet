@@ -30,6 +30,14 @@ fn range_edge(scene: Scene, island: Volcano, bearing: F64) -> Vector {
 
 // Rings a species' homes in its color, and points out its island of origin.
 pub fn paint_homes(pen: Pen, scene: Scene, lineage: Lineage, species: Size) {
+  // It rings each island where the species lives now, and no other.
+  spec homes = describe.homes(lineage, species, scene.tick())
+  claim before ring(_, _, island, _) {
+    any home in homes { lineage.chain.volcanoes[home] == island }
+  }
+
+  claim every home in homes { ring(island: lineage.chain.volcanoes[home]) called }
+
   color = "hsl({species_hue(species)} 90% 75%)"
   for home in describe.homes(lineage, species, scene.tick()) {
     ring(pen, scene, lineage.chain.volcanoes[home], color)

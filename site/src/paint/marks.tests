@@ -1,5 +1,5 @@
-import test_tabs { wait }
-import ../helpers { color, on_screen, open_doomed, wind_to }
+import test_tabs { BrowserTab, TestColor, css, wait }
+import ../helpers { close_up, color, doomed, is_near, on_screen, open_doomed, wind_to }
 
 test "a chosen species' island of origin gets a star in its color" with test_tabs {
   tab = open_doomed()
@@ -10,4 +10,38 @@ test "a chosen species' island of origin gets a star in its color" with test_tab
   // This is hsl(94 90% 75%).
   star = color(tab, on_screen(tab, 110, 263.9, -5.0))
   expect (star.r, star.g, star.b) == (184, 249, 134)
+}
+
+// The islands that have a ring of this color in tick 60. It's looked for east of each one's shore.
+fn ringed(tab: BrowserTab, wanted: TestColor) -> List<Text> {
+  zoom = close_up(tab, doomed, 60).zoom
+  var found = List<Text>()
+  for (name, west, south, shore_km) in [
+    ("Alba", 0.0, 0.0, 13.0),
+    ("Brisa", 71.6, -9.0, 5.4),
+    ("Coral", 159.8, 4.0, 9.6),
+    ("Duna", 263.9, -5.0, 11.5),
+  ] {
+    at = on_screen(tab, 60, west, south) + Vector { x: shore_km * zoom * 1.2 + 9.0 }
+    if is_near(color(tab, at), wanted) { found.push(name) }
+  }
+
+  found
+}
+
+test "a chosen species' homes are ringed in its color, and no other island is" with test_tabs {
+  tab = open_doomed()
+  wind_to(tab, 60)
+
+  // The hues are 42, 179 and 317. The cactus finch had a flock on Brisa, until tick 33.
+  species: List<(Text, TestColor, List<Text>)> = [
+    ("Alba ground finch", TestColor { r: 249, g: 214, b: 134 }, ["Alba", "Coral", "Duna"]),
+    ("Alba cactus finch", TestColor { r: 134, g: 249, b: 247 }, ["Alba"]),
+    ("Brisa ground finch", TestColor { r: 249, g: 134, b: 216 }, ["Brisa"]),
+  ]
+  for (name, ring_color, homes) in species {
+    tab.click(css(".tree button", showing: name))
+    wait(1s)
+    expect ringed(tab, ring_color) == homes
+  }
 }

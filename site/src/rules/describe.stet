@@ -15,6 +15,16 @@ pub fn meters(height: Int) -> Text { "{height.with_commas()} m" }
 
 // The islands where a species lives, oldest first.
 pub fn homes(lineage: Lineage, species: Size, tick: Tick) -> List<Size> {
+  claim every flock in lineage.flocks {
+    if flock.species == species and flock.is_alive(tick) { result.has(flock.island) }
+  }
+
+  claim every home in result {
+    any flock in lineage.flocks {
+      flock.island == home and flock.species == species and flock.is_alive(tick)
+    }
+  }
+
   living_flocks(lineage, tick)
     .filter(flock => flock.species == species)
     .map(flock => flock.island)
