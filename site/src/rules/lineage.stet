@@ -66,11 +66,23 @@ pub type Lineage {
       and @species[id].born <= @now
       and any flock in @flocks { flock.species == parent and is_cradle(flock, @species[id]) }
   }
+  // Species are listed in the order of their birth.
+  claim every later in 0..@species.size {
+    every earlier in 0..later { @species[earlier].born <= @species[later].born }
+  }
   // Every species begins as a flock on its island of origin, and has none before that.
   claim every id, species in @species {
     any flock in @flocks { flock.species == id and is_first(flock, species) }
   }
   claim every flock in @flocks { @species[flock.species].born <= flock.from < flock.until }
+  // A species that has died out never comes back.
+  claim every flock in @flocks {
+    every tick: Tick {
+      if @species[flock.species].born <= tick < flock.from {
+        has_flock(@flocks, flock.species, tick)
+      }
+    }
+  }
   // Nothing changes the islands, or what has already happened.
   claim every method { keeps_the_past(old self, self) }
 
@@ -125,6 +137,12 @@ spec fn descends(chain: Chain, species: [Species], flock: Flock, source: Flock) 
 
 spec fn is_cradle(flock: Flock, species: Species) -> Bool {
   flock.island == species.origin and flock.is_alive(species.born - 1)
+}
+
+pub spec fn has_flock(flocks: [Flock], species: Size, tick: Tick) -> Bool {
+  any flock in flocks {
+    flock.species == species and flock.from <= tick < flock.until
+  }
 }
 
 spec fn is_first(flock: Flock, species: Species) -> Bool {
