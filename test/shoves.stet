@@ -1,0 +1,145 @@
+// Tries the rules that rest on floats or dice, and so aren't proved, on every speed and spin. Each
+// gets one heading here, and slow/every_shove.stet tries them all.
+import parallel
+import /site/src/rules/chain { Chain }
+import /site/src/rules/ecology { play_out }
+import /site/src/rules/ending
+import /site/src/rules/lineage { Flock, Lineage }
+import /site/src/rules/names { species_name }
+import /site/src/rules/shove { Shove, fastest, most_spin, slowest }
+import /site/src/rules/ticks { Tick, last_tick }
+import /site/src/rules/vector { Vector }
+
+fn main() -> u8 { sweep(1) }
+
+// Tries this many headings for each speed and spin, and returns the exit code.
+pub fn sweep(headings: Int) -> u8 {
+  var failures = 0, tried = 0
+  for speed in slowest..=fastest {
+    var shoves = List<Shove>()
+    for spin in -most_spin..=most_spin {
+      for step in 0..headings {
+        shoves.push(Shove { heading: (37 * speed + 101 * spin + step).floor_mod(360), speed, spin })
+      }
+    }
+
+    for at, broken in parallel.map(shoves, shove => broken_rule(play_out(shove))) {
+      tried += 1
+      rule = broken else continue
+      failures += 1
+      shove = shoves[at]
+      if failures <= 20 {
+        Log.line("heading={shove.heading}&speed={shove.speed}&spin={shove.spin}: {rule}")
+      }
+    }
+  }
+
+  Console.print("{failures} of {tried} shoves broke a rule.")
+  if failures == 0 { 0 } else { 1 }
+}
+
+fn broken_rule(lineage: Lineage) -> Literal? {
+  chain = lineage.chain
+  if not makes_islands(chain) { return "there are too few islands" }
+  if not suits_its_speed(chain) { return "slow isn't tall, or fast isn't low and scattered" }
+  if chain.plate.shove.spin == 0 and not stays_in_line(chain) { return "islands changed places" }
+  for flock in lineage.flocks {
+    source = lineage.flocks[flock.source else continue]
+    if flock.from < source.from + 8 { return "a flock had an offshoot before it had settled" }
+    if source.island != flock.island {
+      if not is_in_range(chain, source, flock) { return "a flight was too long for the wind" }
+    } else if not had_cause(lineage, source, flock) {
+      return "a species arose with no new food, and wasn't cut off"
+    }
+  }
+
+  names = List.filled_by(lineage.species.size, id => species_name(lineage, id))
+  if Set.of(names).size != names.size { return "two species have the same name" }
+  if not is_told_truly(lineage) { return "the ending isn't true" }
+  none
+}
+
+fn makes_islands(chain: Chain) -> Bool {
+  chain.volcanoes.size >= 4
+    and chain.volcanoes.all(volcano => volcano.quiet == last_tick or volcano.peak() >= 600)
+}
+
+// Whatever the spin, every slow island is taller than every fast one, and they're closer together.
+// The last volcano is left out, since the end may cut it short.
+fn suits_its_speed(chain: Chain) -> Bool {
+  (volcanoes, count) = (chain.volcanoes, chain.volcanoes.size - 1)
+  peaks = volcanoes[..count].map(volcano => volcano.peak())
+  gaps =
+    List.filled_by(count, id => (volcanoes[id + 1].place.km() - volcanoes[id].place.km()).length())
+  mean_gap_km = gaps.sum() / F64(count)
+  match chain.plate.shove.speed {
+    0..=30 => peaks.all(peak => peak > 2800) and mean_gap_km < 70.0
+    31..=99 => true
+    else => peaks.all(peak => peak < 2200) and mean_gap_km > 80.0
+  }
+}
+
+// An older volcano is farther from the hotspot, at every tick.
+fn stays_in_line(chain: Chain) -> Bool {
+  for tick in 0..=last_tick {
+    for id in 1..chain.volcanoes.count(volcano => volcano.born <= tick) {
+      if on_map(chain, id - 1, tick).length() <= on_map(chain, id, tick).length() { return false }
+    }
+  }
+
+  true
+}
+
+fn on_map(chain: Chain, island: Size, tick: Tick) -> Vector {
+  chain.plate.pose(F64(tick)).on_map(chain.volcanoes[island].place.km())
+}
+
+// This measures on the map and in floats, and shares nothing with flight.stet.
+fn water_km(chain: Chain, from: Size, to: Size, tick: Tick) -> F64 {
+  (on_map(chain, to, tick) - on_map(chain, from, tick)).length()
+    - shore_km(chain.volcanoes[from].height(tick))
+    - shore_km(chain.volcanoes[to].height(tick))
+}
+
+fn shore_km(height: Int) -> F64 {
+  meters = F64(height)
+  if height < 500 { return meters * 0.019 }
+  if height < 2000 { 6.0 + meters * 0.007 } else { 12.0 + meters * 0.004 }
+}
+
+fn is_in_range(chain: Chain, source: Flock, flock: Flock) -> Bool {
+  step = on_map(chain, flock.island, flock.from) - on_map(chain, source.island, flock.from)
+  water_km(chain, source.island, flock.island, flock.from)
+    <= 70.0 - 25.0 * step.x / step.length() + 0.001
+}
+
+// A new species eats the next band's food, or else was immigrants whose kin were all over 18 km
+// away.
+fn had_cause(lineage: Lineage, parent: Flock, child: Flock) -> Bool {
+  bands_apart = (Int(lineage.food_of(child)) - Int(lineage.food_of(parent))).abs()
+  if bands_apart > 0 { return bands_apart == 1 }
+  tick = child.from
+  kin = lineage.flocks.filter(kin => kin.species == parent.species and kin.island != parent.island)
+
+  // Kin that came or went in that very tick may have done so before the split, or after it.
+  lineage.species[parent.species].origin != parent.island
+    and kin.any(flock => flock.from <= tick <= flock.until)
+    and kin
+      .filter(flock => flock.from < tick < flock.until)
+      .all(flock => water_km(lineage.chain, parent.island, flock.island, tick) > 17.999)
+}
+
+// Telling the story mustn't panic, and one that blames the distance has to give a strait that's
+// wider than the range.
+fn is_told_truly(lineage: Lineage) -> Bool {
+  survives = lineage.flocks.any(flock => flock.is_alive(last_tick))
+  if survives != (ending.all_gone_at(lineage) is none) { return false }
+  if survives {
+    return ending.survival_story(lineage).contains(" {lineage.species.size} species")
+  }
+
+  story = ending.extinction_story(lineage)
+  figures = story.words().list().filter_map(word => word.to_int())
+  [strait, range] = figures else return not story.contains("At best")
+  strait > range and 45 <= range <= 95
+}
