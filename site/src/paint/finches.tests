@@ -14,6 +14,14 @@ test "a finch in its species' color is halfway from Brisa to Coral four ticks af
   expect not is_land(color(tab, on_screen(tab, 39, 115.7 - 2.6, -2.5 + 17.6)))
 }
 
+// A quarter of the way along, and three quarters, the route has bowed by 0.15 of its length.
+test "a flight goes from the old home to the new, and its route isn't drawn ahead of it" {
+  tab = open_doomed()
+  wind_to(tab, 42)
+  expect is_founder(color(tab, on_screen(tab, 42, 93.7 - 2.0, -5.8 + 13.2)))
+  expect color(tab, on_screen(tab, 42, 137.8 - 2.0, 0.8 + 13.2)).r < 80
+}
+
 const cactus_finch = TestColor { r: 110, g: 247, b: 245 }
 const brisa_finch = TestColor { r: 247, g: 110, b: 208 }
 

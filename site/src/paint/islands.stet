@@ -42,6 +42,11 @@ fn cone_of(scene: Scene, seed: Int, volcano: Volcano) -> Cone {
 }
 
 pub fn paint_islands(pen: Pen, scene: Scene, chain: Chain) {
+  // Nothing is painted of a volcano before it's born, not even its smoke.
+  claim before cone_of(_, id, volcano) {
+    chain.volcanoes.get(id) == some(volcano) and volcano.born <= scene.tick()
+  }
+
   var cones = List<Cone>()
   for seed, volcano in chain.volcanoes {
     if volcano.born <= scene.tick() { cones.push(cone_of(scene, seed, volcano)) }

@@ -33,3 +33,16 @@ test "a spin to the right carries an island round to the right of the heading" {
   lens = close_up(tab, Shove { heading: 0, speed: 60, spin: 30 }, 60)
   expect is_land(color(tab, lens.on_screen(Vector { x: 122.0, y: -110.0 })))
 }
+
+// At tick 100 Faro is 900 m high, so its shore is 12.3 km from its summit. It has no finches.
+test "a drawn coast stays within a third of the shore that the rules measure from" {
+  tab = open_doomed()
+  wind_to(tab, 100)
+  for bearing in 0..360 by 30 {
+    way = Vector.toward(F64(bearing), 12.3)
+    is_dry = [0.67, 1.33].map(
+      share => is_land(color(tab, on_screen(tab, 100, 471.8 - way.x * share, -3.0 + way.y * share)))
+    )
+    expect is_dry == [true, false]
+  }
+}

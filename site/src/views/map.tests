@@ -36,6 +36,21 @@ test "a chosen island's flying range reaches 95 km downwind of its shore, and 45
     == [true, false, true, false]
 }
 
+test "an island that has sunk has no flying range" {
+  tab = open_doomed()
+  tab.set_reduced_motion(true)
+  wind_to(tab, 80)
+  probe = on_screen(tab, 80, 71.6, -9.0 + 55.0)
+  before = color(tab, probe)
+  click_map(tab, on_screen(tab, 80, 71.6, -9.0))
+  expect tab.texts(css(".note h2")) == ["Brisa"] and color(tab, probe) == before
+  expect not tab.is_visible("The dashed line is a finch's flying range.")
+
+  // It was still above water two ticks earlier.
+  wind_to(tab, 78)
+  expect tab.is_visible("The dashed line is a finch's flying range.")
+}
+
 test "the map draws back at the end, and a button overrides that until the next shove" {
   tab = open_doomed()
   wind_to(tab, 400)
