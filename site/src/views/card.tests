@@ -64,6 +64,21 @@ test "with nothing chosen, the card tells of the newest species, and then of the
       + "Faro came within range, but none of them found it in time."
 }
 
+test "the news of a species names its own parent, and shows its own color and beak" {
+  tab = open_page()
+  shove(tab, 90, 20)
+  tab.type("Time", "194")
+  expect card(tab)[1..]
+    == ["Brisa parrot finch", "Found a new food, and split from the Brisa warbler finch."]
+  expect tab.attribute(css(".note .portrait circle[r='19']"), "fill") == "hsl(232 62% 56%)"
+  hooked = tab.attribute(css(".note .beak"), "d")
+  tab.click("Brisa parrot finch")
+  expect tab.attribute(css(".note .beak"), "d") == hooked
+  expect tab.attribute(css(".note .portrait circle[r='19']"), "fill") == "hsl(232 62% 56%)"
+  follow(tab, "Brisa warbler finch")
+  expect tab.attribute(css(".note .beak"), "d") != hooked
+}
+
 test "if the finches survive, the ending agrees with the tree" {
   tab = open_page()
   shove(tab, 90, 20)

@@ -30,6 +30,17 @@ test "each bar spans its species' life, and hangs from its parent's" {
   expect eldest_child.x.is_near(bars[3].x, 0.5) and eldest_child.y.is_near(bars[0].y + 3.0, 1.0)
 }
 
+// The map's tests find these same hues on the birds and the rings.
+test "each row has its species' color, which is the key to the map" {
+  tab = open_doomed()
+  tab.type("Time", "60")
+  for at, (hue, bar) in [(42, "207, 159, 48"), (317, "207, 48, 162"), (179, "48, 207, 204")] {
+    row = ".tree li:nth-child({at + 1})"
+    expect tab.attribute(css("{row} circle[r='19']"), "fill") == "hsl({hue} 62% 56%)"
+    expect tab.attribute(css("{row} .life"), "style") is some(style) and style.contains(bar)
+  }
+}
+
 test "choosing a species marks its line of descent, until it's chosen again" {
   tab = open_doomed()
   tab.type("Time", "60")
