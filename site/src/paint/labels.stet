@@ -50,7 +50,10 @@ fn beside(scene: Scene, chain: Chain, volcano: Volcano) -> Vector {
 fn paint_hotspot_name(pen: Pen, scene: Scene, chain: Chain) -> Vector {
   way = Vector.toward(F64(chain.plate.shove.heading) + 180.0, 1.0)
   radius = F64(hotspot_radius) / 1000.0 * scene.camera.zoom
-  at = scene.camera.hotspot + Vector { x: way.x * (radius + 28.0), y: way.y * (radius + 12.0) }
+  var at = scene.camera.hotspot + Vector { x: way.x * (radius + 28.0), y: way.y * (radius + 12.0) }
+
+  // The hotspot can be too near an edge for the name to fit beyond its ring.
+  at.x = max(min(at.x, scene.size.x - 32.0), 32.0)
   label(pen, "hotspot", at, "#ffc08a")
   at
 }

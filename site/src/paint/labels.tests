@@ -37,3 +37,13 @@ test "each island has its own name beside it, and one that has sunk has a dim on
   brisa = name_row(tab, 71.6, -9.0, 0.0)
   expect not brisa.any(is_white) and brisa.any(seen => seen.r > 90)
 }
+
+test "the hotspot's name isn't cut off by the edge of the map" with test_tabs {
+  tab = open_doomed()
+  wind_to(tab, 80)
+  y = close_up(tab, doomed, 80).hotspot.y
+  ink = List
+    .filled_by(40, x => color(tab, Vector { x: F64(x), y }))
+    .find_where(seen => seen.r > 150)
+  expect ink is some(x) and 3 <= x < 20
+}
