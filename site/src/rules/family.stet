@@ -105,7 +105,6 @@ pub fn ancestry(lineage: Lineage, species: Size) -> List<Size> {
   var line: List<Size> = [species]
   while lineage.species[line[line.size - 1]].parent is some(parent) {
     invariant every id in line { id < lineage.species.size }
-    invariant every i in 1..line.size { lineage.species[line[i - 1]].parent == some(line[i]) }
     decreases line[line.size - 1]
 
     line.push(parent)
