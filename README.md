@@ -8,8 +8,12 @@ It's a web page written in Stet. Stet's pages are experimental, and this one has
 Chromium.
 
     stet run --watch    # serves it at http://127.0.0.1:8080, and needs Node 22.15 or later
-    stet test           # the page tests need Chromium
+    stet test --scripts # the page tests need Chromium
     stet prove
+
+After a change in site/src/rules, try every shove too. It takes about six minutes on four cores.
+
+    stet build slow/every_shove.stet && tmp/every_shove
 
 ## How to play
 
@@ -43,32 +47,73 @@ chosen for play.
 
 ## The rules, and how they're checked
 
-These are **proved** for every shove, of the history that the page draws from.
+### Proved of the history
+
+These hold for every shove and every tick. The files are in site/src/rules.
 
 | Rule | Where |
 |-|-|
-| A volcano rises only while it erupts, and erupts only within 40 km of the hotspot. | volcano.stet, chain.stet |
+| A volcano rises only while it erupts, and erupts only within 40 km of the hotspot. Only the first has risen before the shove. | volcano.stet, chain.stet |
 | Volcanoes keep their birth order: they're listed in it, and each goes quiet before the next is born. | chain.stet |
-| The longer a volcano erupts, the taller it gets. Afterward it's lower in every tick, and an island is under water within a tick for each 15 m of its peak. | volcano.stet |
-| Finches live only on islands that are above water. | lineage.stet |
+| Every volcano has a name, and the names' first letters run from A in birth order. | chain.stet, names.stet |
+| The longer a volcano erupts, the taller it gets. Afterward it's lower in every tick, by 15 m at most, and an island is under water within a tick for each 15 m of its peak. | volcano.stet |
+| Finches live only on islands that are above water, and high enough for their food. | lineage.stet |
+| A band feeds one flock at a time. A flock lasts until its band wears away, or until it becomes a new species. | lineage.stet |
 | Every flock but the founders arose on its island, or flew there from an island where its species was living. Both islands were then above water and within flying range, which is never over 95 km. | lineage.stet, flight.stet |
+| The list of crossings has just those flights, and both islands stay above water for the eight ticks that one is shown. | census.stet |
 | Every species but the founders has exactly one parent. The parent is older, and was living on the new species' island of origin. | lineage.stet |
+| Every species begins as a flock on its island of origin, and never comes back once it has died out. A split adds that one flock, and can end none but the one that it came from. | lineage.stet |
+| The tree has one row for each species that's been born, below its parent's, and marks it extinct just when it has no flock. Every line of descent leads back to the founders. Working out the rows can't panic. | family.stet |
+| A shove can't be changed once it's made, and its history is that shove's, played to the end. | turn.stet |
 
 Those claims take the plate's track, the wind's effect on the range, and the formulas for a
-volcano's height and shore as the code gives them.
+volcano's height and shore as the code gives them. They don't say that there's a second volcano, that
+any finch ever tries to fly, or that working out a history can't panic. The sweep and the tests cover
+those. That the page only drops a shove at **New shove** or a goal's **Aim** is only tested.
 
-These are **only tested**:
+### Proved of the painters
 
-- That track, that wind and those formulas, against figures worked out by hand.
-- That slow shoves make tall islands and fast ones scattered islands, and that without spin an
-  older volcano is always farther from the hotspot.
-- What the finches try and how often, that a band feeds only one flock, and that a shove always
-  ends alike.
-- All that's shown: the map, the side view, the tree, the figures, the cards, the goals and the
-  link. Page tests read these back, the canvases by sampling their pixels.
+These hold for every frame. The files are in site/src/paint.
 
-The names written on the map, the smoke, the wind and the portraits were only looked at. A drawn
-coast is a rippled version of the round one that the rules measure from.
+| Rule | Where |
+|-|-|
+| A name on the map, or a letter in the side view, is written only at its own volcano's place. | labels.stet, side_view.stet |
+| A chosen species has a ring for each island where it lives, and for no other. | marks.stet |
+| Every crossing so far has a route, and no other does. A flock wheels only while it lives, on an island that's above water. | finches.stet |
+| The map paints no slopes or smoke for a volcano that isn't born. | islands.stet |
+
+Each is about what a painter asks its helpers to draw, and rests on Stet's experimental model of a
+page. Where that lands on the screen, its color, and that any name is written at all, are only
+tested. So is that the map passes the painters the right time and the chosen species.
+
+### Tried on every shove
+
+These rest on floats or dice, and aren't proved. slow/every_shove.stet tries them on all 2,217,960
+shoves, and test/shoves.stet on one heading for each speed and spin. Both run as native code, and a
+page test checks on three shoves that the page's JavaScript gives the same tree.
+
+- A history and its ending can be worked out with no panic. There are at least four volcanoes, and
+  each that the end doesn't cut short becomes an island.
+- At 3 cm a year or less, every peak but the last is over 2,800 m, and the mean gap is under 70 km.
+  At 10 cm or more, those peaks are under 2,200 m, and the mean gap is over 80 km.
+- Without spin, an older volcano is always farther from the hotspot.
+- Each crossing is within range for the wind, as measured afresh on the map.
+- A species arises only by taking up the next band's food, or as immigrants over 18 km from their
+  kin. A flock settles for eight ticks before it has an offshoot.
+- No two species have the same name.
+
+### Only tested
+
+- The track, the wind and the formulas, against figures worked out by hand.
+- How often the finches try things, and that a shove always ends alike. Three links' histories are
+  pinned, so retuning the world fails a test.
+- That no time passes before the shove, which is checked after each event of the page tests.
+- The rest of what's shown: the map, the side view, the tree's layout, the figures, the cards, the
+  goals and the link. Page tests read these back, the canvases by sampling their pixels. They tell
+  the names on the map apart only by their widths.
+
+The smoke, the gusts of wind and the portraits' shapes were only looked at. A drawn coast is a
+rippled version of the round one that the rules measure from.
 
 ## The code
 
