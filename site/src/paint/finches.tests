@@ -1,5 +1,9 @@
 import test_tabs { BrowserTab, TestColor }
-import ../helpers { close_up, color, doomed, is_land, is_near, on_screen, open_doomed, wind_to }
+import ../helpers {
+  close_up, color, doomed, is_land, is_near, map_size, on_screen, open_doomed, open_page, wind_to,
+}
+import ../rules/ecology
+import ../rules/shove { Shove }
 
 with test_tabs
 
@@ -82,4 +86,34 @@ test "a flock that becomes a new species takes that one's color" {
   expect before.any(is_founder) and not before.any(seen => is_near(seen, brisa_finch))
   after = off_shore(tab, 58, 71.6, -9.0, 6.0)
   expect after.any(seen => is_near(seen, brisa_finch)) and not after.any(is_founder)
+}
+
+// Its last flight is the third species', from Duna to Espuma in tick 137. That flock starves in
+// tick 143, and no finch is left.
+const last_gasp = Shove { heading: 75, speed: 92, spin: -15 }
+
+// Whether a wing reaches out beside that flight's route, which runs south.
+fn has_flier(tab: BrowserTab, tick: Int) -> Bool {
+  wind_to(tab, tick)
+  (lineage, time) = (ecology.play_out(last_gasp), F64(tick))
+  pose = lineage.chain.plate.pose(time)
+  scene = Scene {
+    size: map_size(tab),
+    camera: close_up(tab, last_gasp, tick),
+    pose,
+    time,
+    clock: 0.0,
+  }
+
+  flight = census.crossings(lineage, 137).last() else panic("there are four")
+  List
+    .filled_by(33, step => along(scene, lineage, flight, F64(step) / 32.0) + Vector { x: 5.0 })
+    .any(at => is_near(color(tab, at), brisa_finch))
+}
+
+test "no bird is still flying once the finches are gone" {
+  tab = open_page()
+  helpers.shove(tab, last_gasp.heading, last_gasp.speed, last_gasp.spin)
+  expect has_flier(tab, 140)
+  expect not has_flier(tab, 143) and tab.is_visible("The finches are gone")
 }
