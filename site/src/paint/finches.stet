@@ -2,7 +2,7 @@
 import browser
 import math { tau }
 import ../rules/census { Crossing, flight_ticks }
-import ../rules/lineage { Flock, Lineage }
+import ../rules/lineage { Flock, Lineage, has_flock }
 import ../rules/vector { Vector }
 import ./colors { species_hue }
 import ./scene { Pen, Scene, path_through, scatter }
@@ -20,6 +20,11 @@ pub fn paint_finches(pen: Pen, scene: Scene, lineage: Lineage) {
     lineage.flocks.has(flock)
       and flock.is_alive(scene.tick())
       and lineage.chain.volcanoes[flock.island].height(scene.tick()) > 0
+  }
+
+  // Every bird, whatever it's doing, is of a species that's alive.
+  claim before paint_bird(_, _, _, _, _, species) {
+    has_flock(lineage.flocks, species, scene.tick())
   }
 
   for crossing in census.crossings(lineage, scene.tick()) {
@@ -54,7 +59,7 @@ fn paint_crossing(pen: Pen, scene: Scene, lineage: Lineage, crossing: Crossing) 
   pen.global_alpha = 1
   if flown < 1.0 {
     ahead = along(scene, lineage, crossing, flown + 0.02) - route[16]
-    paint_bird(pen, route[16], ahead.bearing(), 12.0, scene.clock * 22.0, plumage(crossing.species))
+    paint_bird(pen, route[16], ahead.bearing(), 12.0, scene.clock * 22.0, crossing.species)
   }
 }
 
@@ -76,12 +81,12 @@ fn paint_flock(pen: Pen, scene: Scene, lineage: Lineage, flock: Flock) {
     bearing = scene.clock * 34.0 + band * 72.0 + 360.0 * scatter(flock.island, 0) - F64(bird) * 28.0
     at = scene.summit(island) + Vector.toward(bearing, radius)
     beat = scene.clock * 11.0 + tau * scatter(flock.species, bird)
-    paint_bird(pen, at, bearing + 90.0, wingspan, beat, plumage(flock.species))
+    paint_bird(pen, at, bearing + 90.0, wingspan, beat, flock.species)
   }
 }
 
 // A bird from above. `size` is the length of a wing, and `beat` is in radians.
-fn paint_bird(pen: Pen, at: Vector, bearing: F64, size: F64, beat: F64, color: Str) {
+fn paint_bird(pen: Pen, at: Vector, bearing: F64, size: F64, beat: F64, species: Size) {
   tip = (1.0 + 0.15 * beat.sin(), 0.1 - 0.35 * beat.sin())
   half = [(0.0, -0.65), (0.13, -0.28), (0.45, -0.36), tip, (0.12, 0.1), (0.2, 0.75), (0.0, 0.58)]
   right = half.map(((x, y)) => Vector { x, y })
@@ -90,6 +95,6 @@ fn paint_bird(pen: Pen, at: Vector, bearing: F64, size: F64, beat: F64, color: S
   pen.stroke_style = "rgb(5 20 35 / 0.85)"
   pen.line_width = 1.5
   pen.stroke()
-  pen.fill_style = color
+  pen.fill_style = plumage(species)
   pen.fill()
 }
