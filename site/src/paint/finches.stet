@@ -1,7 +1,7 @@
 // The flocks that wheel round their islands, and the crossings that brought them.
 import browser
 import math { tau }
-import ../rules/census { Crossing, flight_ticks }
+import ../rules/census { Crossing }
 import ../rules/lineage { Flock, Lineage, has_flock }
 import ../rules/vector { Vector }
 import ./colors { species_hue }
@@ -37,18 +37,22 @@ pub fn paint_finches(pen: Pen, scene: Scene, lineage: Lineage) {
 }
 
 // A flight that the end of time would cut short is drawn as finished.
-fn share_flown(scene: Scene, since: Int) -> F64 {
-  if scene.is_over() { 1.0 } else { min((scene.time - F64(since)) / F64(flight_ticks), 1.0) }
-}
+fn has_landed(scene: Scene, lands: Int) -> Bool { scene.tick() >= lands or scene.is_over() }
 
 fn is_still_flying(scene: Scene, lineage: Lineage, flock: Flock) -> Bool {
   source = lineage.flocks[flock.source else return false]
-  source.island != flock.island and share_flown(scene, flock.from) < 1.0
+  source.island != flock.island and not has_landed(scene, census.lands_at(flock))
 }
 
 // A route is bright while it's flown, and stays on the map as a faint line.
 fn paint_crossing(pen: Pen, scene: Scene, lineage: Lineage, crossing: Crossing) {
-  flown = share_flown(scene, crossing.tick)
+  is_flying = not has_landed(scene, crossing.lands)
+  flown = if is_flying {
+    (scene.time - F64(crossing.tick)) / F64(crossing.lands - crossing.tick)
+  } else {
+    1.0
+  }
+
   route = List.filled_by(17, step => along(scene, lineage, crossing, flown * F64(step) / 16.0))
   freshness = (1.0 - (scene.time - F64(crossing.tick)) / 40.0).clamp(0.0, 1.0)
   pen.global_alpha = 0.55 + 0.45 * freshness
@@ -57,7 +61,7 @@ fn paint_crossing(pen: Pen, scene: Scene, lineage: Lineage, crossing: Crossing) 
   path_through(pen, route)
   pen.stroke()
   pen.global_alpha = 1
-  if flown < 1.0 {
+  if is_flying {
     ahead = along(scene, lineage, crossing, flown + 0.02) - route[16]
     paint_bird(pen, route[16], ahead.bearing(), 12.0, scene.clock * 22.0, crossing.species)
   }

@@ -6,11 +6,14 @@ import ./lineage { Flock, Lineage }
 import ./ticks { Tick }
 import ./volcano { sinks_slowly }
 
-// A flight that founded a flock.
-pub data Crossing { species: Size, from: Size, to: Size, tick: Tick }
+// A flight that founded a flock. It's shown from `tick` up to `lands`.
+pub data Crossing { species: Size, from: Size, to: Size, tick: Tick, lands: Int }
 
 // A flight is shown for this long after it's recorded, while its flock settles in.
-pub const flight_ticks = settling_ticks
+const flight_ticks = settling_ticks
+
+// A flock that starves sooner than that has to be seen to arrive first.
+pub fn lands_at(flock: Flock) -> Int { min(flock.from + flight_ticks, flock.until) }
 
 // The crossings up to a tick, oldest first.
 pub fn crossings(lineage: Lineage, tick: Tick) -> List<Crossing> {
@@ -20,6 +23,7 @@ pub fn crossings(lineage: Lineage, tick: Tick) -> List<Crossing> {
 
   // No bird is seen flying from or to an island that's under water.
   claim every crossing in result { stays_dry(lineage.chain, crossing) }
+  claim every crossing in result { crossing.tick < crossing.lands <= crossing.tick + flight_ticks }
 
   var found = List<Crossing>()
   for flock in lineage.flocks {
@@ -35,6 +39,7 @@ pub fn crossings(lineage: Lineage, tick: Tick) -> List<Crossing> {
         from: source.island,
         to: flock.island,
         tick: flock.from,
+        lands: lands_at(flock),
       })
     }
   }
@@ -46,7 +51,7 @@ pub fn crossings(lineage: Lineage, tick: Tick) -> List<Crossing> {
 spec fn flight_of(lineage: Lineage, flock: Flock, tick: Tick) -> Crossing? {
   source = try lineage.flocks.get(try flock.source)
   if flock.from > tick or flock.island == source.island { return none }
-  Crossing { species: flock.species, from: source.island, to: flock.island, tick: flock.from }
+  Crossing { species: flock.species, from: source.island, to: flock.island, tick: flock.from, lands: lands_at(flock) }
 }
 
 spec fn is_in_range(chain: Chain, crossing: Crossing) -> Bool {
