@@ -26,3 +26,17 @@ test "a story gives the narrowest strait that was too wide" {
   expect extinction_story(play_out(Shove { heading: 270, speed: 90, spin: 0 }))
     .ends_with("At best, Duna lay across 50 km of sea, and they could fly 45 km that way.")
 }
+
+// Only cactus finches ever reached Faro. It's 450 m high when they're gone, which is enough for the
+// ground finches on Espuma, and in tick 141 it's 85.8 km from those, who can fly 86.7 km that way.
+test "a story doesn't blame the distance if an older island would have saved them" {
+  expect extinction_story(play_out(Shove { heading: 0, speed: 100, spin: 10 }))
+    .ends_with("Faro came within range of the ground finches, but they didn't find it in time.")
+}
+
+// In tick 32 the cactus finches on Brisa are 67.1 km from Coral, and can fly 67.8 km that way. But
+// Coral is only 300 m high.
+test "a story doesn't call an island out of range if it was only too low" {
+  expect extinction_story(play_out(Shove { heading: 345, speed: 112, spin: 30 }))
+    .ends_with("Coral came within range of the cactus finches, but was too low to feed them.")
+}
