@@ -5,7 +5,7 @@ import /site/src/rules/chain { Chain }
 import /site/src/rules/ecology { play_out }
 import /site/src/rules/ending
 import /site/src/rules/lineage { Flock, Lineage }
-import /site/src/rules/names { species_name }
+import /site/src/rules/names { island_name, species_name }
 import /site/src/rules/shove { Shove, fastest, most_spin, slowest }
 import /site/src/rules/ticks { Tick, last_tick }
 import /site/src/rules/vector { Vector }
@@ -107,10 +107,14 @@ fn shore_km(height: Int) -> F64 {
   if height < 2000 { 6.0 + meters * 0.007 } else { 12.0 + meters * 0.004 }
 }
 
+// How much farther it is to an island than a finch can fly. It's negative for one that's in range.
+fn km_too_far(chain: Chain, from: Size, to: Size, tick: Tick) -> F64 {
+  step = on_map(chain, to, tick) - on_map(chain, from, tick)
+  water_km(chain, from, to, tick) - (70.0 - 25.0 * step.x / step.length())
+}
+
 fn is_in_range(chain: Chain, source: Flock, flock: Flock) -> Bool {
-  step = on_map(chain, flock.island, flock.from) - on_map(chain, source.island, flock.from)
-  water_km(chain, source.island, flock.island, flock.from)
-    <= 70.0 - 25.0 * step.x / step.length() + 0.001
+  km_too_far(chain, source.island, flock.island, flock.from) <= 0.001
 }
 
 // A new species eats the next band's food, or else was immigrants whose kin were all over 18 km
@@ -130,7 +134,7 @@ fn had_cause(lineage: Lineage, parent: Flock, child: Flock) -> Bool {
 }
 
 // Telling the story mustn't panic, and one that blames the distance has to give a strait that's
-// wider than the range.
+// wider than the range. No finch can have come nearer than that, or had a refuge in range.
 fn is_told_truly(lineage: Lineage) -> Bool {
   survives = lineage.flocks.any(flock => flock.is_alive(last_tick))
   if survives != (ending.all_gone_at(lineage) is none) { return false }
@@ -141,5 +145,46 @@ fn is_told_truly(lineage: Lineage) -> Bool {
   story = ending.extinction_story(lineage)
   figures = story.words().list().filter_map(word => word.to_int())
   [strait, range] = figures else return not story.contains("At best")
-  strait > range and 45 <= range <= 95
+  named = List
+      .filled_by(lineage.chain.volcanoes.size, id => "At best, {island_name(id)} lay")
+      .find_where(words => story.contains(words))
+    else return false
+
+  // Each figure is rounded by up to a kilometer.
+  nearest = nearest_miss(lineage.chain, lineage.flocks, named, 1)
+  strait > range
+    and 45 <= range <= 95
+    and max(F64(strait - range) - 2.0, 0.0) - 0.001 <= nearest <= F64(strait - range) + 0.001
+    and not had_refuge(lineage)
+}
+
+// The least by which a flock was too far from an island, while that was at least this high.
+fn nearest_miss(chain: Chain, flocks: [Flock], island: Size, height: Int) -> F64 {
+  var nearest = 10_000.0
+  for flock in flocks {
+    for tick in flock.from..flock.until {
+      if chain.volcanoes[island].height(tick) >= height {
+        nearest = min(nearest, km_too_far(chain, flock.island, island, tick))
+      }
+    }
+  }
+
+  nearest
+}
+
+// Whether a flock could have flown to an island that would still have fed it when the last one
+// died.
+fn had_refuge(lineage: Lineage) -> Bool {
+  end = lineage.flocks.map(flock => flock.until).max() else panic("there are always the founders")
+  for flock in lineage.flocks {
+    needed = lineage.food_of(flock).lowest
+    for island, volcano in lineage.chain.volcanoes {
+      if volcano.height(end) >= needed
+          and nearest_miss(lineage.chain, [flock], island, needed) < -0.001 {
+        return true
+      }
+    }
+  }
+
+  false
 }
