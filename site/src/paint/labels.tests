@@ -1,5 +1,6 @@
 import test_tabs { BrowserTab, TestColor }
-import ../helpers { close_up, color, doomed, map_size, on_screen, open_doomed, wind_to }
+import ../helpers { close_up, color, doomed, map_size, on_screen, open_doomed, open_page, wind_to }
+import ../rules/shove { Shove }
 
 test "the scale bar is as long as 50 km of the map" with test_tabs {
   tab = open_doomed()
@@ -46,4 +47,23 @@ test "the hotspot's name isn't cut off by the edge of the map" with test_tabs {
     .filled_by(40, x => color(tab, Vector { x: F64(x), y }))
     .find_where(seen => seen.r > 150)
   expect ink is some(x) and 3 <= x < 20
+}
+
+test "the hotspot is still named when its ring touches the top of the map" with test_tabs {
+  tab = open_page()
+  helpers.shove(tab, 180, 60)
+  wind_to(tab, 20)
+  x = close_up(tab, Shove { heading: 180, speed: 60, spin: 0 }, 20).hotspot.x
+  row = List.filled_by(61, step => color(tab, Vector { x: x + F64(step - 30), y: 11.0 }))
+  expect row.count(seen => seen.r > 230 and seen.b > 120) > 10
+}
+
+// Brisa is then 89 pixels from the right edge, and its name is on that side of it.
+test "an island's name isn't cut off by the edge of the map" with test_tabs {
+  tab = open_page()
+  helpers.shove(tab, 180, 110, 20)
+  wind_to(tab, 20)
+  inward =
+    List.filled_by(40, x => color(tab, Vector { x: map_size(tab).x - 1.0 - F64(x), y: 253.0 }))
+  expect inward.find_where(is_white) is some(x) and 5 <= x < 30
 }
