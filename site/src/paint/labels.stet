@@ -5,7 +5,7 @@ import ../rules/names { island_name }
 import ../rules/ticks { millions_of_years }
 import ../rules/vector { Vector }
 import ../rules/volcano { Volcano }
-import ./scene { Pen, Scene, label, path_through }
+import ./scene { Pen, Scene, fits_label, label, path_through }
 
 const island_font = "600 14px Georgia, 'Liberation Serif', serif"
 const seamount_font = "italic 12px Georgia, 'Liberation Serif', serif"
@@ -20,6 +20,9 @@ pub fn paint_names(pen: Pen, scene: Scene, chain: Chain) {
         and identical(at, beside(scene, chain, volcano))
     }
   }
+
+  // No name is cut off by an edge of the map.
+  claim before label(_, _, at, _, _) { fits_label(scene.size, at) }
 
   var taken: List<Vector> = [paint_hotspot_name(pen, scene, chain)]
   for id, volcano in reverse chain.volcanoes {

@@ -6,7 +6,7 @@ import ../rules/lineage { Lineage }
 import ../rules/vector { Vector }
 import ../rules/volcano { Volcano }
 import ./colors { species_hue }
-import ./scene { Pen, Scene, circle, label, path_through }
+import ./scene { Pen, Scene, circle, fits_label, label, path_through }
 
 // A finch from this island can reach any shore that's inside the line.
 pub fn paint_range(pen: Pen, scene: Scene, island: Volcano) {
@@ -37,6 +37,9 @@ pub fn paint_homes(pen: Pen, scene: Scene, lineage: Lineage, species: Size) {
   }
 
   claim every home in homes { ring(island: lineage.chain.volcanoes[home]) called }
+
+  // The star marks a summit, but no words are cut off by an edge of the map.
+  claim before label(_, text, at, _, _) { text == "★" or fits_label(scene.size, at) }
 
   color = "hsl({species_hue(species)} 90% 75%)"
   for home in describe.homes(lineage, species, scene.tick()) {

@@ -21,6 +21,13 @@ pub fn Scene.summit(self, volcano: Volcano) -> Vector {
   @camera.on_screen(@pose.on_map(volcano.place.km()))
 }
 
+// Whether a label here is clear of the edges. None is over 76 pixels wide, or 20 high.
+pub spec fn fits_label(size: Vector, at: Vector) -> Bool {
+  if size.x >= 76.0 and size.y >= 20.0 {
+    not (at.x < 38.0 or at.x > size.x - 38.0 or at.y < 10.0 or at.y > size.y - 10.0)
+  }
+}
+
 // A volcano's height, smoothed between ticks.
 pub fn smooth_height(volcano: Volcano, time: F64) -> F64 {
   tick = time.to_int_clamped(0, last_tick - 1)
