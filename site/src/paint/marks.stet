@@ -48,7 +48,9 @@ pub fn paint_homes(pen: Pen, scene: Scene, lineage: Lineage, species: Size) {
 
   origin = scene.summit(lineage.chain.volcanoes[lineage.species[species].origin])
   label(pen, "★", origin, color, font: "22px system-ui, sans-serif")
-  label(pen, "arose here", origin + Vector { y: 20.0 }, color)
+  if scene.shows(origin) {
+    label(pen, "arose here", scene.pulled_in(origin + Vector { y: 20.0 }), color)
+  }
 }
 
 fn ring(pen: Pen, scene: Scene, island: Volcano, color: Str) {

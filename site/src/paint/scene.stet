@@ -28,6 +28,16 @@ pub spec fn fits_label(size: Vector, at: Vector) -> Bool {
   }
 }
 
+pub fn Scene.shows(self, point: Vector) -> Bool { 0.0 <= point.x <= @size.x and 0.0 <= point.y <= @size.y }
+
+// The nearest place to this one at which a label fits.
+pub fn Scene.pulled_in(self, at: Vector) -> Vector {
+  claim fits_label(@size, result)
+  claim if 38.0 < at.x < @size.x - 38.0 and 10.0 < at.y < @size.y - 10.0 { result == at }
+
+  Vector { x: max(min(at.x, @size.x - 38.0), 38.0), y: max(min(at.y, @size.y - 10.0), 10.0) }
+}
+
 // A volcano's height, smoothed between ticks.
 pub fn smooth_height(volcano: Volcano, time: F64) -> F64 {
   tick = time.to_int_clamped(0, last_tick - 1)
