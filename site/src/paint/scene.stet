@@ -28,7 +28,9 @@ pub spec fn fits_label(size: Vector, at: Vector) -> Bool {
   }
 }
 
-pub fn Scene.shows(self, point: Vector) -> Bool { 0.0 <= point.x <= @size.x and 0.0 <= point.y <= @size.y }
+pub fn Scene.shows(self, point: Vector) -> Bool {
+  0.0 <= point.x <= @size.x and 0.0 <= point.y <= @size.y
+}
 
 // The nearest place to this one at which a label fits.
 pub fn Scene.pulled_in(self, at: Vector) -> Vector {

@@ -23,7 +23,9 @@ pub fn crossings(lineage: Lineage, tick: Tick) -> List<Crossing> {
 
   // No bird is seen flying from or to an island that's under water.
   claim every crossing in result { stays_dry(lineage.chain, crossing) }
-  claim every crossing in result { crossing.tick < crossing.lands <= crossing.tick + flight_ticks }
+  claim every crossing in result {
+    crossing.tick < crossing.lands <= crossing.tick + flight_ticks
+  }
 
   var found = List<Crossing>()
   for flock in lineage.flocks {
@@ -51,7 +53,13 @@ pub fn crossings(lineage: Lineage, tick: Tick) -> List<Crossing> {
 spec fn flight_of(lineage: Lineage, flock: Flock, tick: Tick) -> Crossing? {
   source = try lineage.flocks.get(try flock.source)
   if flock.from > tick or flock.island == source.island { return none }
-  Crossing { species: flock.species, from: source.island, to: flock.island, tick: flock.from, lands: lands_at(flock) }
+  Crossing {
+    species: flock.species,
+    from: source.island,
+    to: flock.island,
+    tick: flock.from,
+    lands: lands_at(flock),
+  }
 }
 
 spec fn is_in_range(chain: Chain, crossing: Crossing) -> Bool {
