@@ -88,3 +88,14 @@ test "if the finches survive, the ending agrees with the tree" {
   expect card(tab)[1]
     == "One flock became 10 species, with 5 still living on 4 islands. The tallest peak reached 4,200 m."
 }
+
+// The founders spread to five more islands before their first split, in tick 129.
+test "the card doesn't speak of one flock once the founders have spread" {
+  tab = open_page()
+  shove(tab, 345, 64, -24)
+  tab.type("Time", "128")
+  expect card(tab) == [
+    "One species, on 6 islands",
+    "The Alba ground finch has crossed the sea. It lives on Alba, Brisa, Coral, Duna, Espuma and Faro.",
+  ]
+}
