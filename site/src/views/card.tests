@@ -1,5 +1,7 @@
-import test_tabs { BrowserTab, css }
+import test_tabs { BrowserTab, css, role }
 import ../helpers { open_doomed, open_page, shove }
+import ../rules/ecology
+import ../rules/shove as rules_shove { Shove }
 
 with test_tabs
 
@@ -98,4 +100,22 @@ test "the card doesn't speak of one flock once the founders have spread" {
     "One species, on 6 islands",
     "The Alba ground finch has crossed the sea. It lives on Alba, Brisa, Coral, Duna, Espuma and Faro.",
   ]
+}
+
+test "until the first split, the card counts the islands that have finches in the table" {
+  (heading, speed, spin) = (each(90, 345), each(20, 64, 120), each(-24, 30))
+  tab = open_page()
+  shove(tab, heading, speed, spin)
+  tab.click(role(:tab, "Islands"))
+  lineage = ecology.play_out(Shove { heading, speed, spin })
+  for tick in lineage.flocks.flat_map(flock => [Int(flock.from), flock.until]) {
+    if lineage.species.count(species => species.born <= tick) > 1 or tick > 400 { continue }
+    tab.type("Time", "{tick}")
+    homes = tab.texts(css("tbody tr")).filter(row => not row.ends_with(" 0"))
+    expect card(tab)[0] == match homes {
+      [] => "The finches are gone"
+      [home] if home.starts_with("Alba") => "One flock, on one volcano"
+      else => "One species, on {homes.size.with_noun("island", "islands")}"
+    }
+  }
 }
