@@ -38,7 +38,7 @@ view News() {
   } else if @newest > 0 {
     <Newcomer id={@newest}/>
   } else {
-    <Welcome/>
+    <Founders/>
   }
 }
 
@@ -70,13 +70,23 @@ view Newcomer(id: Size) {
   </div>
 }
 
-view Welcome() {
+view Founders() {
+  live homes = describe.homes(game.lineage, 0, game.tick)
+
   <Portrait species={0} food={:seeds}/>
   <div>
-    <h2>"One flock, on one volcano"</h2>
-    <p>
-      "The plate will carry Alba off, and the sea will take it. Its finches need new islands within flying range."
-    </p>
+    if @homes == [0] {
+      <h2>"One flock, on one volcano"</h2>
+      <p>
+        "The plate will carry Alba off, and the sea will take it. Its finches need new islands within flying range."
+      </p>
+    } else {
+      <h2>"One species, on {@homes.size.with_noun("island", "islands")}"</h2>
+      <p>
+        "The {species_name(game.lineage, 0)} has crossed the sea. "
+        {describe.fate(game.lineage, 0, game.tick)}
+      </p>
+    }
   </div>
 }
 

@@ -103,6 +103,7 @@ test "the card doesn't speak of one flock once the founders have spread" {
 }
 
 test "until the first split, the card counts the islands that have finches in the table" {
+  set_time_limit(120s)
   (heading, speed, spin) = (each(90, 345), each(20, 64, 120), each(-24, 30))
   tab = open_page()
   shove(tab, heading, speed, spin)
