@@ -9,3 +9,21 @@ test "a volcano that has left the hotspot isn't said to be erupting" {
   expect condition(alba, 6) == "It's erupting, and is 1,650 m high."
   expect condition(alba, 7) == "It has risen to 1,800 m."
 }
+
+test "a volcano is said to erupt just while it's growing, and only over the hotspot" (
+  shove: Shove,
+) {
+  chain = Chain(Plate(shove))
+  for volcano in chain.volcanoes {
+    for tick in max(volcano.born, 0)..=400 {
+      is_said = condition(volcano, tick).contains("erupting")
+      if tick < 400 {
+        expect is_said == (volcano.height(tick + 1) > volcano.height(tick))
+      }
+
+      if is_said {
+        expect chain.plate.pose(F64(tick)).on_map(volcano.place.km()).length() < 40.001
+      }
+    }
+  }
+}
