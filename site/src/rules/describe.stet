@@ -56,9 +56,15 @@ fn depth(height: Int) -> Text {
 
 pub fn condition(volcano: Volcano, tick: Tick) -> Text {
   height = volcano.height(tick)
-  if tick <= volcano.quiet {
+  if volcano.is_erupting(tick) {
     if height > 0 { return "It's erupting, and is {meters(height)} high." }
     return "It's erupting, {depth(height)}."
+  }
+
+  // It has either just gone quiet, or been cut short by the end of time.
+  if tick == volcano.quiet {
+    if height > 0 { return "It has risen to {meters(height)}." }
+    return "It's still {depth(height)}."
   }
 
   now = if height > 0 { "worn down to {meters(height)}" } else { "sunk {depth(height)}" }

@@ -1,6 +1,7 @@
 import ./chain { Chain }
 import ./plate { Plate }
 import ./shove { Shove }
+import ./spot { Spot }
 
 // At 6 km a tick, less a little drag, Alba is 35.9 km from the hotspot in tick 6, and 41.9 km in
 // tick 7.
@@ -26,4 +27,9 @@ test "a volcano is said to erupt just while it's growing, and only over the hots
       }
     }
   }
+}
+
+test "a volcano that the end cuts short isn't said to have sunk" {
+  expect condition(Volcano { place: Spot {}, born: 398, quiet: 400 }, 400)
+    == "It's still 1,500 m under water."
 }
