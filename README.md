@@ -11,9 +11,26 @@ Chromium.
     stet test --scripts # the page tests need Chromium
     stet prove
 
-After a change in site/src/rules, try every shove too. It takes about six minutes on four cores.
+After a change in site/src/rules, try every shove too. It takes about seven minutes on four cores.
 
     stet build slow/every_shove.stet && tmp/every_shove
+
+## Questions for the owner
+
+The spec doesn't settle these. Each example gives a shove's heading, speed and spin, as in its link.
+
+- **Should volcanoes that have grown together be one island?** They count as two. So on a slow,
+  spinning plate a flock can live, and starve, on an old volcano that lies wholly inside a newer
+  one's shore, as Alba does in Duna (270, 20, 30, at 15 million years). Its name can then fall on the
+  newer island. About one shove in 200 has such a flock. Merging them would change those histories.
+- **Should the side view show every island?** Its scale is fixed, so that shoves can be compared,
+  and it ends 570 km from the hotspot. In nearly half of all shoves, an island passes that while it's
+  still above water, up to 480 m high (0, 114, -30).
+- **Should the ending say when finches had no chance to fly?** A new flock doesn't explore for eight
+  ticks. In about one lost game in 20, the island that "came within range" did so only during
+  that wait (90, 120, 20).
+- **Should smoke stop at the hotspot's ring?** Lava and smoke fade for three ticks after an
+  eruption, and a fast plate has by then carried the summit over 55 km from the hotspot.
 
 ## How to play
 
@@ -39,7 +56,8 @@ chosen for play.
   one lasts longer. A volcano erupts once, and stays quiet even if a spin brings it back over the
   hotspot. Volcanoes that have grown together still count as separate islands.
 - Flying range is measured from shore to shore. It's 95 km with the trade wind, which blows west,
-  and 45 km against it. Only a flight that founds a flock is drawn and counted.
+  and 45 km against it. Only a flight that founds a flock is drawn and counted. The flock counts
+  from the tick that it sets off, and is shown flying for eight ticks, or less if it starves sooner.
 - An island has up to five bands of habitat, by its height, and each feeds one flock. A flock dies
   when its band wears away.
 - A species arises when a flock takes up the food of the next band, or is cut off from its kin.
@@ -53,14 +71,14 @@ These hold for every shove and every tick. The files are in site/src/rules.
 
 | Rule | Where |
 |-|-|
-| A volcano rises only while it erupts, and erupts only within 40 km of the hotspot. Only the first has risen before the shove. | volcano.stet, chain.stet |
+| A volcano rises only while it erupts, and erupts only while its summit is within 40 km of the hotspot. Only the first has risen before the shove. | volcano.stet, chain.stet |
 | Volcanoes keep their birth order: they're listed in it, and each goes quiet before the next is born. | chain.stet |
 | Every volcano has a name, and the names' first letters run from A in birth order. | chain.stet, names.stet |
 | The longer a volcano erupts, the taller it gets. Afterward it's lower in every tick, by 15 m at most, and an island is under water within a tick for each 15 m of its peak. | volcano.stet |
 | Finches live only on islands that are above water, and high enough for their food. | lineage.stet |
 | A band feeds one flock at a time. A flock lasts until its band wears away, or until it becomes a new species. | lineage.stet |
 | Every flock but the founders arose on its island, or flew there from an island where its species was living. Both islands were then above water and within flying range, which is never over 95 km. | lineage.stet, flight.stet |
-| The list of crossings has just those flights, and both islands stay above water for the eight ticks that one is shown. | census.stet |
+| The list of crossings has just those flights, and both islands stay above water while one is shown. | census.stet |
 | Every species but the founders has exactly one parent. The parent is older, and was living on the new species' island of origin. | lineage.stet |
 | Every species begins as a flock on its island of origin, and never comes back once it has died out. A split adds that one flock, and can end none but the one that it came from. | lineage.stet |
 | The tree has one row for each species that's been born, below its parent's, and marks it extinct just when it has no flock. Every line of descent leads back to the founders. Working out the rows can't panic. | family.stet |
@@ -78,13 +96,15 @@ These hold for every frame. The files are in site/src/paint.
 | Rule | Where |
 |-|-|
 | A name on the map, or a letter in the side view, is written only at its own volcano's place. | labels.stet, side_view.stet |
+| No name is written within 38 pixels of the map's sides, or 10 of its top or bottom. | labels.stet, marks.stet |
 | A chosen species has a ring for each island where it lives, and for no other. | marks.stet |
-| Every crossing so far has a route, and no other does. A flock wheels only while it lives, on an island that's above water. | finches.stet |
+| Every crossing so far has a route, and no other does. A flock wheels only while it lives, on an island that's above water. No bird is drawn of a species that has died out. | finches.stet |
 | The map paints no slopes or smoke for a volcano that isn't born. | islands.stet |
 
 Each is about what a painter asks its helpers to draw, and rests on Stet's experimental model of a
 page. Where that lands on the screen, its color, and that any name is written at all, are only
-tested. So is that the map passes the painters the right time and the chosen species.
+tested. So is that the map passes the painters the right time and the chosen species. In a corner,
+the scale or the zoom button can cover a name.
 
 ### Tried on every shove
 
@@ -101,6 +121,8 @@ page test checks on three shoves that the page's JavaScript gives the same tree.
 - A species arises only by taking up the next band's food, or as immigrants over 18 km from their
   kin. A flock settles for eight ticks before it has an offshoot.
 - No two species have the same name.
+- If the ending blames the distance, its figures are the nearest that any finch came to that island,
+  and no flock ever had in range an island that would have saved it.
 
 ### Only tested
 
