@@ -96,7 +96,7 @@ These hold for every frame. The files are in site/src/paint.
 | Rule | Where |
 |-|-|
 | A name on the map, or a letter in the side view, is written only at its own volcano's place. | labels.stet, side_view.stet |
-| No name is written within 38 pixels of the map's sides, or 10 of its top or bottom. | labels.stet, marks.stet |
+| A name's middle is at least 38 pixels from the map's sides, and 10 from its top and bottom. | labels.stet, marks.stet |
 | A chosen species has a ring for each island where it lives, and for no other. | marks.stet |
 | Every crossing so far has a route, and no other does. A flock wheels only while it lives, on an island that's above water. No bird is drawn of a species that has died out. | finches.stet |
 | The map paints no slopes or smoke for a volcano that isn't born. | islands.stet |
