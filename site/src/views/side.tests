@@ -1,5 +1,5 @@
 import test_tabs { BrowserTab, css, wait }
-import ../helpers { open_doomed, open_page, wind_to }
+import ../helpers { open_doomed, open_page, shove, wind_to }
 
 with test_tabs
 
@@ -30,4 +30,54 @@ test "the forecast follows the aim" {
   tab.type("Speed", "20")
   wait(1s)
   expect has_land(tab, 147.2, 1800.0)
+}
+
+// The columns of pixels that a letter takes up.
+data Letter { left: Int, right: Int }
+
+// The letters under the islands, from the hotspot outward.
+fn letters(tab: BrowserTab) -> List<Letter> {
+  box = tab.bounding_box(css("#side"))
+  var found = List<Letter>()
+  for x in 0..box.width.to_int_clamped(0, 2000) {
+    inks = [7.0, 14.0].map(depth => tab.color_at(css("#side"), F64(x), 0.7 * box.height + depth))
+    if not inks.any(ink => ink.r > 130 and ink.b > 150) { continue }
+    if found.last() is some(last) and x - last.right < 10 {
+      found[found.size - 1].right = x
+    } else {
+      found.push(Letter { left: x, right: x })
+    }
+  }
+
+  found
+}
+
+// Garza, Faro, Espuma, Duna and Alba are above water in tick 112. No island gets farther along its
+// chain than this Alba, which sinks in tick 138.
+test "an island is in the side view, with its whole letter, until it sinks" {
+  set_time_limit(120s)
+  tab = open_page()
+  tab.resize(each(1280, 896, 390), 800)
+  shove(tab, 0, 114, -30)
+  wind_to(tab, 112)
+  early = letters(tab)
+  expect early.size == 5
+
+  wind_to(tab, 137)
+  late = letters(tab)
+  expect tab.name_of(css("#map")).ends_with("with Alba, Espuma, Faro, Garza and Humo")
+  expect late.size == 5
+  expect ((late[4].right - late[4].left) - (early[4].right - early[4].left)).abs() <= 1
+  expect F64(late[4].right) < tab.bounding_box(css("#side")).width - 3.0
+
+  wind_to(tab, 138)
+  expect letters(tab).size == 4
+}
+
+test "the caption says that the chain is straightened out" {
+  tab = open_page()
+  expect tab.texts(css("figcaption"))
+    == ["From the side, chain straightened out, 8 million years on"]
+  tab.click("Shove!")
+  expect tab.texts(css("figcaption")) == ["From the side, chain straightened out"]
 }
