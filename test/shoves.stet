@@ -6,6 +6,7 @@ import /site/src/rules/ecology { play_out }
 import /site/src/rules/ending
 import /site/src/rules/lineage { Flock, Lineage }
 import /site/src/rules/names { island_name, species_name }
+import /site/src/rules/profile
 import /site/src/rules/shove { Shove, fastest, most_spin, slowest }
 import /site/src/rules/ticks { Tick, last_tick }
 import /site/src/rules/vector { Vector }
@@ -43,6 +44,7 @@ fn broken_rule(lineage: Lineage) -> Literal? {
   if not makes_islands(chain) { return "there are too few islands" }
   if not suits_its_speed(chain) { return "slow isn't tall, or fast isn't low and scattered" }
   if chain.plate.shove.spin == 0 and not stays_in_line(chain) { return "islands changed places" }
+  if not fits_side_view(chain) { return "an island is outside the side view" }
   for flock in lineage.flocks {
     source = lineage.flocks[flock.source else continue]
     if flock.from < source.from + 8 { return "a flock had an offshoot before it had settled" }
@@ -84,6 +86,21 @@ fn stays_in_line(chain: Chain) -> Bool {
   for tick in 0..=last_tick {
     for id in 1..chain.volcanoes.count(volcano => volcano.born <= tick) {
       if on_map(chain, id - 1, tick).length() <= on_map(chain, id, tick).length() { return false }
+    }
+  }
+
+  true
+}
+
+// A volcano only moves outward, so it's in view for as long as it's dry if it's in view at its
+// birth and at its sinking. The view is 202 pixels wide at its narrowest, and a letter up to 16.
+fn fits_side_view(chain: Chain) -> Bool {
+  for volcano in chain.volcanoes {
+    var sinks = volcano.quiet
+    while sinks < last_tick and volcano.is_above_water(sinks) { sinks += 1 }
+    for tick in [max(volcano.born, 0), sinks] {
+      x = profile.across(202.0, profile.km_from_hotspot(chain, volcano, F64(tick)))
+      if not (8.0 <= x <= 202.0 - 8.0) { return false }
     }
   }
 

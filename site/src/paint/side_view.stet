@@ -1,24 +1,20 @@
-// The chain from the side, straightened out, with the hotspot on the left. Its scale never changes,
-// so one shove can be compared with another.
+// The chain from the side, straightened out, with the hotspot on the left.
 import browser
 import ../rules/chain { Chain }
 import ../rules/food { Food }
 import ../rules/names { island_name }
+import ../rules/profile { across, km_from_hotspot }
 import ../rules/vector { Vector }
-import ../rules/volcano { Volcano, seafloor }
+import ../rules/volcano { seafloor }
 import ./colors { beach_color, habitat_color }
 import ./scene { Pen, glow, label, path_through, shore_km, smooth_height }
 
-const km_before_hotspot = 50.0
-const km_across = 620.0
 const top_meters = 5200.0
 
 // The deep is squeezed into this share of the height, which leaves the rest for the land.
 const sea_share = 0.3
 
-data Peak { name: Str, km: F64, height: F64 }
-
-fn across(size: Vector, km: F64) -> F64 { (km + km_before_hotspot) / km_across * size.x }
+data Peak { km: F64, height: F64 }
 
 fn down(size: Vector, height: F64) -> F64 {
   sea_level = size.y * (1.0 - sea_share)
@@ -32,21 +28,20 @@ pub fn paint_side_view(pen: Pen, size: Vector, chain: Chain, time: F64) {
     any id, volcano in chain.volcanoes {
       letter == island_name(id)[..1]
         and smooth_height(volcano, time) > 0.0
-        and identical(at.x, across(size, km_from_hotspot(chain, volcano, time)))
+        and identical(at.x, across(size.x, km_from_hotspot(chain, volcano, time)))
     }
   }
 
-  var peaks = List<Peak>()
-  for id, volcano in chain.volcanoes {
-    invariant peaks.size == id and every at, peak in peaks {
-      peak.name == island_name(at)
-        and identical(peak.km, km_from_hotspot(chain, chain.volcanoes[at], time))
-        and identical(peak.height, smooth_height(chain.volcanoes[at], time))
-    }
+  // Every island that's above water has its letter.
+  claim every id, volcano in chain.volcanoes {
+    if smooth_height(volcano, time) > 0.0 { label(text: island_name(id)[..1]) called }
+  }
 
+  var peaks = List<Peak>()
+  for volcano in chain.volcanoes {
     if F64(volcano.born) > time { break }
     km = km_from_hotspot(chain, volcano, time)
-    peaks.push(Peak { name: island_name(id), km, height: smooth_height(volcano, time) })
+    peaks.push(Peak { km, height: smooth_height(volcano, time) })
   }
 
   pen.clear_rect(0, 0, size.x, size.y)
@@ -60,15 +55,13 @@ pub fn paint_side_view(pen: Pen, size: Vector, chain: Chain, time: F64) {
 
   pen.fill_style = "rgb(16 88 128 / 0.6)"
   pen.fill_rect(0, down(size, 0.0), size.x, size.y)
-  glow(pen, Vector { x: across(size, 0.0), y: size.y }, size.y * 0.42, "255 110 20", 1.0)
-  for peak in peaks.filter(peak => peak.height > 0.0) {
-    at = Vector { x: across(size, peak.km), y: down(size, 0.0) + 11.0 }
-    label(pen, peak.name[..1], at, "#e6f3f7")
+  glow(pen, Vector { x: across(size.x, 0.0), y: size.y }, size.y * 0.42, "255 110 20", 1.0)
+  for id, volcano in chain.volcanoes {
+    if smooth_height(volcano, time) > 0.0 {
+      x = across(size.x, km_from_hotspot(chain, volcano, time))
+      label(pen, island_name(id)[..1], Vector { x, y: down(size, 0.0) + 11.0 }, "#e6f3f7")
+    }
   }
-}
-
-fn km_from_hotspot(chain: Chain, volcano: Volcano, time: F64) -> F64 {
-  chain.plate.km_traveled(time) - chain.plate.km_traveled(F64(max(volcano.born, 0)))
 }
 
 fn paint_heights(pen: Pen, size: Vector) {
@@ -108,7 +101,7 @@ fn silhouette(size: Vector, peak: Peak) -> List<Vector> {
   ]
   left = slope.reversed().map(((km, height)) => (-km, height))
   (left + slope).map(((km, height)) => Vector {
-    x: across(size, peak.km + km),
+    x: across(size.x, peak.km + km),
     y: down(size, height),
   })
 }
