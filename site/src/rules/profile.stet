@@ -4,7 +4,9 @@ import ./chain { Chain }
 import ./volcano { Volcano }
 
 const km_before_hotspot = 50.0
-const km_across = 620.0
+
+// No island gets over 733 km from the hotspot before it sinks, and its letter needs some room.
+const km_across = km_before_hotspot + 770.0
 
 // How far a volcano has come along the chain.
 pub fn km_from_hotspot(chain: Chain, volcano: Volcano, time: F64) -> F64 {

@@ -14,9 +14,12 @@ figcaption {
   position: absolute;
   top: 0.15rem;
   right: 0.5rem;
+  left: 0.5rem;
   margin: 0;
   color: var(--mist);
   font-size: 0.72rem;
+  line-height: 1.05;
+  text-align: right;
 }
 
 @media (width < 56rem) {

@@ -26,11 +26,8 @@ pub view SideView() {
       on.mount={await animate(element)}
     ></canvas>
     <figcaption>
-      if game.is_aiming {
-        "From the side, {forecast_millions} million years on"
-      } else {
-        "From the side"
-      }
+      "From the side, chain straightened out"
+      if game.is_aiming { ", {forecast_millions} million years on" }
     </figcaption>
   </figure>
 }

@@ -6,7 +6,7 @@ with test_tabs
 // Whether there's land at a height, so many kilometers from the hotspot.
 fn has_land(tab: BrowserTab, km: F64, meters: F64) -> Bool {
   box = tab.bounding_box(css("#side"))
-  (x, y) = ((km + 50.0) / 620.0 * box.width, 0.7 * box.height * (1.0 - meters / 5200.0))
+  (x, y) = ((km + 50.0) / 820.0 * box.width, 0.7 * box.height * (1.0 - meters / 5200.0))
   tab.color_at(css("#side"), x, y).a > 200
 }
 
@@ -72,6 +72,16 @@ test "an island is in the side view, with its whole letter, until it sinks" {
 
   wind_to(tab, 138)
   expect letters(tab).size == 4
+}
+
+test "islands that are far along the chain stand on the same scale as the near ones" {
+  tab = open_page()
+  shove(tab, 0, 114, -30)
+  wind_to(tab, 112)
+  expect has_land(tab, 602.6, 250.0) and not has_land(tab, 602.6, 550.0)
+  km_per_pixel = 820.0 / tab.bounding_box(css("#side")).width
+  written = letters(tab).map(it => F64(it.left + it.right + 1) / 2.0 * km_per_pixel - 50.0)
+  for i, km in [66.3, 154.4, 265.6, 351.9, 602.6] { expect written[i].is_near(km, 4.0) }
 }
 
 test "the caption says that the chain is straightened out" {
