@@ -40,3 +40,16 @@ test "a story doesn't call an island out of range if it was only too low" {
   expect extinction_story(play_out(Shove { heading: 345, speed: 112, spin: 30 }))
     .ends_with("Coral came within range of the cactus finches, but was too low to feed them.")
 }
+
+test "a story doesn't blame finches that were still settling in" {
+  expect extinction_story(play_out(Shove { heading: 90, speed: 120, spin: 20 }))
+    .ends_with("Faro came within range of the ground finches, but they were still settling in.")
+  expect extinction_story(play_out(Shove { heading: 303, speed: 89, spin: 4 }))
+    .ends_with("Espuma came within range of the ground finches, but they were still settling in.")
+}
+
+// Humo is younger, but only a flock that was settling had it in range.
+test "a story names an island that settled finches missed, before one that they couldn't try" {
+  expect extinction_story(play_out(Shove { heading: 5, speed: 88, spin: -22 }))
+    .ends_with("Faro came within range of the ground finches, but they didn't find it in time.")
+}
