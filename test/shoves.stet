@@ -160,6 +160,7 @@ fn is_told_truly(lineage: Lineage) -> Bool {
   }
 
   story = ending.extinction_story(lineage)
+  if not blames_fairly(lineage, story) { return false }
   figures = story.words().list().filter_map(word => word.to_int())
   [strait, range] = figures else return not story.contains("At best")
   named = List
@@ -172,7 +173,39 @@ fn is_told_truly(lineage: Lineage) -> Bool {
   strait > range
     and 45 <= range <= 95
     and max(F64(strait - range) - 2.0, 0.0) - 0.001 <= nearest <= F64(strait - range) + 0.001
-    and not had_refuge(lineage)
+    and not had_refuge(lineage, lineage.flocks)
+}
+
+// Finches only failed to find an island if a flock of the kind that's named had settled, and had it
+// in range with food on it. They were only too busy settling if no settled flock had a way out.
+fn blames_fairly(lineage: Lineage, story: Str) -> Bool {
+  ids = List.filled_by(lineage.chain.volcanoes.size, id => id)
+  named = ids.find_where(id => story.contains("{island_name(id)} came within range"))
+    else return not story.contains("within range")
+  meant = lineage.flocks.filter(flock => {
+    story.contains("none of them") or story.contains("of the {lineage.food_of(flock).bird}es")
+  })
+
+  if story.ends_with("it in time.") { return could_reach(lineage, once_settled(meant), named) }
+  if not story.ends_with("still settling in.") { return true }
+
+  settled = once_settled(lineage.flocks)
+  onward = ids.filter(id => lineage.flocks.all(flock => flock.island < id))
+  could_reach(lineage, meant, named)
+    and not had_refuge(lineage, settled)
+    and not onward.any(island => could_reach(lineage, settled, island, margin_km: -0.001))
+}
+
+// What's left of each flock's life after its first eight ticks.
+fn once_settled(flocks: [Flock]) -> List<Flock> {
+  flocks.filter_map(flock => Flock { ..flock, from: try Tick.of(flock.from + 8) })
+}
+
+fn could_reach(lineage: Lineage, flocks: [Flock], island: Size, margin_km: F64 = 0.001) -> Bool {
+  flocks.any(flock => {
+    flock.island != island
+      and nearest_miss(lineage.chain, [flock], island, lineage.food_of(flock).lowest) <= margin_km
+  })
 }
 
 // The least by which a flock was too far from an island, while that was at least this high.
@@ -189,11 +222,11 @@ fn nearest_miss(chain: Chain, flocks: [Flock], island: Size, height: Int) -> F64
   nearest
 }
 
-// Whether a flock could have flown to an island that would still have fed it when the last one
+// Whether one of these flocks had in range an island that would still have fed it when the last one
 // died.
-fn had_refuge(lineage: Lineage) -> Bool {
+fn had_refuge(lineage: Lineage, flocks: [Flock]) -> Bool {
   end = lineage.flocks.map(flock => flock.until).max() else panic("there are always the founders")
-  for flock in lineage.flocks {
+  for flock in flocks {
     needed = lineage.food_of(flock).lowest
     for island, volcano in lineage.chain.volcanoes {
       if volcano.height(end) >= needed
