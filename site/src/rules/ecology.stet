@@ -3,7 +3,7 @@ import random { Rng }
 import ./chain { Chain }
 import ./flight { strait_km }
 import ./food { Food }
-import ./lineage { Lineage }
+import ./lineage { Flock, Lineage }
 import ./plate { Plate }
 import ./shove { Shove }
 import ./ticks { last_tick }
@@ -22,6 +22,10 @@ const isolated_km = 60.0
 // A new flock takes this many ticks to settle in, before it explores or changes.
 pub const settling_ticks = 8
 
+pub fn can_explore(flock: Flock, tick: Int) -> Bool {
+  flock.from + settling_ticks <= tick < flock.until
+}
+
 // Plays out the twenty million years. The dice are seeded by the shove, so it always ends alike.
 pub fn play_out(shove: Shove) -> Lineage {
   claim result.chain.plate.shove == shove and result.now == last_tick
@@ -31,8 +35,7 @@ pub fn play_out(shove: Shove) -> Lineage {
   while lineage.now < last_tick {
     lineage.pass_tick()
     for id in 0..lineage.flocks.size {
-      flock = lineage.flocks[id]
-      if flock.from + settling_ticks <= lineage.now < flock.until {
+      if can_explore(lineage.flocks[id], lineage.now) {
         explore(edit lineage, id, edit dice)
         evolve(edit lineage, id, edit dice)
       }

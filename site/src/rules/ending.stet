@@ -1,6 +1,7 @@
 // How a history ends, and why.
 import ./census { Census, living_flocks }
 import ./describe { meters }
+import ./ecology { can_explore }
 import ./flight { can_fly, range_between, strait_km }
 import ./food { Food }
 import ./lineage { Flock, Lineage }
@@ -37,13 +38,15 @@ data Escape {
   range_km: F64,
   is_in_range: Bool,
   has_food: Bool,
+  has_settled: Bool,
 }
 
-// The distance is only to blame if no flight that would have helped was ever in range.
+// The finches are only to blame for a flight that they could have tried, and the distance only if
+// no flight that would have helped was ever in range.
 fn way_out(lineage: Lineage) -> Text {
   farthest = lineage.flocks.map(flock => flock.island).max() else 0
   onward = escapes(lineage, (island, _) => island > farthest)
-  if nearest_open(onward) is some(missed) {
+  if nearest_open(onward.filter(escape => escape.has_settled)) is some(missed) {
     return "{island_name(missed.island)} came within range, but none of them found it in time."
   }
 
@@ -51,8 +54,12 @@ fn way_out(lineage: Lineage) -> Text {
   end = last_flock(lineage).until
   refuges =
     escapes(lineage, (island, food) => lineage.chain.volcanoes[island].height(end) >= food.lowest)
-  if nearest_open(refuges) is some(missed) {
+  if nearest_open(refuges.filter(escape => escape.has_settled)) is some(missed) {
     return "{came_in_range(missed)}, but they didn't find it in time."
+  }
+
+  if (nearest_open(onward) else nearest_open(refuges)) is some(untried) {
+    return "{came_in_range(untried)}, but they were still settling in."
   }
 
   best = nearest(onward) else return "No younger island rose in time."
@@ -92,6 +99,7 @@ fn escapes(lineage: Lineage, would_help: fn(Size, Food) -> Bool) -> List<Escape>
           range_km: F64(range_between(chain.plate, from, to, tick)) / 1000.0,
           is_in_range: can_fly(chain.plate, from, to, tick),
           has_food: to.height(tick) >= food.lowest,
+          has_settled: can_explore(flock, tick),
         })
       }
     }
