@@ -1,5 +1,6 @@
-import test_tabs
+import test_tabs { BrowserTab, wait }
 import ../helpers { close_up, color, is_land, on_screen, open_doomed, open_page, wind_to }
+import ../rules/plate { Plate }
 import ../rules/shove { Shove }
 
 with test_tabs
@@ -45,4 +46,39 @@ test "a drawn coast stays within a third of the shore that the rules measure fro
     )
     expect is_dry == [true, false]
   }
+}
+
+// Whether a volcano has lava at its summit, and smoke over its western slope. During a pause,
+// nothing but smoke moves there.
+fn lava_and_smoke(tab: BrowserTab, made: Shove, id: Size, tick: Int) -> (Bool, Bool) {
+  chain = Chain(Plate(made))
+  lens = close_up(tab, made, tick)
+  summit = chain.plate.pose(F64(tick)).on_map(chain.volcanoes[id].place.km())
+  var slope = List<Int>()
+  for _ in 0..4 {
+    wait(250ms)
+    slope.push(color(tab, lens.on_screen(summit - Vector { x: 9.0 })).b)
+  }
+
+  top = color(tab, lens.on_screen(summit))
+  (top.r > top.g + 30, slope.any(blue => blue != slope[0]))
+}
+
+// Alba is 29.9 km from the hotspot in tick 5, 41.9 km in tick 7, and 47.8 km in tick 8.
+test "a volcano has lava and smoke inside the hotspot's ring, and none outside it" {
+  tab = open_doomed()
+  for (tick, is_hot) in [(5, true), (7, false), (8, false)] {
+    wind_to(tab, tick)
+    wait(3s)
+    expect lava_and_smoke(tab, helpers.doomed, 0, tick) == (is_hot, is_hot)
+  }
+}
+
+test "a volcano that the end cuts short still has its lava and smoke" {
+  tab = open_page()
+  helpers.shove(tab, 90, 20)
+  wind_to(tab, 400)
+  tab.click("Close up")
+  wait(3s)
+  expect lava_and_smoke(tab, Shove { heading: 90, speed: 20, spin: 0 }, 5, 400) == (true, true)
 }
