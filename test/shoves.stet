@@ -4,6 +4,7 @@ import parallel
 import /site/src/rules/chain { Chain }
 import /site/src/rules/ecology { play_out }
 import /site/src/rules/ending
+import /site/src/rules/lava
 import /site/src/rules/lineage { Flock, Lineage }
 import /site/src/rules/names { island_name, species_name }
 import /site/src/rules/profile
@@ -45,6 +46,7 @@ fn broken_rule(lineage: Lineage) -> Literal? {
   if not suits_its_speed(chain) { return "slow isn't tall, or fast isn't low and scattered" }
   if chain.plate.shove.spin == 0 and not stays_in_line(chain) { return "islands changed places" }
   if not fits_side_view(chain) { return "an island is outside the side view" }
+  if not is_hot_only_in_ring(chain) { return "lava is outside the ring, or missing inside it" }
   for flock in lineage.flocks {
     source = lineage.flocks[flock.source else continue]
     if flock.from < source.from + 8 { return "a flock had an offshoot before it had settled" }
@@ -101,6 +103,28 @@ fn fits_side_view(chain: Chain) -> Bool {
     for tick in [max(volcano.born, 0), sinks] {
       x = profile.across(202.0, profile.km_from_hotspot(chain, volcano, F64(tick)))
       if not (8.0 <= x <= 202.0 - 8.0) { return false }
+    }
+  }
+
+  true
+}
+
+// This goes in quarters of a tick, from each volcano's birth until it's proved to be cold. Lava
+// shows in every tick of an eruption, and at the end if that cuts it short.
+fn is_hot_only_in_ring(chain: Chain) -> Bool {
+  for volcano in chain.volcanoes {
+    var has_left = false, heat_before = 1.0
+    for quarter in 4 * max(volcano.born, 0)..=4 * min(volcano.quiet + 3, last_tick) {
+      time = F64(quarter) / 4.0
+      heat = lava.heat(chain.plate, volcano, time)
+      km = chain.plate.pose(time).on_map(volcano.place.km()).length()
+      if km > 40.000_001 { has_left = true }
+      is_fed = km < 39.999 and (quarter <= 4 * (volcano.quiet - 1) or volcano.quiet == last_tick)
+      if heat > heat_before or (has_left and heat > 0.0) or (is_fed and heat == 0.0) {
+        return false
+      }
+
+      heat_before = heat
     }
   }
 

@@ -3,6 +3,8 @@
 import browser
 import ../rules/chain { Chain }
 import ../rules/food { Food }
+import ../rules/lava
+import ../rules/plate { Plate }
 import ../rules/vector { Vector }
 import ../rules/volcano { Volcano }
 import ./colors { beach_color, habitat_color }
@@ -29,7 +31,7 @@ const shallows = [
 // from 1 to 0 as its lava cools. The waves plane a shelf round it, which outlasts the island.
 data Cone { seed: Int, summit: Vector, height: F64, shelf_km: F64, wear: F64, heat: F64 }
 
-fn cone_of(scene: Scene, seed: Int, volcano: Volcano) -> Cone {
+fn cone_of(scene: Scene, plate: Plate, seed: Int, volcano: Volcano) -> Cone {
   age = scene.time - F64(volcano.quiet)
   Cone {
     seed,
@@ -37,19 +39,19 @@ fn cone_of(scene: Scene, seed: Int, volcano: Volcano) -> Cone {
     height: smooth_height(volcano, scene.time),
     shelf_km: if age > 0.0 { 0.5 * shore_km(F64(volcano.peak())) } else { 0.0 },
     wear: (age / 70.0).clamp(0.0, 1.0),
-    heat: (-age / 3.0 + 1.0).clamp(0.0, 1.0),
+    heat: lava.heat(plate, volcano, scene.time),
   }
 }
 
 pub fn paint_islands(pen: Pen, scene: Scene, chain: Chain) {
   // Nothing is painted of a volcano before it's born, not even its smoke.
-  claim before cone_of(_, id, volcano) {
+  claim before cone_of(_, _, id, volcano) {
     chain.volcanoes.get(id) == some(volcano) and volcano.born <= scene.tick()
   }
 
   var cones = List<Cone>()
   for seed, volcano in chain.volcanoes {
-    if volcano.born <= scene.tick() { cones.push(cone_of(scene, seed, volcano)) }
+    if volcano.born <= scene.tick() { cones.push(cone_of(scene, chain.plate, seed, volcano)) }
   }
 
   for (level, color) in shallows { paint_contour(pen, scene, cones, level, color) }

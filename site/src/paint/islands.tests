@@ -1,6 +1,5 @@
 import test_tabs { BrowserTab, wait }
 import ../helpers { close_up, color, is_land, on_screen, open_doomed, open_page, wind_to }
-import ../rules/plate { Plate }
 import ../rules/shove { Shove }
 
 with test_tabs
