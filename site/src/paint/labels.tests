@@ -1,4 +1,4 @@
-import test_tabs { BrowserTab, TestColor }
+import test_tabs { BoundingBox, BrowserTab, TestColor, css }
 import ../helpers { close_up, color, doomed, map_size, on_screen, open_doomed, open_page, wind_to }
 import ../rules/shove { Shove }
 
@@ -66,4 +66,49 @@ test "an island's name isn't cut off by the edge of the map" with test_tabs {
   inward =
     List.filled_by(40, x => color(tab, Vector { x: map_size(tab).x - 1.0 - F64(x), y: 253.0 }))
   expect inward.find_where(is_white) is some(x) and 5 <= x < 30
+}
+
+fn open_at(width: Int, made: Shove, tick: Int) -> BrowserTab {
+  tab = open_page()
+  tab.resize(width, 800)
+  helpers.shove(tab, made.heading, made.speed, made.spin)
+  wind_to(tab, tick)
+  tab
+}
+
+fn is_hotspot_ink(seen: TestColor) -> Bool { seen.r > 230 and 170 < seen.g < 200 and seen.b > 120 }
+
+fn is_island_ink(seen: TestColor) -> Bool { seen.r > 230 and seen.g > 225 and seen.b > 205 }
+
+// Counts some of the pixels in a part of the map. It looks at one row in four.
+fn count_in(tab: BrowserTab, box: BoundingBox, is_ink: fn(TestColor) -> Bool) -> Int {
+  var found = 0
+  for down in 0..box.height.to_int_clamped(0, 800) by 4 {
+    for across in 0..box.width.to_int_clamped(0, 800) {
+      if is_ink(color(tab, Vector { x: box.x + F64(across), y: box.y + F64(down) })) { found += 1 }
+    }
+  }
+
+  found
+}
+
+fn under_button(tab: BrowserTab) -> BoundingBox {
+  button = tab.bounding_box(css(".zoom"))
+  BoundingBox { ..button, y: button.y - tab.bounding_box(helpers.map()).y }
+}
+
+test "on a phone, the hotspot's name is clear of the zoom button" with test_tabs {
+  tab = open_at(390, Shove { heading: 225, speed: 60, spin: 0 }, 100)
+  expect count_in(tab, under_button(tab), is_hotspot_ink) == 0
+}
+
+test "on a phone, an island's name is clear of the zoom button" with test_tabs {
+  tab = open_at(390, Shove { heading: 45, speed: 60, spin: 0 }, 100)
+  expect count_in(tab, under_button(tab), is_island_ink) == 0
+}
+
+test "on a phone, the hotspot's name is clear of the scale" with test_tabs {
+  tab = open_at(390, Shove { heading: 45, speed: 60, spin: 0 }, 100)
+  scale = BoundingBox { x: 16.0, y: map_size(tab).y - 38.0, width: 110.0, height: 24.0 }
+  expect count_in(tab, scale, is_hotspot_ink) == 0
 }
