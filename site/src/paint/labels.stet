@@ -5,7 +5,8 @@ import ../rules/names { island_name }
 import ../rules/ticks { millions_of_years }
 import ../rules/vector { Vector }
 import ../rules/volcano { Volcano }
-import ./scene { Pen, Scene, fits_label, label, path_through }
+import ./corners { is_clear }
+import ./scene { Pen, Scene, fits_label, label }
 
 const island_font = "600 14px Georgia, 'Liberation Serif', serif"
 const seamount_font = "italic 12px Georgia, 'Liberation Serif', serif"
@@ -22,8 +23,8 @@ pub fn paint_names(pen: Pen, scene: Scene, chain: Chain) {
     }
   }
 
-  // No name is cut off by an edge of the map.
-  claim before label(_, _, at, _, _) { fits_label(scene.size, at) }
+  // No name is cut off by an edge of the map, or overlaps what's in its corners.
+  claim before label(_, _, at, _, _) { fits_label(scene.size, at) and is_clear(scene, at) }
 
   var taken: List<Vector> = [paint_hotspot_name(pen, scene, chain)]
   for id, volcano in reverse chain.volcanoes {
@@ -60,17 +61,4 @@ fn paint_hotspot_name(pen: Pen, scene: Scene, chain: Chain) -> Vector {
   at = scene.pulled_in(scene.camera.hotspot + offset)
   label(pen, "hotspot", at, "#ffc08a")
   at
-}
-
-pub fn paint_scale(pen: Pen, scene: Scene) {
-  km = [500, 200, 100, 50].first_where(km => F64(km) * scene.camera.zoom < 120.0) else 20
-  left = Vector { x: 18.0, y: scene.size.y - 16.0 }
-  right = left + Vector { x: F64(km) * scene.camera.zoom }
-  up = Vector { y: -5.0 }
-  pen.stroke_style = "#cfe6ef"
-  pen.line_width = 1.5
-  path_through(pen, [left + up, left, right, right + up])
-  pen.stroke()
-  label(pen, "{km} km", (left + right) / 2.0 + up * 2.4, "#cfe6ef")
-  label(pen, "← trade wind", scene.size - Vector { x: 62.0, y: 22.0 }, "#cfe6ef")
 }

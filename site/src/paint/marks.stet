@@ -6,6 +6,7 @@ import ../rules/lineage { Lineage }
 import ../rules/vector { Vector }
 import ../rules/volcano { Volcano }
 import ./colors { species_hue }
+import ./corners { is_clear }
 import ./scene { Pen, Scene, circle, fits_label, label, path_through }
 
 // A finch from this island can reach any shore that's inside the line.
@@ -38,8 +39,11 @@ pub fn paint_homes(pen: Pen, scene: Scene, lineage: Lineage, species: Size) {
 
   claim every home in homes { ring(island: lineage.chain.volcanoes[home]) called }
 
-  // The star marks a summit, but no words are cut off by an edge of the map.
-  claim before label(_, text, at, _, _) { text == "★" or fits_label(scene.size, at) }
+  // The star marks a summit, but no words are cut off by an edge of the map, or covered in a
+  // corner.
+  claim before label(_, text, at, _, _) {
+    text == "★" or (fits_label(scene.size, at) and is_clear(scene, at))
+  }
 
   color = "hsl({species_hue(species)} 90% 75%)"
   for home in describe.homes(lineage, species, scene.tick()) {

@@ -11,7 +11,15 @@ import ../rules/volcano { Volcano, shore_radius }
 pub type Pen = CanvasRenderingContext2D
 
 // `time` is in ticks. `clock` is in seconds, and moves the smoke and the wings even during a pause.
-pub data Scene { size: Vector, camera: Camera, pose: Pose, time: F64, clock: F64 }
+// `button` is how far the zoom button reaches in from the top right corner, if there is one.
+pub data Scene {
+  size: Vector,
+  camera: Camera,
+  pose: Pose,
+  time: F64,
+  clock: F64,
+  button: Vector = Vector {},
+}
 
 pub fn Scene.tick(self) -> Tick { @time.to_int_clamped(0, last_tick) }
 

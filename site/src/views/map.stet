@@ -1,9 +1,11 @@
 // The map: a canvas that's painted afresh in every frame.
 import browser
 import icons { Icon }
+import page
 import ../game
 import ../paint/aim { paint_aim }
 import ../paint/canvas { fit_to_screen }
+import ../paint/corners
 import ../paint/finches { paint_finches }
 import ../paint/islands { paint_islands }
 import ../paint/labels
@@ -54,7 +56,13 @@ fn animate(element: HTMLCanvasElement) {
 
 fn scene_at(clock: F64) -> Scene {
   pose = game.lineage.chain.plate.pose(game.time)
-  Scene { size: @size, camera: @lens, pose, time: game.time, clock }
+  Scene { size: @size, button: button_reach(), camera: @lens, pose, time: game.time, clock }
+}
+
+// The button's size depends on its words, the font and the kind of pointer, so it's measured.
+fn button_reach() -> Vector {
+  (some(button), some(map)) = (page.rect(".zoom"), page.rect("#map")) else return Vector {}
+  Vector { x: map.x + map.width - button.x, y: button.y + button.height - map.y }
 }
 
 fn paint(pen: Pen, seafloor: CanvasPattern, scene: Scene) {
@@ -73,7 +81,7 @@ fn paint(pen: Pen, seafloor: CanvasPattern, scene: Scene) {
   }
 
   labels.paint_names(pen, scene, chain)
-  labels.paint_scale(pen, scene)
+  corners.paint_scale(pen, scene)
   if game.is_aiming { paint_aim(pen, scene, chain.plate) }
 }
 

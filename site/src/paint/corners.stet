@@ -1,0 +1,45 @@
+// The corners of the map that are taken, by the zoom button, the scale and the wind's legend.
+import browser
+import ../rules/vector { Vector }
+import ./scene { Pen, Scene, label, path_through }
+
+// How far the scale and the legend reach in from the bottom, and the legend from the right.
+const keys_height = 38.0
+const legend_width = 112.0
+
+// The lowest that a label can be above those, and the highest that it can be below the button.
+fn lowest(scene: Scene) -> F64 { scene.size.y - keys_height - 10.0 }
+
+fn highest(scene: Scene) -> F64 { scene.button.y + 10.0 }
+
+// Whether a label here, 76 pixels wide and 20 high, would reach into one of the corners.
+pub fn is_covered(scene: Scene, at: Vector) -> Bool {
+  (left, right) = (at.x - 38.0, at.x + 38.0)
+  (at.y < highest(scene) and right > scene.size.x - scene.button.x)
+    or (at.y > lowest(scene) and (left < scale_width(scene) or right > scene.size.x - legend_width))
+}
+
+// A map that's too low for a label to fit between the button and the legend is let off.
+pub spec fn is_clear(scene: Scene, at: Vector) -> Bool {
+  if 10.0 <= highest(scene) <= lowest(scene) <= scene.size.y - 10.0 { not is_covered(scene, at) }
+}
+
+fn scale_km(scene: Scene) -> Int {
+  [500, 200, 100, 50].first_where(km => F64(km) * scene.camera.zoom < 120.0) else 20
+}
+
+// A very short bar has words that are wider than it is.
+fn scale_width(scene: Scene) -> F64 { 20.0 + max(F64(scale_km(scene)) * scene.camera.zoom, 50.0) }
+
+pub fn paint_scale(pen: Pen, scene: Scene) {
+  km = scale_km(scene)
+  left = Vector { x: 18.0, y: scene.size.y - 16.0 }
+  right = left + Vector { x: F64(km) * scene.camera.zoom }
+  up = Vector { y: -5.0 }
+  pen.stroke_style = "#cfe6ef"
+  pen.line_width = 1.5
+  path_through(pen, [left + up, left, right, right + up])
+  pen.stroke()
+  label(pen, "{km} km", (left + right) / 2.0 + up * 2.4, "#cfe6ef")
+  label(pen, "← trade wind", scene.size - Vector { x: 62.0, y: 22.0 }, "#cfe6ef")
+}
