@@ -1,7 +1,7 @@
 // The corners of the map that are taken, by the zoom button, the scale and the wind's legend.
 import browser
 import ../rules/vector { Vector }
-import ./scene { Pen, Scene, label, path_through }
+import ./scene { Pen, Scene, fits_label, label, path_through }
 
 // How far the scale and the legend reach in from the bottom, and the legend from the right.
 const keys_height = 38.0
@@ -22,6 +22,15 @@ pub fn is_covered(scene: Scene, at: Vector) -> Bool {
 // A map that's too low for a label to fit between the button and the legend is let off.
 pub spec fn is_clear(scene: Scene, at: Vector) -> Bool {
   if 10.0 <= highest(scene) <= lowest(scene) <= scene.size.y - 10.0 { not is_covered(scene, at) }
+}
+
+// The nearest place to this one, straight up or down, at which a label fits and isn't covered.
+pub fn lifted_clear(scene: Scene, at: Vector) -> Vector {
+  claim fits_label(scene.size, result) and is_clear(scene, result)
+
+  inside = scene.pulled_in(at)
+  if not is_covered(scene, inside) { return inside }
+  scene.pulled_in(Vector { ..inside, y: max(min(inside.y, lowest(scene)), highest(scene)) })
 }
 
 fn scale_km(scene: Scene) -> Int {

@@ -1,5 +1,7 @@
 import test_tabs { BoundingBox, BrowserTab, TestColor, css }
 import ../helpers { close_up, color, doomed, map_size, on_screen, open_doomed, open_page, wind_to }
+import ../rules/camera
+import ../rules/plate { Plate }
 import ../rules/shove { Shove }
 
 test "the scale bar is as long as 50 km of the map" with test_tabs {
@@ -92,6 +94,11 @@ fn count_in(tab: BrowserTab, box: BoundingBox, is_ink: fn(TestColor) -> Bool) ->
   found
 }
 
+// The middle of a name, in a box that's too small to hold another.
+fn around(x: F64, y: F64) -> BoundingBox {
+  BoundingBox { x: x - 25.0, y: y - 4.0, width: 50.0, height: 12.0 }
+}
+
 fn under_button(tab: BrowserTab) -> BoundingBox {
   button = tab.bounding_box(css(".zoom"))
   BoundingBox { ..button, y: button.y - tab.bounding_box(helpers.map()).y }
@@ -100,15 +107,61 @@ fn under_button(tab: BrowserTab) -> BoundingBox {
 test "on a phone, the hotspot's name is clear of the zoom button" with test_tabs {
   tab = open_at(390, Shove { heading: 225, speed: 60, spin: 0 }, 100)
   expect count_in(tab, under_button(tab), is_hotspot_ink) == 0
+  expect count_in(tab, around(352.0, 48.0), is_hotspot_ink) > 15
 }
 
 test "on a phone, an island's name is clear of the zoom button" with test_tabs {
   tab = open_at(390, Shove { heading: 45, speed: 60, spin: 0 }, 100)
   expect count_in(tab, under_button(tab), is_island_ink) == 0
+  expect count_in(tab, around(289.0, 48.0), is_island_ink) > 10
 }
 
 test "on a phone, the hotspot's name is clear of the scale" with test_tabs {
   tab = open_at(390, Shove { heading: 45, speed: 60, spin: 0 }, 100)
   scale = BoundingBox { x: 16.0, y: map_size(tab).y - 38.0, width: 110.0, height: 24.0 }
   expect count_in(tab, scale, is_hotspot_ink) == 0
+  expect count_in(tab, around(38.0, 381.0), is_hotspot_ink) > 15
+}
+
+// The map once the camera has come to rest, with a button that's as large as a touch screen's.
+fn scene_of(chain: Chain, size: Vector, span: F64, tick: Int) -> Scene {
+  (plate, time) = (chain.plate, F64(tick))
+  lens = camera.framing(plate, camera.place_hotspot(plate, size, span), size, span, time)
+  button = Vector { x: 132.0, y: 48.0 }
+  Scene { size, camera: lens, pose: plate.pose(time), time, clock: 0.0, button }
+}
+
+fn box_of(tag: Tag, width: F64, height: F64) -> BoundingBox {
+  BoundingBox { x: tag.at.x - width / 2.0, y: tag.at.y - height / 2.0, width, height }
+}
+
+// The boxes of the button, the legend and the shortest scale were measured from pictures.
+test "a name that has to move stays near its subject, and lands on no other name" {
+  size = each(Vector { x: 848.0, y: 617.0 }, Vector { x: 390.0, y: 429.0 })
+  fixtures = [
+    BoundingBox { x: size.x - 132.0, y: 12.0, width: 120.0, height: 36.0 },
+    BoundingBox { x: size.x - 108.0, y: size.y - 30.0, width: 92.0, height: 16.0 },
+    BoundingBox { x: 17.0, y: size.y - 36.0, width: 50.0, height: 22.0 },
+  ]
+  var moved = 0
+  for n in 0..200 {
+    made = Shove { heading: n * 47 % 360, speed: 20 + n * 13 % 101, spin: n * 7 % 61 - 30 }
+    chain = Chain(Plate(made))
+    for tick in 10..=400 by 39 {
+      for span in [400.0, F64(camera.longest_life(chain))] {
+        scene = scene_of(chain, size, span, tick)
+        (wanted, placed) = (usual_tags(scene, chain), placed_tags(scene, chain))
+        for index, tag in placed {
+          expect not fixtures.any(box => box.overlaps(box_of(tag, 76.0, 20.0)))
+          if tag.at == wanted[index].at { continue }
+          moved += 1
+          expect (tag.at - tag.subject).length() < tag.reach.x + 65.0
+          expect placed.count(other => box_of(other, 59.0, 14.0).overlaps(box_of(tag, 59.0, 14.0)))
+            == 1
+        }
+      }
+    }
+  }
+
+  expect moved > 100
 }

@@ -7,7 +7,9 @@ import ../rules/vector { Vector }
 import ../rules/volcano { Volcano }
 import ./colors { species_hue }
 import ./corners { is_clear }
+import ./labels { placed_tags }
 import ./scene { Pen, Scene, circle, fits_label, label, path_through }
+import ./tags { Tag }
 
 // A finch from this island can reach any shore that's inside the line.
 pub fn paint_range(pen: Pen, scene: Scene, island: Volcano) {
@@ -53,7 +55,8 @@ pub fn paint_homes(pen: Pen, scene: Scene, lineage: Lineage, species: Size) {
   origin = scene.summit(lineage.chain.volcanoes[lineage.species[species].origin])
   label(pen, "★", origin, color, font: "22px system-ui, sans-serif")
   if scene.shows(origin) {
-    label(pen, "arose here", scene.pulled_in(origin + Vector { y: 20.0 }), color)
+    tag = Tag(scene, origin, Vector { x: 50.0, y: 20.0 }, 180.0)
+    label(pen, "arose here", tag.clear_place(scene, placed_tags(scene, lineage.chain)), color)
   }
 }
 

@@ -1,0 +1,84 @@
+// Where a name goes, beside the thing that it names.
+import ../rules/vector { Vector }
+import ./corners { is_clear, is_covered, lifted_clear }
+import ./scene { Scene, fits_label }
+
+// A name's middle is `at` a point of an oval round its `subject`, or as near to that as there's
+// room. `reach` is how far the oval goes across, and how far down.
+pub data Tag { subject: Vector, reach: Vector, at: Vector }
+
+// A name that has to move tries each bearing on its oval, and if those are crowded, on wider ones.
+data Move { bearing: F64, outward: F64 }
+
+const moves = [0.0, 15.0, 30.0, 45.0, 60.0].flat_map(
+  outward => List.filled_by(72, step => Move { bearing: 5.0 * F64(step), outward })
+)
+
+pub fn Tag.new(scene: Scene, subject: Vector, reach: Vector, bearing: F64) -> Tag {
+  Tag { subject, reach, at: scene.pulled_in(on_oval(subject, reach, bearing)) }
+}
+
+fn on_oval(subject: Vector, reach: Vector, bearing: F64) -> Vector {
+  way = Vector.toward(bearing, 1.0)
+  subject + Vector { x: way.x * reach.x, y: way.y * reach.y }
+}
+
+fn Tag.moved(self, scene: Scene, move: Move) -> Vector {
+  reach = @reach + Vector { x: move.outward, y: move.outward }
+  lifted_clear(scene, on_oval(@subject, reach, move.bearing))
+}
+
+// A name stays in its place unless that's covered, and then goes round its own subject.
+pub spec fn is_place_for(scene: Scene, tag: Tag, at: Vector) -> Bool {
+  if not is_covered(scene, tag.at) { return identical(at, tag.at) }
+  any move in moves { identical(at, tag.moved(scene, move)) }
+}
+
+spec fn is_placed(scene: Scene, tag: Tag, at: Vector) -> Bool {
+  is_place_for(scene, tag, at)
+    and is_clear(scene, at)
+    and if fits_label(scene.size, tag.at) { fits_label(scene.size, at) }
+}
+
+// Where to write a name, so that nothing in a corner covers it. `all` may have this tag too.
+pub fn Tag.clear_place(self, scene: Scene, all: [Tag]) -> Vector {
+  claim is_placed(scene, self, result)
+
+  if not is_covered(scene, @at) { return @at }
+  others = all.filter(other => other != self)
+  best = moves.min_by(move => {
+    at = @moved(scene, move)
+    (at - @at).length()
+      + 4.0 * move.outward
+      + @crowding(at)
+      + others.sum(other => other.crowding(at) + other.clash(at))
+  })
+  @moved(scene, best else panic("there are always moves"))
+}
+
+// Moves each name that's covered, away from where the others are by then.
+pub fn all_cleared(scene: Scene, wanted: [Tag]) -> List<Tag> {
+  claim result.size == wanted.size
+  claim every index, tag in wanted { is_placed(scene, tag, result[index].at) }
+
+  var placed: List<Tag> = wanted
+  for index, tag in wanted {
+    invariant placed.size == wanted.size
+    invariant every done in 0..index { is_placed(scene, wanted[done], placed[done].at) }
+
+    placed[index].at = tag.clear_place(scene, placed)
+  }
+
+  placed
+}
+
+// These two are how many pixels farther a name would go, so as not to be on a tag's subject, and
+// not to be on its name.
+fn Tag.crowding(self, at: Vector) -> F64 {
+  gap = at - @subject
+  200.0 * max(1.0 - (gap.x / @reach.x).hypot(gap.y / @reach.y), 0.0)
+}
+
+fn Tag.clash(self, at: Vector) -> F64 {
+  if (@at.x - at.x).abs() < 60.0 and (@at.y - at.y).abs() < 15.0 { 1000.0 } else { 0.0 }
+}
