@@ -46,3 +46,17 @@ test "saved goals that make no sense are ignored" {
   tab.visit("/")
   expect tab.is_visible("Goals: 0 of 7 met")
 }
+
+fn covers_title_or_button(tab: BrowserTab) -> Bool {
+  toast = tab.bounding_box(css(".toast"))
+  tab.bounding_boxes(css("h1, .zoom")).any(box => box.overlaps(toast))
+}
+
+test "on a phone, the toast covers neither the title nor the zoom button" {
+  tab = open_page()
+  tab.resize(390, 800)
+  shove(tab, 90, 100)
+  tab.click("Skip to the end")
+  wait(1s)
+  expect tab.is_visible("Goal met: Keep up and Tailwind") and not covers_title_or_button(tab)
+}
