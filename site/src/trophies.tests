@@ -60,3 +60,26 @@ test "on a phone, the toast covers neither the title nor the zoom button" {
   wait(1s)
   expect tab.is_visible("Goal met: Keep up and Tailwind") and not covers_title_or_button(tab)
 }
+
+// A toast stays put as the page scrolls, and a touch screen has larger buttons. The layout changes
+// at 896 pixels.
+test "in any window, however far it's scrolled, the toast is in view and clear of those" {
+  set_time_limit(120s)
+  (width, height) = each((320, 568), (480, 800), (667, 375), (895, 600), (896, 600), (1280, 800))
+  tab = open_blank_tab()
+  if each(true, false) { tab.add_touch_screen() }
+  tab.resize(width, height)
+  tab.set_frame_rate(4)
+  tab.visit("/?heading=90&speed=20&spin=0")
+  tab.click("Shove!")
+  tab.click("Skip to the end")
+  wait(1s)
+  tab.scroll_by(css("html"), 0.0, -2000.0)
+  expect tab.bounding_box(css("h1")).y == 0.0
+  for _ in 0..6 {
+    toast = tab.bounding_box(css(".toast"))
+    expect toast.y >= 0.0 and toast.y + toast.height <= F64(height)
+    expect not covers_title_or_button(tab)
+    tab.scroll_by(css("html"), 0.0, 20.0)
+  }
+}
