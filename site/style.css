@@ -171,6 +171,11 @@ h1 {
     height: clamp(17rem, 56svh, 110vw);
   }
 
+  /* This is below the title and the zoom button, which scrolling only takes farther up. */
+  .toasts {
+    --toasts-inset: 6.5rem auto auto 1rem;
+  }
+
   .band {
     grid-template: 8.25rem 6.5rem / minmax(0, 1fr);
   }
