@@ -83,3 +83,33 @@ test "in any window, however far it's scrolled, the toast is in view and clear o
     tab.scroll_by(css("html"), 0.0, 20.0)
   }
 }
+
+fn finish_again(tab: BrowserTab) {
+  tab.click("Replay")
+  tab.click("Skip to the end")
+}
+
+fn aimed_at(tab: BrowserTab) -> List<Text> {
+  ["Direction", "Speed", "Spin"].map(it => tab.value(it))
+}
+
+test "goals that couldn't be saved are saved by a replay, without a second toast" {
+  tab = open_page()
+  tab.set_storage_full(true)
+  shove(tab, 90, 20)
+  tab.click("Skip to the end")
+  expect tab.is_visible("Your changes couldn't be saved on this device.")
+  expect tab.count(css(".toast")) == 1
+  wait(6s)
+  tab.set_storage_full(false)
+  finish_again(tab)
+  expect tab.count(css(".toast")) == 0
+
+  tab.reload()
+  expect met(tab) == ["Keep up", "High life"]
+  for title in ["Keep up", "High life"] {
+    tab.type("Speed", "77")
+    tab.click("Met. Aim again for {title}")
+    expect aimed_at(tab) == ["90", "20", "0"]
+  }
+}
