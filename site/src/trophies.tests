@@ -113,3 +113,45 @@ test "goals that couldn't be saved are saved by a replay, without a second toast
     expect aimed_at(tab) == ["90", "20", "0"]
   }
 }
+
+// Three shoves to the east, and the goals that each one meets.
+table East | speed: Int | goals: List<Goal> {
+  slow     | 20         | [:keep_up, :high_life]
+  fast     | 100        | [:keep_up, :tailwind]
+  doomed   | 120        | []
+}
+
+fn saved(tab: BrowserTab) -> List<Trophy> {
+  (json.decode<Cabinet>(tab.stored(:local, "goals") else `{}`)).trophies
+}
+
+// The storage is full for two shoves, and has room for the third.
+test "any end saves every goal so far, with its first shove, and none is announced twice" {
+  set_time_limit(120s)
+  played: List<East> = [:slow, each(East.fast, East.doomed), each(East.all)]
+  has_other_tab = each(false, true)
+  tab = open_page()
+  var wanted = List<Trophy>()
+  for turn, east in played {
+    tab.set_storage_full(turn < 2)
+    if turn == 2 and has_other_tab {
+      theirs = Trophy { goal: :aviary, shove: Shove { heading: 1, speed: 50, spin: 2 } }
+      tab.store(:local, "goals", json.encode(Cabinet { trophies: [theirs] }))
+      wanted.push(theirs)
+    }
+
+    shove(tab, 90, east.speed)
+    tab.click("Skip to the end")
+    won = east.goals.filter(goal => not wanted.any(trophy => trophy.goal == goal))
+    for goal in won {
+      wanted.push(Trophy { goal, shove: Shove { heading: 90, speed: east.speed, spin: 0 } })
+    }
+
+    expect tab.count(css(".toast")) == min(won.size, 1)
+    if not won.is_empty() { tab.click(css(".toast button")) }
+    tab.click("New shove")
+  }
+
+  expect saved(tab).sorted_by(it => Int(it.goal)) == wanted.sorted_by(it => Int(it.goal))
+  expect not tab.is_visible("Your changes couldn't be saved on this device.")
+}
