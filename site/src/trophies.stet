@@ -12,11 +12,16 @@ data Cabinet { trophies: List<Trophy> = [] }
 Trophy is Json
 Cabinet is Json
 
-live cabinet = storage.slot("goals", Cabinet {})
+const cabinet_key = "goals"
+
+live cabinet = storage.slot(cabinet_key, Cabinet {})
+
+// The goals that a full storage has refused. Each end tries them again.
+var unsaved = List<Trophy>()
 
 // The first shove that met a goal.
 pub fn winner(goal: Goal) -> Shove? {
-  @cabinet.value.trophies.first_where(trophy => trophy.goal == goal)?.shove
+  (@cabinet.value.trophies + @unsaved).first_where(trophy => trophy.goal == goal)?.shove
 }
 
 pub live count = Goal.all.count(goal => winner(goal) is not none)
@@ -27,7 +32,25 @@ task award {
 
   shove = game.aim
   won = Goal.all.filter(goal => winner(goal) is none and goals.is_met(goal, game.lineage))
+  @unsaved.extend(won.map(goal => Trophy { goal, shove }))
+  if not @unsaved.is_empty() { save() }
   if won.is_empty() { return }
-  @cabinet.change(it => it.trophies.extend(won.map(goal => Trophy { goal, shove })))
   toasts.show("Goal met: {listed(won.map(goal => "{goal.title}"))}", kind: :success)
+}
+
+fn save() {
+  // After a failed save, the slot won't change what another tab has saved until it's set to that.
+  if @cabinet.has_failed and stored() is some(newest) { @cabinet.set(newest) }
+  waiting = @unsaved
+  @cabinet.change(it => {
+    for trophy in waiting {
+      if not it.trophies.any(kept => kept.goal == trophy.goal) { it.trophies.push(trophy) }
+    }
+  })
+
+  if not @cabinet.has_failed { @unsaved.clear() }
+}
+
+fn stored() -> Cabinet? {
+  json.try_decode<Cabinet>(try Storage.get(:local, cabinet_key))
 }

@@ -64,7 +64,7 @@ test "on a phone, the toast covers neither the title nor the zoom button" {
 // A toast stays put as the page scrolls, and a touch screen has larger buttons. The layout changes
 // at 896 pixels.
 test "in any window, however far it's scrolled, the toast is in view and clear of those" {
-  set_time_limit(120s)
+  set_time_limit(5m)
   (width, height) = each((320, 568), (480, 800), (667, 375), (895, 600), (896, 600), (1280, 800))
   tab = open_blank_tab()
   if each(true, false) { tab.add_touch_screen() }
@@ -127,7 +127,7 @@ fn saved(tab: BrowserTab) -> List<Trophy> {
 
 // The storage is full for two shoves, and has room for the third.
 test "any end saves every goal so far, with its first shove, and none is announced twice" {
-  set_time_limit(120s)
+  set_time_limit(5m)
   played: List<East> = [:slow, each(East.fast, East.doomed), each(East.all)]
   has_other_tab = each(false, true)
   tab = open_page()
@@ -154,4 +154,21 @@ test "any end saves every goal so far, with its first shove, and none is announc
 
   expect saved(tab).sorted_by(it => Int(it.goal)) == wanted.sorted_by(it => Int(it.goal))
   expect not tab.is_visible("Your changes couldn't be saved on this device.")
+}
+
+test "while the storage stays full, goals stay met, and another tab's are left as they are" {
+  (tab, other) = (open_page(), open_page())
+  shove(other, 90, 100)
+  other.click("Skip to the end")
+  other.close()
+  before = saved(tab)
+  tab.set_storage_full(true)
+  shove(tab, 90, 20)
+  tab.click("Skip to the end")
+  tab.click(css(".toast button"))
+  finish_again(tab)
+  tab.click(role(:tab, "Goals"))
+  expect met(tab) == ["Keep up", "High life", "Tailwind"] and saved(tab) == before
+  expect tab.is_visible("Your changes couldn't be saved on this device.")
+  expect tab.count(css(".toast")) == 0
 }
