@@ -1,4 +1,4 @@
-import test_tabs { BrowserTab }
+import test_tabs { BrowserTab, wait }
 import ../helpers { close_up, color, doomed, on_screen, open_doomed, wind_to }
 
 with test_tabs
@@ -32,4 +32,42 @@ test "the seafloor slides along with the islands" {
   before = shades(tab, 120, 620.0)
   (carried, left_behind) = (shades(tab, 140, 620.0), shades(tab, 140, 724.4))
   expect 3 * difference(before, carried) < difference(before, left_behind)
+}
+
+// How red the sea is along a line. In tick 8 it's all open water from 400 pixels eastward, and
+// during a pause nothing but a gust changes that.
+fn reds(tab: BrowserTab, from: Vector, step: Vector, count: Int) -> List<Int> {
+  List.filled_by(count, index => color(tab, from + step * F64(index)).r)
+}
+
+// The middle of the part of a line that has grown brighter, in steps from its start.
+fn brightened(before: [Int], after: [Int]) -> Int? {
+  places = List.filled_by(before.size, at => at).filter(at => after[at] > before[at] + 12)
+  if places.is_empty() { none } else { places.sum() / places.size }
+}
+
+// Waits for a gust to come over a column of the map, and returns where it did.
+fn next_gust(tab: BrowserTab) -> Vector {
+  (top, down) = (Vector { x: 600.0, y: 50.0 }, Vector { y: 1.0 })
+  calm = reds(tab, top, down, 500)
+  for _ in 0..10 {
+    wait(500ms)
+    now = reds(tab, top, down, 500)
+    y = List.filled_by(500, y => y).max_by(y => now[y] - calm[y]) else panic("there are 500")
+    if now[y] - calm[y] > 20 { return top + down * F64(y) }
+  }
+
+  panic("no gust came")
+}
+
+test "a gust is farther west a moment later" {
+  set_time_limit(120s)
+  tab = open_doomed()
+  wind_to(tab, 8)
+  (start, east) = (next_gust(tab) - Vector { x: 60.0 }, Vector { x: 1.0 })
+  before = reds(tab, start, east, 120)
+  wait(250ms)
+  after = reds(tab, start, east, 120)
+  expect (brightened(before, after), brightened(after, before)) is (some(came), some(went))
+    and came + 20 < went
 }
