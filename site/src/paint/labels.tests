@@ -165,3 +165,32 @@ test "a name that has to move stays near its subject, and lands on no other name
 
   expect moved > 100
 }
+
+// The chain then arches over the top of the map.
+test "after a spin to the left, names are on the outside of the curve" with test_tabs {
+  made = Shove { heading: 0, speed: 114, spin: -30 }
+  tab = open_at(1280, made, 112)
+  (chain, lens) = (Chain(Plate(made)), close_up(tab, made, 112))
+  for duna_or_espuma in chain.volcanoes[3..5] {
+    summit = lens.on_screen(chain.plate.pose(112.0).on_map(duna_or_espuma.place.km()))
+    north = BoundingBox { x: summit.x - 35.0, y: summit.y - 48.0, width: 70.0, height: 28.0 }
+    expect count_in(tab, north, is_island_ink) > 10
+    expect count_in(tab, BoundingBox { ..north, y: summit.y + 20.0 }, is_island_ink) == 0
+  }
+}
+
+fn turns_right(from: Vector, to: Vector) -> Bool { from.x * to.y > from.y * to.x }
+
+// The map here is so large that no name meets an edge.
+test "a name is on the side that the chain bends away from" (made: Shove, tick: ticks.Tick) {
+  chain = Chain(Plate(made))
+  scene = scene_of(chain, Vector { x: 4000.0, y: 4000.0 }, 400.0, tick)
+  for volcano in chain.volcanoes.filter(volcano => made.spin != 0 and volcano.born <= tick) {
+    since = volcano.born.clamp(0, 380)
+    track =
+      [0, 10, 20].map(later => scene.pose.on_map(chain.plate.over_hotspot(since + later).km()))
+    (along, onward) = (track[1] - track[0], track[2] - track[1])
+    aside = beside(scene, chain, volcano).at - scene.summit(volcano)
+    expect turns_right(along, aside) != turns_right(along, onward)
+  }
+}
