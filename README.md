@@ -15,23 +15,6 @@ After a change in site/src/rules, try every shove too. It takes about seven minu
 
     stet build slow/every_shove.stet && tmp/every_shove
 
-## Questions for the owner
-
-The spec doesn't settle these. Each example gives a shove's heading, speed and spin, as in its link.
-
-- **Should volcanoes that have grown together be one island?** They count as two. So on a slow,
-  spinning plate a flock can live, and starve, on an old volcano that lies wholly inside a newer
-  one's shore, as Alba does in Duna (270, 20, 30, at 15 million years). Its name can then fall on the
-  newer island. About one shove in 200 has such a flock. Merging them would change those histories.
-- **Should the side view show every island?** Its scale is fixed, so that shoves can be compared,
-  and it ends 570 km from the hotspot. In nearly half of all shoves, an island passes that while it's
-  still above water, up to 480 m high (0, 114, -30).
-- **Should the ending say when finches had no chance to fly?** A new flock doesn't explore for eight
-  ticks. In about one lost game in 20, the island that "came within range" did so only during
-  that wait (90, 120, 20).
-- **Should smoke stop at the hotspot's ring?** Lava and smoke fade for three ticks after an
-  eruption, and a fast plate has by then carried the summit over 55 km from the hotspot.
-
 ## How to play
 
 - **Aim.** Drag on the ocean for direction and speed, and slide the blue knob for spin, or use the
@@ -41,7 +24,8 @@ The spec doesn't settle these. Each example gives a shove's heading, speed and s
   range from it. Choose a species in the tree for its parent, its origin and its homes. Escape
   closes the card.
 - **Try again.** There are seven goals. They count when you reach the end, and the browser keeps
-  them. A shove always ends the same way, so the link button shares a whole history.
+  them. If its storage is full, the page says so, and tries again at each end until it's closed. A
+  shove always ends the same way, so the link button shares a whole history.
 
 ## The world
 
@@ -54,7 +38,8 @@ chosen for play.
   are the only species with no parent.
 - Islands are named in alphabetical order of birth. They needn't sink in that order, since a tall
   one lasts longer. A volcano erupts once, and stays quiet even if a spin brings it back over the
-  hotspot. Volcanoes that have grown together still count as separate islands.
+  hotspot.
+- Lava and smoke are gone by the time that the summit leaves the hotspot's ring, and don't return.
 - Flying range is measured from shore to shore. It's 95 km with the trade wind, which blows west,
   and 45 km against it. Only a flight that founds a flock is drawn and counted. The flock counts
   from the tick that it sets off, and is shown flying for eight ticks, or less if it starves sooner.
@@ -62,6 +47,22 @@ chosen for play.
   when its band wears away.
 - A species arises when a flock takes up the food of the next band, or is cut off from its kin.
   That, and finding an island that's in range, are left to dice that the shove seeds.
+- A new flock settles for eight ticks before it explores. The ending says that finches didn't find an
+  island only if a settled flock could have flown there. If only a settling one had a way out, it
+  says that they were still settling in.
+- The side view shows every island, on one scale for all shoves and times. It straightens the chain
+  out, so with spin its distances aren't the map's.
+- A name goes on the outside of the chain's curve. If the zoom button, the scale or the wind's legend
+  would overlap it, it moves round what it names. Where two names' usual places overlap, only the
+  younger island's is written.
+
+### Limits
+
+- Volcanoes that have grown together stay separate islands, even when one lies wholly inside another.
+  So a flock can live, and starve, on an old volcano within a newer one's shore, as on Alba in Duna
+  (heading 270, speed 20 and spin 30, at 15 million years). Its name can then fall on the newer island.
+- On a small map, a name that has moved can be some way from a sunken volcano that lies under the
+  scale or the legend. Very rarely, on a map under 390 pixels wide, it touches another name.
 
 ## The rules, and how they're checked
 
@@ -95,16 +96,19 @@ These hold for every frame. The files are in site/src/paint.
 
 | Rule | Where |
 |-|-|
-| A name on the map, or a letter in the side view, is written only at its own volcano's place. | labels.stet, side_view.stet |
+| Every island that's above water has its letter written in the side view, and a letter is written only at its own island's place. | side_view.stet |
+| A volcano's name is written only at its usual place, or if that's covered, at one of the places that are tried round that volcano. No name is dropped for being covered. | labels.stet, tags.stet |
+| No name reaches into the corners that are kept for the zoom button, the scale and the wind's legend, if the map is high enough for a name between them. | corners.stet, labels.stet, marks.stet |
 | A name's middle is at least 38 pixels from the map's sides, and 10 from its top and bottom. | labels.stet, marks.stet |
 | A chosen species has a ring for each island where it lives, and for no other. | marks.stet |
 | Every crossing so far has a route, and no other does. A flock wheels only while it lives, on an island that's above water. No bird is drawn of a species that has died out. | finches.stet |
 | The map paints no slopes or smoke for a volcano that isn't born. | islands.stet |
 
 Each is about what a painter asks its helpers to draw, and rests on Stet's experimental model of a
-page. Where that lands on the screen, its color, and that any name is written at all, are only
-tested. So is that the map passes the painters the right time and the chosen species. In a corner,
-the scale or the zoom button can cover a name.
+page. They take a name to be at most 76 by 20 pixels. Where that lands on the screen, its color, and
+which volcanoes get a name, are only tested. So is that the corners are large enough for what's in
+them, that a moved name stays near its subject and off other names, and that the map passes the
+painters the right time, the button's size and the chosen species.
 
 ### Tried on every shove
 
@@ -117,12 +121,17 @@ page test checks on three shoves that the page's JavaScript gives the same tree.
 - At 3 cm a year or less, every peak but the last is over 2,800 m, and the mean gap is under 70 km.
   At 10 cm or more, those peaks are under 2,200 m, and the mean gap is over 80 km.
 - Without spin, an older volcano is always farther from the hotspot.
+- Every island's letter is inside the side view, even at its narrowest, from its birth to its sinking.
+- In each quarter of a tick, lava shows up to an eruption's last tick, and not once the summit has
+  left the ring. It's proved to be gone for good three ticks after the eruption.
 - Each crossing is within range for the wind, as measured afresh on the map.
 - A species arises only by taking up the next band's food, or as immigrants over 18 km from their
   kin. A flock settles for eight ticks before it has an offshoot.
 - No two species have the same name.
 - If the ending blames the distance, its figures are the nearest that any finch came to that island,
   and no flock ever had in range an island that would have saved it.
+- If the ending says that finches didn't find an island, a settled flock had it in range, with its
+  food on it. If it says that they were still settling in, no settled flock had a way out.
 
 ### Only tested
 
@@ -131,10 +140,10 @@ page test checks on three shoves that the page's JavaScript gives the same tree.
   pinned, so retuning the world fails a test.
 - That no time passes before the shove, which is checked after each event of the page tests.
 - The rest of what's shown: the map, the side view, the tree's layout, the figures, the cards, the
-  goals and the link. Page tests read these back, the canvases by sampling their pixels. They tell
-  the names on the map apart only by their widths.
+  goals and their saving, the toast's place and the link. Page tests read these back, the canvases by
+  sampling their pixels. They tell the names on the map apart only by their widths.
 
-The smoke, the gusts of wind and the portraits' shapes were only looked at. A drawn coast is a
+The shapes of the smoke, the gusts and the portraits were only looked at. A drawn coast is a
 rippled version of the round one that the rules measure from.
 
 ## The code
