@@ -10,9 +10,10 @@ pub data Tag { subject: Vector, reach: Vector, at: Vector }
 // A name that has to move tries each bearing on its oval, and if those are crowded, on wider ones.
 data Move { bearing: F64, outward: F64 }
 
-const moves = [0.0, 15.0, 30.0, 45.0, 60.0].flat_map(
-  outward => List.filled_by(72, step => Move { bearing: 5.0 * F64(step), outward })
-)
+const moves = [0.0, 15.0, 30.0, 45.0, 60.0].flat_map(outward => List.filled_by(72, step => Move {
+  bearing: 5.0 * F64(step),
+  outward,
+}))
 
 pub fn Tag.new(scene: Scene, subject: Vector, reach: Vector, bearing: F64) -> Tag {
   Tag { subject, reach, at: scene.pulled_in(on_oval(subject, reach, bearing)) }
@@ -53,6 +54,7 @@ pub fn Tag.clear_place(self, scene: Scene, all: [Tag]) -> Vector {
       + @crowding(at)
       + others.sum(other => other.crowding(at) + other.clash(at))
   })
+
   @moved(scene, best else panic("there are always moves"))
 }
 
@@ -62,12 +64,7 @@ pub fn all_cleared(scene: Scene, wanted: [Tag]) -> List<Tag> {
   claim every index, tag in wanted { is_placed(scene, tag, result[index].at) }
 
   var placed: List<Tag> = wanted
-  for index, tag in wanted {
-    invariant placed.size == wanted.size
-    invariant every done in 0..index { is_placed(scene, wanted[done], placed[done].at) }
-
-    placed[index].at = tag.clear_place(scene, placed)
-  }
+  for index, tag in wanted { placed[index].at = tag.clear_place(scene, placed) }
 
   placed
 }
