@@ -47,20 +47,21 @@ chosen for play.
   when its band wears away.
 - A species arises when a flock takes up the food of the next band, or is cut off from its kin.
   That, and finding an island that's in range, are left to dice that the shove seeds.
-- A new flock settles for eight ticks before it explores. The ending says that finches didn't find an
-  island only if a settled flock could have flown there. If only a settling one had a way out, it
+- A new flock settles for eight ticks before it explores. The ending says that finches didn't find
+  an island only if a settled flock could have flown there. If only a settling one had a way out, it
   says that they were still settling in.
 - The side view shows every island, on one scale for all shoves and times. It straightens the chain
   out, so with spin its distances aren't the map's.
-- A name goes on the outside of the chain's curve. If the zoom button, the scale or the wind's legend
-  would overlap it, it moves round what it names. Where two names' usual places overlap, only the
-  younger island's is written.
+- A name goes on the outside of the chain's curve. If the zoom button, the scale or the wind's
+  legend would overlap it, it moves round what it names. Where two names' usual places overlap, only
+  the younger island's is written.
 
 ### Limits
 
-- Volcanoes that have grown together stay separate islands, even when one lies wholly inside another.
-  So a flock can live, and starve, on an old volcano within a newer one's shore, as on Alba in Duna
-  (heading 270, speed 20 and spin 30, at 15 million years). Its name can then fall on the newer island.
+- Volcanoes that have grown together stay separate islands, even when one lies wholly inside
+  another. So a flock can live, and starve, on an old volcano within a newer one's shore, as on Alba
+  in Duna (heading 270, speed 20 and spin 30, at 15 million years). Its name can then fall on the
+  newer island.
 - On a small map, a name that has moved can be some way from a sunken volcano that lies under the
   scale or the legend. Very rarely, on a map under 390 pixels wide, it touches another name.
 
@@ -97,7 +98,7 @@ These hold for every frame. The files are in site/src/paint.
 | Rule | Where |
 |-|-|
 | Every island that's above water has its letter written in the side view, and a letter is written only at its own island's place. | side_view.stet |
-| A volcano's name is written only at its usual place, or if that's covered, at one of the places that are tried round that volcano. No name is dropped for being covered. | labels.stet, tags.stet |
+| A volcano's name is written only at its usual place, or if that's covered, at one of the places that are tried round that volcano. Each volcano that's picked for a name has it written. | labels.stet, tags.stet |
 | No name reaches into the corners that are kept for the zoom button, the scale and the wind's legend, if the map is high enough for a name between them. | corners.stet, labels.stet, marks.stet |
 | A name's middle is at least 38 pixels from the map's sides, and 10 from its top and bottom. | labels.stet, marks.stet |
 | A chosen species has a ring for each island where it lives, and for no other. | marks.stet |
@@ -106,9 +107,9 @@ These hold for every frame. The files are in site/src/paint.
 
 Each is about what a painter asks its helpers to draw, and rests on Stet's experimental model of a
 page. They take a name to be at most 76 by 20 pixels. Where that lands on the screen, its color, and
-which volcanoes get a name, are only tested. So is that the corners are large enough for what's in
-them, that a moved name stays near its subject and off other names, and that the map passes the
-painters the right time, the button's size and the chosen species.
+which volcanoes are picked for a name, are only tested. So is that the corners are large enough for
+what's in them, that a moved name stays near its subject and off other names, and that the map
+passes the painters the right time, the button's size and the chosen species.
 
 ### Tried on every shove
 
@@ -121,7 +122,8 @@ page test checks on three shoves that the page's JavaScript gives the same tree.
 - At 3 cm a year or less, every peak but the last is over 2,800 m, and the mean gap is under 70 km.
   At 10 cm or more, those peaks are under 2,200 m, and the mean gap is over 80 km.
 - Without spin, an older volcano is always farther from the hotspot.
-- Every island's letter is inside the side view, even at its narrowest, from its birth to its sinking.
+- Every island's letter is inside the side view, even at its narrowest, from its birth to its
+  sinking.
 - In each quarter of a tick, lava shows up to an eruption's last tick, and not once the summit has
   left the ring. It's proved to be gone for good three ticks after the eruption.
 - Each crossing is within range for the wind, as measured afresh on the map.
@@ -140,8 +142,8 @@ page test checks on three shoves that the page's JavaScript gives the same tree.
   pinned, so retuning the world fails a test.
 - That no time passes before the shove, which is checked after each event of the page tests.
 - The rest of what's shown: the map, the side view, the tree's layout, the figures, the cards, the
-  goals and their saving, the toast's place and the link. Page tests read these back, the canvases by
-  sampling their pixels. They tell the names on the map apart only by their widths.
+  goals and their saving, the toast's place and the link. Page tests read these back, the canvases
+  by sampling their pixels. They tell the names on the map apart only by their widths.
 
 The shapes of the smoke, the gusts and the portraits were only looked at. A drawn coast is a
 rippled version of the round one that the rules measure from.
