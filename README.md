@@ -19,10 +19,13 @@ After a change in site/src/rules, try every shove too. It takes about seven minu
 
 - **Aim.** Drag on the ocean for direction and speed, and slide the blue knob for spin, or use the
   three sliders. The dotted path and the side view show what to expect. Then press **Shove!**
-- **Watch.** It takes 32 seconds. You can pause, wind back and forth, or skip to the end.
+- **Watch.** It takes 32 seconds, or less if the finches die out, since time then plays four times
+  as fast. You can pause, wind back and forth, or skip to the end.
+- **Read the story.** The Story tab lists what has happened. Choose an entry to go to that moment.
 - **Look closer.** Choose an island, on the map or in the table, for its story and a finch's flying
-  range from it. Choose a species in the tree for its parent, its origin and its homes. Escape
-  closes the card.
+  range from it. Choose a species in the tree for its parent, its origin and its homes, and the
+  journey that brought its ancestors there. **Show journey** fits the map to that. Escape closes the
+  card.
 - **Try again.** There are seven goals. They count when you reach the end, and the browser keeps
   them. If its storage is full, the page says so, and tries again at each end until it's closed. A
   shove always ends the same way, so the link button shares a whole history.
@@ -54,7 +57,28 @@ chosen for play.
   out, so with spin its distances aren't the map's.
 - A name goes on the outside of the chain's curve. If the zoom button, the scale or the wind's
   legend would overlap it, it moves round what it names. Where two names' usual places overlap, only
-  the younger island's is written.
+  the younger island's is written. The hotspot's name comes before an island's, and is written only
+  while the hotspot's center is in view.
+
+### The story and the journeys
+
+- The story has each event exactly once, and never one from after the latest time reached in this
+  shove. Winding back and Replay keep the list, and dim what's later than the time shown.
+- It opens with the founders. Then, within a tick, islands rise, finches fly, species arise, species
+  die out and islands sink, and entries of one kind go alphabetically. A flight's distance is from
+  shore to shore as it sets off, rounded up.
+- The list scrolls by itself to the time that's shown, and the page doesn't. Choosing an entry
+  leaves the list where it is.
+- A species' journey is the flights of its own ancestors, flock by flock, from the founders to the
+  flock that it arose from. It's unbroken: it starts on Alba and ends on the species' island of
+  origin, and each flight is a real crossing that leaves, later, from where the one before landed.
+- While a species is chosen, its journey is bold, with an arrowhead partway along each flight. Its
+  own crossings look as usual, and other routes fade, though not the birds on them.
+- Its island of origin is named whenever that summit is in view. Any name that would overlap that
+  one is left out, even the hotspot's. "arose here" moves round the star until it overlaps no name.
+- **Show journey** pauses, and lasts until you play, wind, press the zoom button, or change or close
+  the choice. The zoom button then only goes back to the view that you had, and is labeled for that.
+- Where the notebook is beside the map, toasts go at the notebook's foot.
 
 ### Limits
 
