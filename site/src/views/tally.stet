@@ -9,7 +9,7 @@ pub view Tally() {
     <Figure name="Islands" number={@census.islands}/>
     <Figure name="Sunk" number={@census.sunk}/>
     <Figure name="Crossings" number={@census.crossings}/>
-    <Figure name="Species" number={@census.living}/>
+    <Figure name="Living" number={@census.living}/>
     <Figure name="Extinct" number={@census.extinct}/>
   </dl>
 }

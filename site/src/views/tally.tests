@@ -3,7 +3,7 @@ import ../helpers { open_doomed }
 
 test "the figures are those of the time that's shown" with test_tabs {
   tab = open_doomed()
-  expect tab.texts(css(".tally dt")) == ["Islands", "Sunk", "Crossings", "Species", "Extinct"]
+  expect tab.texts(css(".tally dt")) == ["Islands", "Sunk", "Crossings", "Living", "Extinct"]
   for (tick, figures) in [
     (1, "1 0 0 1 0"),
     (16, "1 0 0 2 0"),
