@@ -39,9 +39,14 @@ pub fn residents(lineage: Lineage, island: Size, tick: Tick) -> List<Size> {
     .sorted_by(species => lineage.species[species].food.lowest)
 }
 
-pub fn fate(lineage: Lineage, species: Size, tick: Tick) -> Text {
+// It's none while the species lives.
+pub fn death(lineage: Lineage, species: Size, tick: Tick) -> Text? {
   end = family.dies_out_at(lineage, species)
-  if end <= tick { return "It died out at {in_words(end)} million years." }
+  if end <= tick { "It died out at {in_words(end)} million years." } else { none }
+}
+
+pub fn fate(lineage: Lineage, species: Size, tick: Tick) -> Text {
+  if death(lineage, species, tick) is some(words) { return words }
   "It lives on {listed(homes(lineage, species, tick).map(island => "{island_name(island)}"))}."
 }
 

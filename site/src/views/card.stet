@@ -66,6 +66,7 @@ view Newcomer(id: Size) {
         "Cut off by the sea from the "
       }
       "{species_name(game.lineage, parent)}."
+      if describe.death(game.lineage, id, game.tick) is some(death) { " {death}" }
     </p>
   </div>
 }

@@ -56,7 +56,10 @@ test "with nothing chosen, the card tells of the newest species, and then of the
   expect card(tab)[1..]
     == ["Alba cactus finch", "Found a new food, and split from the Alba ground finch."]
   tab.type("Time", "118")
-  expect card(tab)[1..] == ["Duna ground finch", "Cut off by the sea from the Alba ground finch."]
+  expect card(tab)[1..] == [
+    "Duna ground finch",
+    "Cut off by the sea from the Alba ground finch. It died out at 5.1 million years.",
+  ]
 
   // When Faro peaks, 117.7 km between summits less shores of 13.4 and 10.0 km leave 94.4 km of sea.
   tab.type("Time", "119")
@@ -64,6 +67,18 @@ test "with nothing chosen, the card tells of the newest species, and then of the
   expect card(tab)[1]
     == "The last of them starved as Espuma wore away, at 5.9 million years. "
       + "Faro came within range, but none of them found it in time."
+}
+
+test "the news of the newest species says when it died out, once it has" {
+  tab = open_page()
+  shove(tab, 0, 114, -30)
+  tab.type("Time", "80")
+  [tip, name, news] = card(tab) else panic("the card has three parts")
+  expect tip == "Newest species" and not news.contains("died")
+  for tick in [81, 84] {
+    tab.type("Time", "{tick}")
+    expect card(tab) == [tip, name, "{news} It died out at 4.0 million years."]
+  }
 }
 
 test "the news of a species names its own parent, and shows its own color and beak" {
