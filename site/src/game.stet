@@ -1,14 +1,14 @@
 // The state of the page: the shove that's being aimed, or the history that it made.
 import ./link
 import ./rules/chain { Chain }
+import ./rules/ending
 import ./rules/family
 import ./rules/lineage { Lineage }
+import ./rules/pace
 import ./rules/plate { Plate }
 import ./rules/shove { Shove }
 import ./rules/ticks { Tick, last_tick }
 import ./rules/turn { Turn }
-
-const ticks_per_second = 12.5
 
 var turn = Turn(link.shove_in_address() else Shove { heading: 65, speed: 60, spin: 9 })
 
@@ -97,7 +97,7 @@ task pass_time {
     // A hidden tab gets no frames, so a long gap counts as a short one.
     seconds = min(now - last_frame, 250.0) / 1000.0
     last_frame = now
-    @time = min(@time + seconds * ticks_per_second, F64(last_tick))
+    @time = pace.time_after(@time, seconds, ending.all_gone_at(@lineage))
   }
 
   @is_playing = false

@@ -19,6 +19,27 @@ test "twenty million years take 32 seconds, and can then be replayed" {
   expect years(tab).starts_with("0.") and tab.is_visible("Pause")
 }
 
+fn tick(tab: BrowserTab) -> Int { tab.value("Time").to_int() else panic("it's a number") }
+
+// The last finch dies in tick 140. The clock starts at the first frame, a tenth of a second late.
+test "time plays four times as fast once the finches are gone, and not before" {
+  set_time_limit(120s)
+  tab = open_page()
+  tab.set_frame_rate(10)
+  shove(tab, 270, 90)
+  wait(11.2s)
+  expect 138 <= tick(tab) <= 140
+  wait(5.1s)
+  expect 390 <= tick(tab) <= 395
+  wait(0.2s)
+  expect tick(tab) == 400
+
+  wind_to(tab, 100)
+  tab.click("Play")
+  wait(2s)
+  expect 123 <= tick(tab) <= 125
+}
+
 test "a pause holds the time, winding pauses, and Play goes on from there" {
   tab = open_page()
   tab.click("Shove!")
