@@ -139,9 +139,17 @@ h1 {
   font: 700 1.1rem/1.8 var(--font-heading);
 }
 
-/* A toast goes over the sea, and not over the tree. */
-.toasts {
-  --toasts-inset: 1rem auto auto 1rem;
+/* Toasts go at the notebook's foot. However many there are, they stay below New shove. */
+@media (width >= 56rem) {
+  .toasts {
+    --toasts-inset: auto 0 0 auto;
+    max-width: 22.5rem;
+    padding: 0.75rem;
+    overflow-y: auto;
+
+    /* The widget sets its own limit on the element. */
+    max-height: calc(100dvh - 8.5rem) !important;
+  }
 }
 
 @media (width < 72rem) {

@@ -84,6 +84,27 @@ test "in any window, however far it's scrolled, the toast is in view and clear o
   }
 }
 
+// Three toasts are the most that show at once, unless they're warnings.
+test "where the notebook is beside the map, toasts stay off the map, the title and New shove" {
+  set_time_limit(5m)
+  (width, height) = each((896, 320), (896, 600), (1280, 800))
+  tab = open_blank_tab()
+  if each(true, false) { tab.add_touch_screen() }
+  tab.resize(width, height)
+  tab.set_frame_rate(4)
+  tab.visit("/")
+  tab.click("Shove!")
+  tab.click("Skip to the end")
+  for count in 1..=3 {
+    wait(500ms)
+    expect tab.count(css(".toast")) == count
+    list = tab.bounding_box(css(".toasts"))
+    expect not tab.bounding_boxes(css("#map, h1, .shove-made")).any(box => box.overlaps(list))
+    expect list.x + list.width <= F64(width) and list.y + list.height <= F64(height)
+    tab.click("Copy link")
+  }
+}
+
 fn finish_again(tab: BrowserTab) {
   tab.click("Replay")
   tab.click("Skip to the end")
