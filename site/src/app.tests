@@ -88,7 +88,7 @@ test "the page fits its window, and the button to shove is in view from the star
   shove(tab, 90, 60)
   expect tab.bounding_box(map()).y >= -1.0
   tab.click("Skip to the end")
-  for sheet in ["Islands", "Goals", "Family tree"] {
+  for sheet in ["Story", "Islands", "Goals", "Family tree"] {
     tab.click(role(:tab, sheet))
     expect not tab.overflows_horizontally(css("html, .sheet, .timeline"))
   }

@@ -7,6 +7,7 @@ import ./rules/lineage { Lineage }
 import ./rules/pace
 import ./rules/plate { Plate }
 import ./rules/shove { Shove }
+import ./rules/story { Entry }
 import ./rules/ticks { Tick, last_tick }
 import ./rules/turn { Turn }
 
@@ -16,8 +17,12 @@ var turn = Turn(link.shove_in_address() else Shove { heading: 65, speed: 60, spi
 pub var time = 0.0
 pub var is_playing = false
 
+// The latest tick that has been shown of this shove.
+pub var reached: Tick = 0
+
 // No time passes before the shove.
-tested claim if @is_aiming { @time == 0.0 and not @is_playing }
+tested claim if @is_aiming { @time == 0.0 and @reached == 0 and not @is_playing }
+tested claim @tick <= @reached
 
 pub live aim = @turn.aim
 pub live is_aiming = @turn.history is none
@@ -73,6 +78,12 @@ pub fn start_over() {
   @turn = Turn(@aim)
   @is_playing = false
   @time = 0.0
+  @reached = 0
+}
+
+fn show_time(wanted: F64) {
+  @time = wanted
+  @reached = max(@reached, @tick)
 }
 
 pub fn play_or_pause() {
@@ -84,7 +95,18 @@ pub fn play_or_pause() {
 pub fn wind_to(wanted: Tick) {
   if @is_aiming { return }
   @is_playing = false
-  @time = F64(wanted)
+  show_time(F64(wanted))
+}
+
+// Goes to an entry of the story, and chooses its island or the first species that it names.
+pub fn visit(entry: Entry) {
+  wind_to(entry.tick)
+  @choice = match entry.event {
+    :begins => :species(0)
+    :rises(id) | :sinks(id) => :island(id)
+    :flies(crossing) => :species(crossing.species)
+    :arises(id) | :dies_out(id) => :species(id)
+  }
 }
 
 task pass_time {
@@ -97,7 +119,7 @@ task pass_time {
     // A hidden tab gets no frames, so a long gap counts as a short one.
     seconds = min(now - last_frame, 250.0) / 1000.0
     last_frame = now
-    @time = pace.time_after(@time, seconds, ending.all_gone_at(@lineage))
+    show_time(pace.time_after(@time, seconds, ending.all_gone_at(@lineage)))
   }
 
   @is_playing = false

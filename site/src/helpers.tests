@@ -24,6 +24,16 @@ pub fn shove(tab: BrowserTab, heading: Int, speed: Int, spin: Int = 0) {
   tab.click("Shove!")
 }
 
+// Makes a shove in a window of this size. The default is one with the notebook beside the map.
+pub fn open_shoved(made: Shove, width: Int = 1280, height: Int = 800) -> BrowserTab {
+  tab = open_page("/?heading={made.heading}&speed={made.speed}&spin={made.spin}")
+  tab.resize(width, height)
+  tab.click("Shove!")
+  tab
+}
+
+pub const default_shove = Shove { heading: 65, speed: 60, spin: 9 }
+
 // Winds the timeline to a tick, and lets the camera come to rest.
 pub fn wind_to(tab: BrowserTab, tick: Int) {
   tab.type("Time", "{tick}")

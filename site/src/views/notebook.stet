@@ -8,11 +8,13 @@ import ../trophies
 import ./controls { Controls }
 import ./goal_list { GoalList }
 import ./islands { IslandTable }
+import ./story_list { StoryList }
 import ./tally { Tally }
 import ./tree { FamilyTree }
 
 table Sheet | title: Str {
   tree      | "Family tree"
+  story     | "Story"
   islands   | "Islands"
   goals     | "Goals"
 }
@@ -56,6 +58,7 @@ view Sheets() {
   <tabs.Panel id="sheets" class="sheet">
     match @open {
       :tree => <FamilyTree/>
+      :story => <StoryList/>
       :islands => <IslandTable/>
       :goals => <Goals/>
     }

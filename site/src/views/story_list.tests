@@ -1,0 +1,98 @@
+import test_tabs { BrowserTab, css, role, wait }
+import ../helpers { default_shove, doomed, map, open_shoved }
+import ../rules/shove { Shove }
+
+with test_tabs
+
+fn open_story(made: Shove, width: Int = 1280) -> BrowserTab {
+  tab = open_shoved(made, width: width)
+  tab.click(role(:tab, "Story"))
+  tab
+}
+
+fn line(sentence: Str) -> Text { css(".story button", showing: sentence) }
+
+// How many entries there are, and how many of those are dimmed.
+fn counts(tab: BrowserTab) -> (Int, Int) {
+  (tab.count(css(".story li")), tab.count(css(".story .later")))
+}
+
+fn moment(tab: BrowserTab) -> (Text, Text) { (tab.value("Time"), tab.texts(css(".chosen h2"))[0]) }
+
+test "the story has what has happened so far, oldest first, even after a jump" {
+  tab = open_story(Shove { heading: 270, speed: 90, spin: 0 })
+  expect tab.texts(role(:tab)) == ["Family tree", "Story", "Islands", "Goals"]
+  tab.type("Time", "66")
+  expect tab.texts(css(".story li")) == [
+    "0.0 The Alba ground finch lives on Alba.",
+    "0.9 Brisa rises from the sea.",
+    "1.1 The Alba ground finch flies from Alba to Brisa, across 31 km of sea.",
+    "1.5 The Brisa ground finch arises from the Alba ground finch.",
+    "1.7 Coral rises from the sea.",
+    "2.1 The Brisa ground finch flies from Brisa to Coral, across 40 km of sea.",
+    "2.6 Duna rises from the sea.",
+    "3.3 The Coral ground finch arises from the Brisa ground finch.",
+  ]
+  tab.click("Skip to the end")
+  expect counts(tab) == (40, 0)
+}
+
+test "going back keeps the story and dims what's later, and a new shove starts it afresh" {
+  tab = open_story(default_shove)
+  tab.type("Time", "200")
+  expect counts(tab) == (47, 0)
+  for _ in 0..2 {
+    tab.click(line("The Duna warbler finch arises from the Duna cactus finch."))
+    wait(1s)
+    expect moment(tab) == ("123", "Duna warbler finch") and counts(tab) == (47, 27)
+    expect tab.count(css(".story li:nth-child(n + 21).later")) == 27
+  }
+
+  tab.click("Skip to the end")
+  expect counts(tab) == (98, 0)
+  tab.click("Replay")
+  expect counts(tab) == (98, 97)
+  tab.click("New shove")
+  tab.click("Shove!")
+  tab.click(role(:tab, "Story"))
+  expect counts(tab) == (1, 0)
+}
+
+// The first three events are in ticks 12, 17 and 21, and the fourth in tick 30.
+test "time that plays adds to the story, even while another tab is open" {
+  tab = open_shoved(doomed)
+  wait(2.25s)
+  tab.type("Time", "12")
+  tab.click(role(:tab, "Story"))
+  expect counts(tab) == (4, 2)
+}
+
+test "each kind of entry pauses at its tick and chooses its subject, by pointer or keyboard" {
+  tab = open_story(doomed)
+  by_keyboard = each(false, true)
+  tab.type("Time", "100")
+  for (sentence, tick, subject) in [
+    ("Brisa rises", "17", "Brisa"),
+    ("Brisa sinks", "79", "Brisa"),
+    ("The Alba cactus finch flies", "21", "Alba cactus finch"),
+    ("The Brisa ground finch arises", "58", "Brisa ground finch"),
+    ("The Duna ground finch arises", "82", "Duna ground finch"),
+    ("The Brisa ground finch dies", "70", "Brisa ground finch"),
+    ("lives on Alba", "0", "Alba ground finch"),
+  ] {
+    tab.click("Play")
+    if by_keyboard { tab.press_in(line(sentence), "enter") } else { tab.click(line(sentence)) }
+    expect moment(tab) == ("{tick}", "{subject}") and tab.is_visible("Play")
+  }
+}
+
+test "on a phone, choosing an entry brings the map into view" {
+  tab = open_story(default_shove, width: 390)
+  tab.click("Skip to the end")
+  tab.scroll_by(css("html"), 0.0, 2000.0)
+  expect tab.bounding_box(map()).y < -200.0
+  tab.click(line("Nube rises"))
+  wait(1s)
+  box = tab.bounding_box(map())
+  expect box.y >= -1.0 and box.y + box.height <= tab.bounding_box(css(".note")).y
+}
