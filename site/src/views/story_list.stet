@@ -1,13 +1,29 @@
 // The story so far, in which each entry leads back to its moment.
+import browser
+import page
 import ../game
 import ../rules/story { Entry }
-import ../rules/ticks { in_words }
+import ../rules/ticks { Tick, in_words }
 
 pub view StoryList() {
   live entries = story.entries(game.lineage, game.reached)
+  live past = @entries.count(entry => entry.tick <= game.tick)
+
+  // The list stays still under the pointer when an entry is chosen.
+  var chosen_tick: Tick? = none
+
+  task keep_up {
+    restart on @past, game.is_playing
+
+    if not game.is_playing and @chosen_tick == game.tick { return }
+    @chosen_tick = none
+    await next_draw()
+    scroll_to_line(@past)
+  }
 
   // On a phone, the map may have been scrolled away.
   fn choose(entry: Entry) {
+    @chosen_tick = entry.tick
     game.visit(entry)
     Window.scroll_into_view("map")
   }
@@ -16,6 +32,16 @@ pub view StoryList() {
   <ol class="story" id="story" aria-label="The story so far">
     for at, entry in @entries key at { <Line entry={entry} on.choose={choose(entry)}/> }
   </ol>
+}
+
+// Scrolls just far enough to show a line, counted from 1. The browser's own way would scroll the
+// page too.
+fn scroll_to_line(number: Int) {
+  (some(list), some(line)) =
+    (page.rect("#story"), page.rect("#story li:nth-child({number})")) else return
+  (above, below) = (list.y - line.y, line.y + line.height - list.y - list.height)
+  element = document.element("ol#story")
+  element.scroll_top = element.scroll_top + max(below, 0.0) - max(above, 0.0)
 }
 
 view Line(entry: Entry, on.choose) {

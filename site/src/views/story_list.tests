@@ -96,3 +96,45 @@ test "on a phone, choosing an entry brings the map into view" {
   box = tab.bounding_box(map())
   expect box.y >= -1.0 and box.y + box.height <= tab.bounding_box(css(".note")).y
 }
+
+// Whether the last entry that isn't dimmed is wholly inside the list's box.
+fn keeps_up(tab: BrowserTab) -> Bool {
+  list = tab.bounding_box(css(".story"))
+  latest = tab.bounding_boxes(css(".story li:not(.later)")).last() else panic("there's always one")
+  list.y - 1.0 <= latest.y and latest.y + latest.height <= list.y + list.height + 1.0
+}
+
+// In the low window, the notebook could scroll too.
+test "while time plays or replays, the list scrolls to keep up, and nothing else does" {
+  set_time_limit(5m)
+  (width, height) = each((1280, 800), (1000, 340), (390, 800))
+  tab = open_shoved(default_shove, width: width, height: height)
+  tab.click(role(:tab, "Story"))
+  tab.type("Time", "350")
+  for button in ["Play", "Replay"] {
+    tab.click(button)
+    before = tab.bounding_boxes(css("html, h1, .tally, .story"))
+    for _ in 0..5 {
+      wait(1s)
+      expect keeps_up(tab) and tab.bounding_boxes(css("html, h1, .tally, .story")) == before
+    }
+  }
+}
+
+test "the list opens at the time that's shown, and stays still when an entry is chosen" {
+  tab = open_shoved(Shove { heading: 140, speed: 95, spin: -10 })
+  tab.click("Skip to the end")
+  tab.type("Time", "149")
+  tab.click(role(:tab, "Story"))
+  expect keeps_up(tab)
+
+  // This hides the last three of that tick's four entries.
+  tab.type("Time", "400")
+  tab.scroll_by(css(".story"), 0.0, -5000.0)
+  (list, iris) = (tab.bounding_box(css(".story")), line("Iris rises"))
+  tab.scroll_by(css(".story"), 0.0, tab.bounding_box(iris).y - list.y - list.height + 30.0)
+  before = tab.bounding_box(iris)
+  tab.click(iris)
+  wait(1s)
+  expect tab.value("Time") == "149" and tab.bounding_box(iris) == before and not keeps_up(tab)
+}
