@@ -1,8 +1,10 @@
 // The state of the page: the shove that's being aimed, or the history that it made.
 import ./link
+import ./rules/census { Crossing }
 import ./rules/chain { Chain }
 import ./rules/ending
 import ./rules/family
+import ./rules/journey
 import ./rules/lineage { Lineage }
 import ./rules/pace
 import ./rules/plate { Plate }
@@ -53,6 +55,14 @@ pub live chosen: Choice? = match @choice {
 
 pub live chosen_line: List<Size> = if @chosen is some(:species(id)) {
   family.ancestry(@lineage, id)
+} else {
+  []
+}
+
+pub live chosen_species: Size? = if @chosen is some(:species(id)) { id } else { none }
+
+pub live chosen_journey: List<Crossing> = if @chosen_species is some(id) {
+  journey.flights(@lineage, id)
 } else {
   []
 }

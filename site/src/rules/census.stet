@@ -15,6 +15,17 @@ const flight_ticks = settling_ticks
 // A flock that starves sooner than that has to be seen to arrive first.
 pub fn lands_at(flock: Flock) -> Int { min(flock.from + flight_ticks, flock.until) }
 
+// The flight that founded a flock, from the one that it came from.
+pub fn crossing_from(source: Flock, flock: Flock) -> Crossing {
+  Crossing {
+    species: flock.species,
+    from: source.island,
+    to: flock.island,
+    tick: flock.from,
+    lands: lands_at(flock),
+  }
+}
+
 // The crossings up to a tick, oldest first.
 pub fn crossings(lineage: Lineage, tick: Tick) -> List<Crossing> {
   claim never panics
@@ -36,13 +47,7 @@ pub fn crossings(lineage: Lineage, tick: Tick) -> List<Crossing> {
       // Both islands feed finches, so they're high enough to outlast the flight.
       proof sinks_slowly(lineage.chain.volcanoes[source.island], flock.from - 1)
       proof sinks_slowly(lineage.chain.volcanoes[flock.island], flock.from)
-      found.push(Crossing {
-        species: flock.species,
-        from: source.island,
-        to: flock.island,
-        tick: flock.from,
-        lands: lands_at(flock),
-      })
+      found.push(crossing_from(source, flock))
     }
   }
 

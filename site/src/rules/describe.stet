@@ -50,6 +50,11 @@ pub fn fate(lineage: Lineage, species: Size, tick: Tick) -> Text {
   "It lives on {listed(homes(lineage, species, tick).map(island => "{island_name(island)}"))}."
 }
 
+pub fn travels(flights: Int) -> Text {
+  if flights == 0 { return "Its ancestors never left Alba." }
+  "Its ancestors made {flights.with_noun("flight", "flights")} from Alba."
+}
+
 pub fn birth(volcano: Volcano) -> Text {
   if volcano.born < 0 { return "It was born just before the shove." }
   "It was born at {in_words(volcano.born)} million years."

@@ -108,6 +108,7 @@ view SpeciesCard(id: Size) {
         " at the shove, and all the others descend from it. "
       }
       {describe.fate(game.lineage, id, game.tick)}
+      if species.parent is not none { " {describe.travels(game.chosen_journey.size)}" }
     </p>
   </div>
 }

@@ -1,5 +1,5 @@
 import test_tabs { BrowserTab, css, role }
-import ../helpers { open_doomed, open_page, shove }
+import ../helpers { default_shove, open_doomed, open_page, open_shoved, shove }
 import ../rules/ecology
 import ../rules/shove as rules_shove { Shove }
 
@@ -14,14 +14,24 @@ test "a species' card gives its parent, its island of origin and its fate" {
   tab.type("Time", "60")
   tab.click("Brisa ground finch")
   origin = "It cracks seeds with a heavy beak. It arose on Brisa at 2.9 million years, from the Alba ground finch."
-  expect card(tab) == ["Brisa ground finch", "{origin} It lives on Brisa."]
+  travels = "Its ancestors made 1 flight from Alba."
+  expect card(tab) == ["Brisa ground finch", "{origin} It lives on Brisa. {travels}"]
   tab.type("Time", "70")
-  expect card(tab)[1] == "{origin} It died out at 3.5 million years."
+  expect card(tab)[1] == "{origin} It died out at 3.5 million years. {travels}"
 
   follow(tab, "Alba ground finch")
   expect card(tab)[1].ends_with("all the others descend from it. It lives on Alba, Coral and Duna.")
   tab.press("escape")
   expect not tab.is_visible("Close the card")
+}
+
+test "a species' card counts its ancestors' flights" {
+  tab = open_shoved(default_shove)
+  tab.click("Skip to the end")
+  tab.click("Faro cactus finch †")
+  expect card(tab)[1].ends_with("million years. Its ancestors made 3 flights from Alba.")
+  follow(tab, "Alba cactus finch")
+  expect card(tab)[1].ends_with("million years. Its ancestors never left Alba.")
 }
 
 test "an island's card follows it from its eruption to its drowning" {
