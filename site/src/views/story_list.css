@@ -18,10 +18,9 @@ li {
 }
 
 button {
-  display: grid;
-  grid-template-columns: 1.9rem 1fr;
+  display: flex;
   align-items: baseline;
-  gap: 0.6rem;
+  gap: 0.5rem;
   width: 100%;
   min-height: 0;
   padding: 0.25rem 0.4rem 0.25rem 0.2rem;
@@ -31,14 +30,26 @@ button {
   line-height: 1.3;
 }
 
-button:hover {
+button:hover,
+.on-journey button {
   background: #efe3c4;
 }
 
 .when {
+  flex: 0 0 1.9rem;
   color: var(--faded-ink);
   font-variant-numeric: tabular-nums;
   text-align: right;
+}
+
+.sentence {
+  flex: 1;
+}
+
+.mark {
+  display: flex;
+  flex: 0 0 1rem;
+  align-self: center;
 }
 
 .later span {

@@ -1,5 +1,6 @@
 // The story so far, in which each entry leads back to its moment.
 import browser
+import icons { Icon }
 import page
 import ../game
 import ../rules/story { Entry }
@@ -45,11 +46,21 @@ fn scroll_to_line(number: Int) {
 }
 
 view Line(entry: Entry, on.choose) {
-  <li class.later={entry.tick > game.tick}>
+  live is_on_journey = entry.event is :flies(crossing) and game.chosen_journey.has(crossing)
+
+  <li class.later={entry.tick > game.tick} class.on-journey={@is_on_journey}>
     <button class="plain" on.click={on.choose()}>
       <span class="when">{in_words(entry.tick)}</span>
       " "
       <span class="sentence">{story.sentence(game.lineage, entry.event)}</span>
+      if @is_on_journey {
+        <span class="mark" role="img" aria-label="Part of the journey">
+          <Icon name={icons.route}/>
+        </span>
+      } else if entry.event is :flies(_) {
+        // This keeps the mark's place, so that marking a flight doesn't move the other entries.
+        <span class="mark"></span>
+      }
     </button>
   </li>
 }

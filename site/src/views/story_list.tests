@@ -138,3 +138,18 @@ test "the list opens at the time that's shown, and stays still when an entry is 
   wait(1s)
   expect tab.value("Time") == "149" and tab.bounding_box(iris) == before and not keeps_up(tab)
 }
+
+test "just the flights of the chosen species' journey are marked, with an icon" {
+  tab = open_story(default_shove)
+  tab.click("Skip to the end")
+  marked = css(".story li:has([aria-label='Part of the journey'] svg)")
+  expect tab.count(marked) == 0
+  tab.click(line("The Faro cactus finch dies out."))
+  expect tab.texts(marked).map(text => "{text.cut(',').0}") == [
+    "3.3 The Alba cactus finch flies from Alba to Coral",
+    "5.5 The Alba cactus finch flies from Coral to Espuma",
+    "6.1 The Alba cactus finch flies from Espuma to Faro",
+  ]
+  tab.press("escape")
+  expect tab.count(marked) == 0
+}
