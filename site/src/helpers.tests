@@ -1,5 +1,6 @@
 // Steps that the page tests share.
 import test_tabs { BrowserTab, TestColor, css, open_tab, wait }
+import ./paint/scene { Scene }
 import ./rules/camera { Camera }
 import ./rules/chain { Chain }
 import ./rules/plate { Plate }
@@ -67,6 +68,12 @@ pub fn close_up(tab: BrowserTab, made: Shove, tick: Int) -> Camera {
   (plate, size) = (Plate(made), map_size(tab))
   span = F64(camera.longest_life(Chain(plate)))
   camera.framing(plate, camera.place_hotspot(plate, size, span), size, span, F64(tick))
+}
+
+// The map as it's seen through a camera, with no zoom button.
+pub fn scene_through(tab: BrowserTab, lens: Camera, made: Shove, tick: Int) -> Scene {
+  time = F64(tick)
+  Scene { size: map_size(tab), camera: lens, pose: Plate(made).pose(time), time, clock: 0.0 }
 }
 
 // Where a point of the doomed shove's plate is on the screen. It's given in kilometers west and

@@ -2,17 +2,21 @@
 import browser
 import math { tau }
 import ../rules/census { Crossing }
+import ../rules/journey
 import ../rules/lineage { Flock, Lineage, has_flock }
 import ../rules/vector { Vector }
 import ./colors { species_hue }
 import ./scene { Pen, Scene, path_through, scatter }
 
+const outline = "rgb(5 20 35 / 0.85)"
+
 fn plumage(species: Size) -> Text { "hsl({species_hue(species)} 90% 70%)" }
 
-pub fn paint_finches(pen: Pen, scene: Scene, lineage: Lineage) {
+// `chosen` is the species that the player has picked out, if any.
+pub fn paint_finches(pen: Pen, scene: Scene, lineage: Lineage, chosen: Size?) {
   // It draws every crossing so far, and no other.
   spec flown = census.crossings(lineage, scene.tick())
-  claim before paint_crossing(_, _, _, crossing) { flown.has(crossing) }
+  claim before paint_crossing(_, _, _, crossing, _) { flown.has(crossing) }
   claim every flight in flown { paint_crossing(crossing: flight) called }
 
   // No bird wheels round an island that's under water.
@@ -28,8 +32,11 @@ pub fn paint_finches(pen: Pen, scene: Scene, lineage: Lineage) {
   }
 
   for crossing in census.crossings(lineage, scene.tick()) {
-    paint_crossing(pen, scene, lineage, crossing)
+    is_faded = chosen is some(species) and crossing.species != species
+    paint_crossing(pen, scene, lineage, crossing, is_faded)
   }
+
+  if chosen is some(species) { paint_journey(pen, scene, lineage, species) }
 
   for flock in census.living_flocks(lineage, scene.tick()) {
     if not is_still_flying(scene, lineage, flock) { paint_flock(pen, scene, lineage, flock) }
@@ -45,7 +52,7 @@ fn is_still_flying(scene: Scene, lineage: Lineage, flock: Flock) -> Bool {
 }
 
 // A route is bright while it's flown, and stays on the map as a faint line.
-fn paint_crossing(pen: Pen, scene: Scene, lineage: Lineage, crossing: Crossing) {
+fn paint_crossing(pen: Pen, scene: Scene, lineage: Lineage, crossing: Crossing, is_faded: Bool) {
   is_flying = not has_landed(scene, crossing.lands)
   flown = if is_flying {
     (scene.time - F64(crossing.tick)) / F64(crossing.lands - crossing.tick)
@@ -55,7 +62,7 @@ fn paint_crossing(pen: Pen, scene: Scene, lineage: Lineage, crossing: Crossing) 
 
   route = List.filled_by(17, step => along(scene, lineage, crossing, flown * F64(step) / 16.0))
   freshness = (1.0 - (scene.time - F64(crossing.tick)) / 40.0).clamp(0.0, 1.0)
-  pen.global_alpha = 0.55 + 0.45 * freshness
+  pen.global_alpha = if is_faded { 0.2 } else { 0.55 + 0.45 * freshness }
   pen.stroke_style = plumage(crossing.species)
   pen.line_width = 1.0 + freshness
   path_through(pen, route)
@@ -65,6 +72,37 @@ fn paint_crossing(pen: Pen, scene: Scene, lineage: Lineage, crossing: Crossing) 
     ahead = along(scene, lineage, crossing, flown + 0.02) - route[16]
     paint_bird(pen, route[16], ahead.bearing(), 12.0, scene.clock * 22.0, crossing.species)
   }
+}
+
+// The arrowheads go on last, so that no later flight hides one.
+fn paint_journey(pen: Pen, scene: Scene, lineage: Lineage, species: Size) {
+  flights = journey.flights(lineage, species)
+  for flight in flights { paint_bold_route(pen, scene, lineage, flight) }
+  for flight in flights { paint_arrowhead(pen, scene, lineage, flight) }
+}
+
+fn paint_bold_route(pen: Pen, scene: Scene, lineage: Lineage, flight: Crossing) {
+  path_through(pen, List.filled_by(17, step => along(scene, lineage, flight, F64(step) / 16.0)))
+  pen.stroke_style = outline
+  pen.line_width = 5.5
+  pen.stroke()
+  pen.stroke_style = plumage(flight.species)
+  pen.line_width = 3.5
+  pen.stroke()
+}
+
+// It's partway along, since the end of a route is under a star, or the start of the next one.
+fn paint_arrowhead(pen: Pen, scene: Scene, lineage: Lineage, flight: Crossing) {
+  at = along(scene, lineage, flight, 0.6)
+  bearing = (along(scene, lineage, flight, 0.62) - along(scene, lineage, flight, 0.58)).bearing()
+  size = (5.0 + 4.0 * scene.camera.zoom).clamp(7.0, 12.0)
+  dart = [(0.0, -1.0), (0.65, 0.8), (0.0, 0.4), (-0.65, 0.8), (0.0, -1.0)]
+  path_through(pen, dart.map(((x, y)) => at + Vector { x, y }.turned(bearing) * size))
+  pen.stroke_style = outline
+  pen.line_width = 2
+  pen.stroke()
+  pen.fill_style = plumage(flight.species)
+  pen.fill()
 }
 
 // Each food's route bows out by its own amount, so routes between the same islands don't overlap.
@@ -96,7 +134,7 @@ fn paint_bird(pen: Pen, at: Vector, bearing: F64, size: F64, beat: F64, species:
   right = half.map(((x, y)) => Vector { x, y })
   left = right.reversed().map(point => Vector { x: -point.x, y: point.y })
   path_through(pen, (right + left).map(point => at + point.turned(bearing) * size))
-  pen.stroke_style = "rgb(5 20 35 / 0.85)"
+  pen.stroke_style = outline
   pen.line_width = 1.5
   pen.stroke()
   pen.fill_style = plumage(species)

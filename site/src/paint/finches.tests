@@ -1,9 +1,11 @@
-import test_tabs { BrowserTab, TestColor }
+import test_tabs { BrowserTab, TestColor, css, wait }
 import ../helpers {
-  close_up, color, doomed, is_land, is_near, map_size, on_screen, open_doomed, open_page, wind_to,
+  close_up, color, default_shove, doomed, is_land, is_near, map_size, on_screen, open_doomed,
+  open_page, open_shoved, scene_through, wind_to,
 }
 import ../rules/ecology
 import ../rules/shove { Shove }
+import ../rules/ticks
 
 with test_tabs
 
@@ -116,4 +118,68 @@ test "no bird is still flying once the finches are gone" {
   helpers.shove(tab, last_gasp.heading, last_gasp.speed, last_gasp.spin)
   expect has_flier(tab, 140)
   expect not has_flier(tab, 143) and tab.is_visible("The finches are gone")
+}
+
+// A shove's map in a tick, with nothing moving, and the crossings that are on it.
+data Still { tab: BrowserTab, scene: Scene, lineage: Lineage, flown: List<Crossing> }
+
+fn open_still(made: Shove, tick: ticks.Tick) -> Still {
+  tab = open_shoved(made)
+  tab.set_reduced_motion(true)
+  wind_to(tab, tick)
+  lineage = ecology.play_out(made)
+  scene = scene_through(tab, close_up(tab, made, tick), made, tick)
+  Still { tab, scene, lineage, flown: census.crossings(lineage, tick) }
+}
+
+fn Still.choose(self, name: Str) {
+  @tab.click(css(".tree button", showing: name))
+  wait(1s)
+}
+
+// The pixels on a line across the route of the crossing in a tick. The line is this share of the
+// way along, and then so many pixels straight ahead.
+fn Still.across(self, tick: Int, share: F64, ahead: F64 = 0.0) -> List<TestColor> {
+  flight = @flown.first_where(it => it.tick == tick) else panic("nothing flew then")
+  at = along(@scene, @lineage, flight, share)
+  bearing = (along(@scene, @lineage, flight, share + 0.001) - at).bearing()
+  List.filled_by(
+    17,
+    step => color(@tab, at + Vector { x: F64(step - 8), y: -ahead }.turned(bearing)),
+  )
+}
+
+fn width_of(line: [TestColor], wanted: TestColor) -> Int {
+  line.count(seen => is_near(seen, wanted))
+}
+
+fn brightness(line: [TestColor]) -> Int { line.sum(seen => seen.g) }
+
+// The Alba cactus finch flew in ticks 63, 66, 79, 110 and 123, and the Faro cactus finch in 151.
+test "a chosen species' journey is bold, its own routes stay as they were, and the rest fade" {
+  still = open_still(default_shove, 170)
+  (journey, others, own) = ([66, 110, 123], [63, 79], 151)
+  before = others.map(tick => brightness(still.across(tick, 0.5)))
+  own_before = still.across(own, 0.5)
+  expect journey.all(tick => width_of(still.across(tick, 0.4), cactus_finch) < 2)
+
+  still.choose("Faro cactus finch")
+  expect journey.all(tick => width_of(still.across(tick, 0.4), cactus_finch) >= 2)
+  for at, tick in others { expect brightness(still.across(tick, 0.5)) < before[at] - 25 }
+  expect still.across(own, 0.5)[6..11] == own_before[6..11]
+
+  still.choose("Faro cactus finch")
+  expect others.map(tick => brightness(still.across(tick, 0.5))) == before
+}
+
+// An arrowhead is wide at its back, and no wider than its route at its tip.
+test "each flight has an arrowhead that points its way, in the color of the species that flew it" {
+  still = open_still(Shove { heading: 90, speed: 20, spin: 0 }, 200)
+  still.choose("Alba warbler finch")
+
+  // The founders flew from Alba to Brisa, and the second species flew back.
+  for (tick, plumage) in [(78, TestColor { r: 247, g: 206, b: 110 }), (138, cactus_finch)] {
+    widths = [-4.0, 6.0].map(ahead => width_of(still.across(tick, 0.6, ahead: ahead), plumage))
+    expect widths[0] >= 9 and 2 <= widths[1] <= 5
+  }
 }

@@ -73,7 +73,7 @@ fn paint(pen: Pen, seafloor: CanvasPattern, scene: Scene) {
   sea.paint_hotspot(pen, scene)
   sea.paint_wind(pen, scene)
   paint_islands(pen, scene, chain)
-  paint_finches(pen, scene, game.lineage)
+  paint_finches(pen, scene, game.lineage, game.chosen_species)
   match game.chosen {
     some(:island(id)) => marks.paint_range(pen, scene, chain.volcanoes[id])
     some(:species(id)) => marks.paint_homes(pen, scene, game.lineage, id)
