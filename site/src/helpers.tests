@@ -76,6 +76,22 @@ pub fn scene_through(tab: BrowserTab, lens: Camera, made: Shove, tick: Int) -> S
   Scene { size: map_size(tab), camera: lens, pose: Plate(made).pose(time), time, clock: 0.0 }
 }
 
+// The map once the camera has come to rest, with a button that's as large as a touch screen's.
+pub fn scene_of(chain: Chain, size: Vector, span: F64, tick: Int) -> Scene {
+  (plate, time) = (chain.plate, F64(tick))
+  lens = camera.framing(plate, camera.place_hotspot(plate, size, span), size, span, time)
+  button = Vector { x: 132.0, y: 48.0 }
+  Scene { size, camera: lens, pose: plate.pose(time), time, clock: 0.0, button }
+}
+
+// No name in the pictures of the map is wider than this.
+pub fn measured_width(name: Str) -> F64 { min(8.5 * F64(name.size) + 5.0, 59.0) }
+
+// Shoves of all kinds, for a test that needs more than it could be given at random.
+pub fn sampled(n: Size) -> Shove {
+  Shove { heading: n * 47 % 360, speed: 20 + n * 13 % 101, spin: n * 7 % 61 - 30 }
+}
+
 // Where a point of the doomed shove's plate is on the screen. It's given in kilometers west and
 // south of Alba, which has gone east by 6 km a tick, less the drag.
 pub fn on_screen(tab: BrowserTab, tick: Int, west: F64, south: F64) -> Vector {

@@ -4,89 +4,106 @@ import ../rules/chain { Chain, hotspot_radius }
 import ../rules/names { island_name }
 import ../rules/ticks { millions_of_years }
 import ../rules/vector { Vector }
-import ../rules/volcano { Volcano }
 import ./corners { is_clear }
-import ./scene { Pen, Scene, fits_label, label }
+import ./scene { Pen, Scene, fits_label, label, small_font }
 import ./tags { Tag, is_place_for }
 
 const island_font = "600 14px Georgia, 'Liberation Serif', serif"
 const seamount_font = "italic 12px Georgia, 'Liberation Serif', serif"
 
-pub fn paint_names(pen: Pen, scene: Scene, chain: Chain) {
-  // A name is only ever written beside its own volcano, and only once that's born and in view.
+// What a name on the map is the name of.
+pub type Subject = hotspot | volcano(Size)
+
+pub data Name { subject: Subject, tag: Tag }
+
+pub fn words(subject: Subject) -> Str {
+  if subject is :volcano(id) { island_name(id) } else { "hotspot" }
+}
+
+// `origin` is the chosen species' island of origin, if there is one.
+pub fn paint_names(pen: Pen, scene: Scene, chain: Chain, origin: Size?) {
+  // A name is only ever written beside its own subject, and only once that's born and in view.
   claim before label(_, text, at, _, _) {
-    text == "hotspot" or any id, volcano in chain.volcanoes {
-      volcano.born <= scene.tick()
-        and scene.shows(scene.summit(volcano))
-        and text == island_name(id)
-        and is_place_for(scene, beside(scene, chain, volcano), at)
-    }
+    (text == "hotspot" and scene.shows(scene.camera.hotspot))
+      or any id, volcano in chain.volcanoes {
+        volcano.born <= scene.tick()
+          and scene.shows(scene.summit(volcano))
+          and text == island_name(id)
+          and is_place_for(scene, beside(scene, chain, id), at)
+      }
   }
 
   // No name is cut off by an edge of the map, or overlaps what's in its corners.
   claim before label(_, _, at, _, _) { fits_label(scene.size, at) and is_clear(scene, at) }
 
-  // None is dropped for that.
-  claim label(text: "hotspot") called
-  claim every id in named_volcanoes(scene, chain) { label(text: island_name(id)) called }
+  for name in written_names(scene, chain, origin) {
+    (color, font) = match name.subject {
+      :hotspot => ("#ffc08a", small_font)
+      :volcano(id) if chain.volcanoes[id].is_above_water(scene.tick()) => ("#fff8e6", island_font)
+      :volcano(_) => ("#8fbfd2", seamount_font)
+    }
 
-  places = placed_tags(scene, chain)
-  label(pen, "hotspot", places[0].at, "#ffc08a")
-  for index, id in named_volcanoes(scene, chain) {
-    is_dry = chain.volcanoes[id].is_above_water(scene.tick())
-    (color, font) = if is_dry { ("#fff8e6", island_font) } else { ("#8fbfd2", seamount_font) }
-    label(pen, island_name(id), places[index + 1].at, color, font: font)
+    label(pen, words(name.subject), name.tag.at, color, font: font)
   }
 }
 
-// Where names would overlap, the younger island keeps its own. The corners have no say in this.
-fn named_volcanoes(scene: Scene, chain: Chain) -> List<Size> {
-  claim every id in result {
-    id < chain.volcanoes.size
-      and chain.volcanoes[id].born <= scene.tick()
-      and scene.shows(scene.summit(chain.volcanoes[id]))
+// The island of origin has the last word too, since a corner may have moved its name or another.
+pub fn written_names(scene: Scene, chain: Chain, origin: Size?) -> List<Name> {
+  names = placed_names(scene, chain, origin)
+  first = names.first_where(name => name.subject is :volcano(id) and origin == id) else return names
+  names.filter(name => name.subject == first.subject or not name.tag.overlaps(first.tag))
+}
+
+fn placed_names(scene: Scene, chain: Chain, origin: Size?) -> List<Name> {
+  subjects = picked(scene, chain, origin)
+  placed = tags.all_cleared(scene, subjects.map(subject => usual_tag(scene, chain, subject)))
+  List.filled_by(subjects.size, index => Name { subject: subjects[index], tag: placed[index] })
+}
+
+// Where names would overlap, the island of origin keeps its own, then the hotspot, and then the
+// younger island. The corners have no say in this.
+fn picked(scene: Scene, chain: Chain, origin: Size?) -> List<Subject> {
+  var wanted = List<Subject>()
+  if origin is some(id) { wanted.push(:volcano(id)) }
+  wanted.push(:hotspot)
+  for id, volcano in reverse chain.volcanoes {
+    has_been_island = volcano.is_above_water(scene.tick()) or volcano.has_sunk(scene.tick())
+    if has_been_island and origin != id { wanted.push(:volcano(id)) }
   }
 
-  var named = List<Size>()
-  var taken: List<Vector> = [beside_hotspot(scene, chain).at]
-  for id, volcano in reverse chain.volcanoes {
-    if not volcano.is_above_water(scene.tick()) and not volcano.has_sunk(scene.tick()) { continue }
-    if not scene.shows(scene.summit(volcano)) { continue }
-    at = beside(scene, chain, volcano).at
-    if taken.any(other => (other.x - at.x).abs() < 46.0 and (other.y - at.y).abs() < 15.0) {
+  var named = List<Subject>(), taken = List<Vector>()
+  for subject in wanted {
+    tag = usual_tag(scene, chain, subject)
+    if not scene.shows(tag.subject) { continue }
+    if taken.any(other => (other.x - tag.at.x).abs() < 46.0 and (other.y - tag.at.y).abs() < 15.0) {
       continue
     }
 
-    taken.push(at)
-    named.push(id)
+    taken.push(tag.at)
+    named.push(subject)
   }
 
   named
 }
 
-// The hotspot's tag, and then each named volcano's.
-fn usual_tags(scene: Scene, chain: Chain) -> List<Tag> {
-  [beside_hotspot(scene, chain)]
-    + named_volcanoes(scene, chain).map(id => beside(scene, chain, chain.volcanoes[id]))
-}
-
-pub fn placed_tags(scene: Scene, chain: Chain) -> List<Tag> {
-  tags.all_cleared(scene, usual_tags(scene, chain))
+fn usual_tag(scene: Scene, chain: Chain, subject: Subject) -> Tag {
+  if subject is :volcano(id) { beside(scene, chain, id) } else { beside_hotspot(scene, chain) }
 }
 
 // A name goes on the outside of the chain's curve, and the routes on the inside.
-fn beside(scene: Scene, chain: Chain, volcano: Volcano) -> Tag {
-  shove = chain.plate.shove
+fn beside(scene: Scene, chain: Chain, id: Size) -> Tag {
+  (shove, volcano) = (chain.plate.shove, chain.volcanoes[id])
   age = millions_of_years(scene.time - F64(max(volcano.born, 0)))
   side = if shove.spin < 0 { 90.0 } else { -90.0 }
   bearing = F64(shove.heading) + F64(shove.spin) * age + side
   clear = max(scene.shore_pixels(volcano) + 8.0, 12.0 * scene.camera.zoom) + 4.0 * scene.camera.zoom
-  Tag(scene, scene.summit(volcano), Vector { x: clear + 24.0, y: clear + 12.0 }, bearing)
+  reach = Vector { x: clear + 24.0, y: clear + 12.0 }
+  Tag(scene, island_name(id), scene.summit(volcano), reach, bearing)
 }
 
 // The name goes on the side that the seafloor comes from, where there are no islands.
 fn beside_hotspot(scene: Scene, chain: Chain) -> Tag {
   radius = F64(hotspot_radius) / 1000.0 * scene.camera.zoom
   reach = Vector { x: radius + 28.0, y: radius + 12.0 }
-  Tag(scene, scene.camera.hotspot, reach, F64(chain.plate.shove.heading) + 180.0)
+  Tag(scene, "hotspot", scene.camera.hotspot, reach, F64(chain.plate.shove.heading) + 180.0)
 }

@@ -1,5 +1,8 @@
-import test_tabs { BoundingBox, BrowserTab, TestColor, css }
-import ../helpers { close_up, color, doomed, map_size, on_screen, open_doomed, open_page, wind_to }
+import test_tabs { BoundingBox, BrowserTab, TestColor, css, wait }
+import ../helpers {
+  close_up, color, doomed, map_size, measured_width, on_screen, open_doomed, open_page, sampled,
+  scene_of, wind_to,
+}
 import ../rules/camera
 import ../rules/plate { Plate }
 import ../rules/shove { Shove }
@@ -123,14 +126,6 @@ test "on a phone, the hotspot's name is clear of the scale" with test_tabs {
   expect count_in(tab, around(38.0, 381.0), is_hotspot_ink) > 15
 }
 
-// The map once the camera has come to rest, with a button that's as large as a touch screen's.
-fn scene_of(chain: Chain, size: Vector, span: F64, tick: Int) -> Scene {
-  (plate, time) = (chain.plate, F64(tick))
-  lens = camera.framing(plate, camera.place_hotspot(plate, size, span), size, span, time)
-  button = Vector { x: 132.0, y: 48.0 }
-  Scene { size, camera: lens, pose: plate.pose(time), time, clock: 0.0, button }
-}
-
 fn box_of(tag: Tag, width: F64, height: F64) -> BoundingBox {
   BoundingBox { x: tag.at.x - width / 2.0, y: tag.at.y - height / 2.0, width, height }
 }
@@ -145,12 +140,14 @@ test "a name that has to move stays near its subject, and lands on no other name
   ]
   var moved = 0
   for n in 0..200 {
-    made = Shove { heading: n * 47 % 360, speed: 20 + n * 13 % 101, spin: n * 7 % 61 - 30 }
+    made = sampled(n)
     chain = Chain(Plate(made))
     for tick in 10..=400 by 39 {
       for span in [400.0, F64(camera.longest_life(chain))] {
         scene = scene_of(chain, size, span, tick)
-        (wanted, placed) = (usual_tags(scene, chain), placed_tags(scene, chain))
+        names = written_names(scene, chain, none)
+        wanted = names.map(name => usual_tag(scene, chain, name.subject))
+        placed = names.map(name => name.tag)
         for index, tag in placed {
           expect not fixtures.any(box => box.overlaps(box_of(tag, 76.0, 20.0)))
           if tag.at == wanted[index].at { continue }
@@ -185,12 +182,64 @@ fn turns_right(from: Vector, to: Vector) -> Bool { from.x * to.y > from.y * to.x
 test "a name is on the side that the chain bends away from" (made: Shove, tick: ticks.Tick) {
   chain = Chain(Plate(made))
   scene = scene_of(chain, Vector { x: 4000.0, y: 4000.0 }, 400.0, tick)
-  for volcano in chain.volcanoes.filter(volcano => made.spin != 0 and volcano.born <= tick) {
+  for id, volcano in chain.volcanoes {
+    if made.spin == 0 or volcano.born > tick { continue }
     since = volcano.born.clamp(0, 380)
     track =
       [0, 10, 20].map(later => scene.pose.on_map(chain.plate.over_hotspot(since + later).km()))
     (along, onward) = (track[1] - track[0], track[2] - track[1])
-    aside = beside(scene, chain, volcano).at - scene.summit(volcano)
+    aside = beside(scene, chain, id).at - scene.summit(volcano)
     expect turns_right(along, aside) != turns_right(along, onward)
   }
+}
+
+fn is_seamount_ink(seen: TestColor) -> Bool { 95 < seen.r < 150 and seen.g > 135 and seen.b > 160 }
+
+// The pixels of a sunken island's name. Its strokes are thin, so this looks at every row.
+fn ink_of(tab: BrowserTab, tag: Tag) -> Int {
+  box = box_of(tag, 20.0, 8.0)
+  [0.0, 1.0, 2.0, 3.0].sum(
+    down => count_in(tab, BoundingBox { ..box, y: box.y + down }, is_seamount_ink)
+  )
+}
+
+// Coral's name is usually written in its stead, a little to one side.
+test "a chosen species' island of origin is named, ahead of a younger island" with test_tabs {
+  made = Shove { heading: 270, speed: 90, spin: 0 }
+  tab = open_at(1280, made, 400)
+  chain = Chain(Plate(made))
+  scene = scene_of(chain, map_size(tab), 400.0, 400)
+  (brisa, coral) = (beside(scene, chain, 1), beside(scene, chain, 2))
+  expect ink_of(tab, brisa) == 0 and ink_of(tab, coral) > 8
+  tab.click("Brisa ground finch †")
+  wait(1s)
+  expect ink_of(tab, brisa) > 8 and ink_of(tab, coral) == 0
+}
+
+fn ink_box(name: Name) -> BoundingBox {
+  box_of(name.tag, measured_width(words(name.subject)), 15.0)
+}
+
+test "any island of origin that's in view is named, and no name overlaps that one" {
+  set_time_limit(120s)
+  size = each(Vector { x: 848.0, y: 617.0 }, Vector { x: 320.0, y: 318.0 })
+  var displaced_hotspot = 0
+  for n in 0..100 {
+    made = sampled(n)
+    chain = Chain(Plate(made))
+    for tick in [100, 250, 400] {
+      scene = scene_of(chain, size, if n % 2 == 0 { 400.0 } else { 120.0 }, tick)
+      for origin, volcano in chain.volcanoes {
+        if volcano.born > tick { continue }
+        names = written_names(scene, chain, origin)
+        own = names.filter(name => name.subject == :volcano(origin))
+        expect own.size == if scene.shows(scene.summit(volcano)) { 1 } else { 0 }
+        expect own.all(it => names.count(name => ink_box(name).overlaps(ink_box(it))) == 1)
+        if own.is_empty() { expect names == written_names(scene, chain, none) }
+        if not names.any(name => name.subject == :hotspot) { displaced_hotspot += 1 }
+      }
+    }
+  }
+
+  expect displaced_hotspot > 0
 }

@@ -1,5 +1,6 @@
 // What the map marks for the island or the species that's chosen.
 import browser
+import ../rules/chain { Chain }
 import ../rules/describe
 import ../rules/flight { range_toward }
 import ../rules/lineage { Lineage }
@@ -7,7 +8,7 @@ import ../rules/vector { Vector }
 import ../rules/volcano { Volcano }
 import ./colors { species_hue }
 import ./corners { is_clear }
-import ./labels { placed_tags }
+import ./labels { written_names }
 import ./scene { Pen, Scene, circle, fits_label, label, path_through }
 import ./tags { Tag }
 
@@ -52,12 +53,19 @@ pub fn paint_homes(pen: Pen, scene: Scene, lineage: Lineage, species: Size) {
     ring(pen, scene, lineage.chain.volcanoes[home], color)
   }
 
-  origin = scene.summit(lineage.chain.volcanoes[lineage.species[species].origin])
-  label(pen, "★", origin, color, font: "22px system-ui, sans-serif")
-  if scene.shows(origin) {
-    tag = Tag(scene, origin, Vector { x: 50.0, y: 20.0 }, 180.0)
-    label(pen, "arose here", tag.clear_place(scene, placed_tags(scene, lineage.chain)), color)
-  }
+  origin = lineage.species[species].origin
+  summit = scene.summit(lineage.chain.volcanoes[origin])
+  label(pen, "★", summit, color, font: "22px system-ui, sans-serif")
+  if caption_place(scene, lineage.chain, origin) is some(at) { label(pen, "arose here", at, color) }
+}
+
+// Where "arose here" goes, if the island of origin is in view.
+fn caption_place(scene: Scene, chain: Chain, origin: Size) -> Vector? {
+  summit = scene.summit(chain.volcanoes[origin])
+  if not scene.shows(summit) { return none }
+  tag = Tag(scene, "arose here", summit, Vector { x: 50.0, y: 20.0 }, 180.0)
+  star = Tag { ..tag, at: summit, width: 16.0 }
+  tag.free_place(scene, written_names(scene, chain, origin).map(name => name.tag) + [star])
 }
 
 fn ring(pen: Pen, scene: Scene, island: Volcano, color: Str) {

@@ -1,5 +1,10 @@
 import test_tabs { BrowserTab, TestColor, css, wait }
-import ../helpers { close_up, color, doomed, is_near, on_screen, open_doomed, wind_to }
+import ../helpers {
+  close_up, color, doomed, is_near, measured_width, on_screen, open_doomed, sampled, scene_of,
+  wind_to,
+}
+import ../rules/plate { Plate }
+import ./labels { words }
 
 test "a chosen species' island of origin gets a star in its color" with test_tabs {
   tab = open_doomed()
@@ -43,5 +48,33 @@ test "a chosen species' homes are ringed in its color, and no other island is" w
     tab.click(css(".tree button", showing: name))
     wait(1s)
     expect ringed(tab, ring_color) == homes
+  }
+}
+
+// In pictures, the caption is 73 pixels wide, and no line of words is over 15 high.
+fn touches(caption: Vector, other: Vector, width: F64) -> Bool {
+  (caption.x - other.x).abs() < (73.0 + width) / 2.0 and (caption.y - other.y).abs() < 15.0
+}
+
+test "an island of origin that's in view has its caption nearby, and that overlaps no name" {
+  set_time_limit(120s)
+  size = each(
+    Vector { x: 848.0, y: 617.0 },
+    Vector { x: 390.0, y: 429.0 },
+    Vector { x: 320.0, y: 318.0 },
+  )
+  for n in 0..100 {
+    chain = Chain(Plate(sampled(n)))
+    for tick in [100, 250, 400] {
+      scene = scene_of(chain, size, if n % 2 == 0 { 400.0 } else { 120.0 }, tick)
+      for origin, volcano in chain.volcanoes {
+        summit = scene.summit(volcano)
+        if volcano.born > tick or not scene.shows(summit) { continue }
+        at = caption_place(scene, chain, origin) else panic("there's no room for the caption")
+        expect (at - summit).length() < 100.0 and not touches(at, summit, 16.0)
+        expect not written_names(scene, chain, origin)
+          .any(name => touches(at, name.tag.at, measured_width(words(name.subject))))
+      }
+    }
   }
 }

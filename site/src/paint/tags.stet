@@ -5,7 +5,7 @@ import ./scene { Scene, fits_label }
 
 // A name's middle is `at` a point of an oval round its `subject`, or as near to that as there's
 // room. `reach` is how far the oval goes across, and how far down.
-pub data Tag { subject: Vector, reach: Vector, at: Vector }
+pub data Tag { subject: Vector, reach: Vector, at: Vector, width: F64 }
 
 // A name that has to move tries each bearing on its oval, and if those are crowded, on wider ones.
 data Move { bearing: F64, outward: F64 }
@@ -15,8 +15,14 @@ const moves = [0.0, 15.0, 30.0, 45.0, 60.0].flat_map(outward => List.filled_by(7
   outward,
 }))
 
-pub fn Tag.new(scene: Scene, subject: Vector, reach: Vector, bearing: F64) -> Tag {
-  Tag { subject, reach, at: scene.pulled_in(on_oval(subject, reach, bearing)) }
+// Fonts differ, so the width is a generous guess from the number of letters.
+pub fn Tag.new(scene: Scene, words: Str, subject: Vector, reach: Vector, bearing: F64) -> Tag {
+  width = min(9.0 * F64(words.size) + 4.0, 76.0)
+  Tag { subject, reach, at: scene.pulled_in(on_oval(subject, reach, bearing)), width }
+}
+
+pub fn Tag.overlaps(self, other: Tag) -> Bool {
+  (@at.x - other.at.x).abs() < (@width + other.width) / 2.0 and (@at.y - other.at.y).abs() < 16.0
 }
 
 fn on_oval(subject: Vector, reach: Vector, bearing: F64) -> Vector {
@@ -47,15 +53,28 @@ pub fn Tag.clear_place(self, scene: Scene, all: [Tag]) -> Vector {
 
   if not is_covered(scene, @at) { return @at }
   others = all.filter(other => other != self)
-  best = moves.min_by(move => {
-    at = @moved(scene, move)
-    (at - @at).length()
-      + 4.0 * move.outward
-      + @crowding(at)
-      + others.sum(other => other.crowding(at) + other.clash(at))
-  })
-
+  best = moves.min_by(move => @cost(scene, move, others))
   @moved(scene, best else panic("there are always moves"))
+}
+
+// The same for words that mustn't overlap any of the others. It's none if there's no such place.
+pub fn Tag.free_place(self, scene: Scene, others: [Tag]) -> Vector? {
+  if not is_covered(scene, @at) and @is_free(@at, others) { return @at }
+  free = moves.filter(move => @is_free(@moved(scene, move), others))
+  @moved(scene, try free.min_by(move => @cost(scene, move, others)))
+}
+
+fn Tag.is_free(self, at: Vector, others: [Tag]) -> Bool {
+  tag = Tag { ..self, at }
+  not others.any(other => tag.overlaps(other))
+}
+
+fn Tag.cost(self, scene: Scene, move: Move, others: [Tag]) -> F64 {
+  at = @moved(scene, move)
+  (at - @at).length()
+    + 4.0 * move.outward
+    + @crowding(at)
+    + others.sum(other => other.crowding(at) + other.clash(at))
 }
 
 // Moves each name that's covered, away from where the others are by then.

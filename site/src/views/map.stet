@@ -80,7 +80,8 @@ fn paint(pen: Pen, seafloor: CanvasPattern, scene: Scene) {
     none => {}
   }
 
-  labels.paint_names(pen, scene, chain)
+  origin = game.chosen_species.map(id => game.lineage.species[id].origin)
+  labels.paint_names(pen, scene, chain, origin)
   corners.paint_scale(pen, scene)
   if game.is_aiming { paint_aim(pen, scene, chain.plate) }
 }
