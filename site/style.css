@@ -188,8 +188,9 @@ h1 {
     grid-template: 8.25rem 6.5rem / minmax(0, 1fr);
   }
 
+  /* Its last row can be scrolled clear of the tallest card. */
   .notebook {
-    padding: 1rem 1rem 9rem;
+    padding: 1rem 1rem 13rem;
   }
 
   .notebook,

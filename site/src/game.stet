@@ -39,7 +39,20 @@ pub live lineage = @turn.history else Lineage(Chain(Plate(@aim)))
 var wants_whole_chain: Bool? = none
 pub live shows_whole_chain = @wants_whole_chain else @is_over
 
-pub fn switch_zoom() { @wants_whole_chain = not @shows_whole_chain }
+// The chosen species' journey can take over the map, during a pause.
+pub var shows_journey = false
+tested claim if @shows_journey { not @is_playing and not @chosen_journey.is_empty() }
+
+pub fn show_journey() {
+  @is_playing = false
+  @shows_journey = true
+}
+
+// From a journey, it goes back to the view that there was before.
+pub fn switch_zoom() {
+  if not @shows_journey { @wants_whole_chain = not @shows_whole_chain }
+  @shows_journey = false
+}
 
 // Something that the player has picked out for a closer look.
 pub type Choice = species(Size) | island(Size)
@@ -67,11 +80,16 @@ pub live chosen_journey: List<Crossing> = if @chosen_species is some(id) {
   []
 }
 
-pub fn toggle(wanted: Choice) {
-  @choice = if @chosen == wanted { none } else { wanted }
+fn choose(wanted: Choice?) {
+  @choice = wanted
+  @shows_journey = false
 }
 
-pub fn choose_nothing() { @choice = none }
+pub fn toggle(wanted: Choice) {
+  choose(if @chosen == wanted { none } else { wanted })
+}
+
+pub fn choose_nothing() { choose(none) }
 
 pub fn aim_at(wanted: Shove) { @turn.aim_at(wanted) }
 
@@ -83,7 +101,7 @@ pub fn shove() {
 
 // Goes back to an unmoved plate, with the last shove still aimed.
 pub fn start_over() {
-  @choice = none
+  choose_nothing()
   @wants_whole_chain = none
   @turn = Turn(@aim)
   @is_playing = false
@@ -100,23 +118,25 @@ pub fn play_or_pause() {
   if @is_aiming { return }
   if @is_over { @time = 0.0 }
   @is_playing = not @is_playing
+  @shows_journey = false
 }
 
 pub fn wind_to(wanted: Tick) {
   if @is_aiming { return }
   @is_playing = false
+  @shows_journey = false
   show_time(F64(wanted))
 }
 
 // Goes to an entry of the story, and chooses its island or the first species that it names.
 pub fn visit(entry: Entry) {
   wind_to(entry.tick)
-  @choice = match entry.event {
+  choose(match entry.event {
     :begins => :species(0)
     :rises(id) | :sinks(id) => :island(id)
     :flies(crossing) => :species(crossing.species)
     :arises(id) | :dies_out(id) => :species(id)
-  }
+  })
 }
 
 task pass_time {

@@ -4,6 +4,7 @@ import math { tau }
 import ../rules/census { Crossing }
 import ../rules/journey
 import ../rules/lineage { Flock, Lineage, has_flock }
+import ../rules/route
 import ../rules/vector { Vector }
 import ./colors { species_hue }
 import ./scene { Pen, Scene, path_through, scatter }
@@ -60,17 +61,17 @@ fn paint_crossing(pen: Pen, scene: Scene, lineage: Lineage, crossing: Crossing, 
     1.0
   }
 
-  route = List.filled_by(17, step => along(scene, lineage, crossing, flown * F64(step) / 16.0))
+  line = line_of(scene, lineage, crossing, flown)
   freshness = (1.0 - (scene.time - F64(crossing.tick)) / 40.0).clamp(0.0, 1.0)
   pen.global_alpha = if is_faded { 0.2 } else { 0.55 + 0.45 * freshness }
   pen.stroke_style = plumage(crossing.species)
   pen.line_width = 1.0 + freshness
-  path_through(pen, route)
+  path_through(pen, line)
   pen.stroke()
   pen.global_alpha = 1
   if is_flying {
-    ahead = along(scene, lineage, crossing, flown + 0.02) - route[16]
-    paint_bird(pen, route[16], ahead.bearing(), 12.0, scene.clock * 22.0, crossing.species)
+    ahead = along(scene, lineage, crossing, flown + 0.02) - line[16]
+    paint_bird(pen, line[16], ahead.bearing(), 12.0, scene.clock * 22.0, crossing.species)
   }
 }
 
@@ -82,7 +83,7 @@ fn paint_journey(pen: Pen, scene: Scene, lineage: Lineage, species: Size) {
 }
 
 fn paint_bold_route(pen: Pen, scene: Scene, lineage: Lineage, flight: Crossing) {
-  path_through(pen, List.filled_by(17, step => along(scene, lineage, flight, F64(step) / 16.0)))
+  path_through(pen, line_of(scene, lineage, flight, 1.0))
   pen.stroke_style = outline
   pen.line_width = 5.5
   pen.stroke()
@@ -105,13 +106,12 @@ fn paint_arrowhead(pen: Pen, scene: Scene, lineage: Lineage, flight: Crossing) {
   pen.fill()
 }
 
-// Each food's route bows out by its own amount, so routes between the same islands don't overlap.
 fn along(scene: Scene, lineage: Lineage, crossing: Crossing, share: F64) -> Vector {
-  from = scene.summit(lineage.chain.volcanoes[crossing.from])
-  step = scene.summit(lineage.chain.volcanoes[crossing.to]) - from
-  bow = 0.8 + 0.45 * F64(Int(lineage.species[crossing.species].food))
-  side = if lineage.chain.plate.shove.spin < 0 { 90.0 } else { -90.0 }
-  from + step * share + step.turned(side) * (bow * share * (1.0 - share))
+  scene.camera.on_screen(route.point(lineage, scene.pose, crossing, share))
+}
+
+fn line_of(scene: Scene, lineage: Lineage, crossing: Crossing, share: F64) -> List<Vector> {
+  route.points(lineage, scene.pose, crossing, share: share).map(km => scene.camera.on_screen(km))
 }
 
 fn paint_flock(pen: Pen, scene: Scene, lineage: Lineage, flock: Flock) {

@@ -1,9 +1,14 @@
 import test_tabs { BoundingBox, BrowserTab, TestColor, css, wait }
 import ../helpers {
   close_up, color, doomed, map_size, measured_width, on_screen, open_doomed, open_page, sampled,
-  scene_of, wind_to,
+  scene_of, scene_through, open_shoved, wind_to,
 }
 import ../rules/camera
+import ../rules/ecology
+import ../rules/journey
+import ../rules/lineage { Lineage }
+import ../rules/names { species_name }
+import ../rules/route
 import ../rules/plate { Plate }
 import ../rules/shove { Shove }
 
@@ -242,4 +247,63 @@ test "any island of origin that's in view is named, and no name overlaps that on
   }
 
   expect displaced_hotspot > 0
+}
+
+// Chooses a species at the end, presses Show journey, and returns what the map should come to show.
+fn show_journey(tab: BrowserTab, lineage: Lineage, name: Str) -> Scene {
+  tab.click("Skip to the end")
+  tab.press_in(css(".tree button", showing: name), "enter")
+  tab.click("Show journey")
+  wait(6s)
+  species = List.filled_by(lineage.species.size, id => species_name(lineage, id)).find(name)
+  flights = journey.flights(lineage, species else panic("there's no such species"))
+  lens = camera.over_journey(lineage, flights, map_size(tab), 400.0)
+  scene_through(tab, lens, lineage.chain.plate.shove, 400)
+}
+
+test "a journey that's far from the hotspot has its islands named, and not the hotspot"
+    with test_tabs {
+  made = Shove { heading: 270, speed: 90, spin: 0 }
+  (tab, lineage) = (open_shoved(made), ecology.play_out(made))
+  scene = show_journey(tab, lineage, "Coral ground finch")
+  tags = [0, 1, 2].map(id => beside(scene, lineage.chain, id))
+  expect (tags[0].subject - tags[2].subject).length() > 250.0
+  expect tags.all(tag => ink_of(tab, tag) > 8)
+
+  // That's where its name would be pulled in to.
+  edge = beside_hotspot(scene, lineage.chain).at
+  expect count_in(tab, around(edge.x, edge.y), is_hotspot_ink) == 0
+
+  tab.press("escape")
+  wait(3s)
+  whole = beside_hotspot(scene_of(lineage.chain, scene.size, 400.0, 400), lineage.chain).at
+  expect count_in(tab, around(whole.x, whole.y), is_hotspot_ink) > 15
+}
+
+test "on a phone, a long journey is all on the map, with its last island named" with test_tabs {
+  set_time_limit(120s)
+  made = Shove { heading: 195, speed: 95, spin: -25 }
+  (tab, lineage) = (open_shoved(made, width: 390), ecology.play_out(made))
+  scene = show_journey(tab, lineage, "Sol warbler finch")
+  box = tab.bounding_box(helpers.map())
+  expect box.y >= -1.0 and box.y + box.height <= tab.bounding_box(css(".note")).y
+
+  // A name or a bird may be over a part of an arc, but not all of it.
+  flights = journey.flights(lineage, lineage.species.size - 1)
+  expect flights.size == 18
+  for flight in flights {
+    arc = route.points(lineage, scene.pose, flight).map(km => scene.camera.on_screen(km))
+    expect arc.all(at => scene.shows(at))
+    expect arc
+      .map(at => color(tab, at))
+      .any(seen => [seen.r, seen.g, seen.b].sorted() is [110, _, 247])
+  }
+
+  sol = beside(scene, lineage.chain, 18)
+  expect count_in(tab, box_of(sol, 24.0, 12.0), is_island_ink) > 5
+  expect count_in(
+    tab,
+    box_of(sol, 28.0, 16.0),
+    seen => seen.r > 200 and seen.b < 140 and seen.g > 240,
+  ) == 0
 }

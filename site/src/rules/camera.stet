@@ -1,7 +1,10 @@
-// Which part of the sea is in view. The camera only zooms around the hotspot, so that stays at one
-// spot on the screen for as long as a shove plays out.
+// Which part of the sea is in view. While a shove plays out, the camera only zooms around the
+// hotspot, so that stays at one spot on the screen. It leaves it only to show a journey.
+import ./census { Crossing }
 import ./chain { Chain }
+import ./lineage { Lineage }
 import ./plate { Plate }
+import ./route
 import ./ticks { last_tick }
 import ./vector { Vector }
 
@@ -28,18 +31,13 @@ fn margin(size: Vector) -> F64 { min(size.x, size.y) * 0.14 }
 // Where the hotspot should be, for the last `span` ticks of the chain to be as large as they can be
 // at every time.
 pub fn place_hotspot(plate: Plate, size: Vector, span: F64) -> Vector {
-  var low = Vector {}, high = Vector {}
+  var points: List<Vector> = [Vector {}]
   for tick in 0..=last_tick by 20 {
-    for point in trail(plate, max(F64(tick) - span, 0.0), F64(tick)) {
-      low = Vector { x: min(low.x, point.x), y: min(low.y, point.y) }
-      high = Vector { x: max(high.x, point.x), y: max(high.y, point.y) }
-    }
+    points.append(trail(plate, max(F64(tick) - span, 0.0), F64(tick)))
   }
 
   // A little more than the margin is kept, so that there's some room on each side of the hotspot.
-  edges = 2.4 * margin(size)
-  fit = min((size.x - edges) / (high.x - low.x + 1.0), (size.y - edges) / (high.y - low.y + 1.0))
-  size / 2.0 - (low + high) / 2.0 * min(fit, centered(size).zoom)
+  fitting(points, size, 2.4 * margin(size)).hotspot
 }
 
 // The closest view of all the seafloor that crossed the hotspot in the `span` ticks before `time`.
@@ -52,6 +50,26 @@ pub fn framing(plate: Plate, hotspot: Vector, size: Vector, span: F64, time: F64
   }
 
   Camera { hotspot, zoom }
+}
+
+// The view of a whole journey, arcs included. It has to have a flight.
+pub fn over_journey(lineage: Lineage, flights: [Crossing], size: Vector, time: F64) -> Camera {
+  pose = lineage.chain.plate.pose(time)
+  fitting(flights.flat_map(flight => route.points(lineage, pose, flight)), size, 2.0 * margin(size))
+}
+
+// The closest view of some points that leaves this many pixels spare across and down, but no closer
+// than the aiming view.
+fn fitting(points: [Vector], size: Vector, edges: F64) -> Camera {
+  var low = points[0], high = points[0]
+  for point in points {
+    low = Vector { x: min(low.x, point.x), y: min(low.y, point.y) }
+    high = Vector { x: max(high.x, point.x), y: max(high.y, point.y) }
+  }
+
+  fit = min((size.x - edges) / (high.x - low.x + 1.0), (size.y - edges) / (high.y - low.y + 1.0))
+  zoom = min(fit, centered(size).zoom)
+  Camera { hotspot: size / 2.0 - (low + high) / 2.0 * zoom, zoom }
 }
 
 // Where the seafloor that has crossed the hotspot since then is on the map, from the oldest on.

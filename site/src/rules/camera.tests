@@ -1,3 +1,5 @@
+import ./ecology
+import ./journey
 import ./shove { Shove }
 import ./ticks { Tick }
 
@@ -22,6 +24,30 @@ test "the whole view has every volcano, and the close one every island" (shove: 
       summit = chain.plate.pose(time).on_map(volcano.place.km())
       expect is_in_view(whole.on_screen(summit), size)
       if volcano.is_above_water(tick) { expect is_in_view(close.on_screen(summit), size) }
+    }
+  }
+}
+
+// The arcs are sampled more finely here than they're drawn.
+test "a journey's view has all its arcs, and is as close as it's allowed to be" (
+  shove: Shove,
+  tick: Tick,
+) {
+  lineage = ecology.play_out(shove)
+  pose = lineage.chain.plate.pose(F64(tick))
+  for id in 0..lineage.species.count(species => species.born <= tick) {
+    flights = journey.flights(lineage, id)
+    if flights.is_empty() { continue }
+    arcs = flights.flat_map(
+      flight => List.filled_by(51, step => route.point(lineage, pose, flight, F64(step) / 50.0))
+    )
+    for size in sizes {
+      lens = over_journey(lineage, flights, size, F64(tick))
+      expect arcs.all(km => is_in_view(lens.on_screen(km), size))
+      expect lens.zoom <= centered(size).zoom
+      is_filled =
+        arcs.any(km => not is_in_view((lens.on_screen(km) - size / 2.0) * 1.4 + size / 2.0, size))
+      expect is_filled or lens.zoom == centered(size).zoom
     }
   }
 }

@@ -8,9 +8,30 @@
   outline: none;
 }
 
-.note > :global(svg) {
+.note > :global(svg),
+.beside {
   flex: none;
   width: 5.5rem;
+}
+
+/* A species' portrait and its button are read after its words, and shown before them. */
+.beside {
+  display: grid;
+  order: -1;
+  gap: 0.2rem;
+}
+
+.beside button {
+  margin-inline: -0.3rem;
+  padding-inline: 0;
+  background: #1b3c55;
+  color: var(--foam);
+  font-size: 0.78rem;
+}
+
+.beside:has(button) > :global(svg) {
+  height: 4.5rem;
+  justify-self: center;
 }
 
 .note > div {
@@ -44,6 +65,14 @@ p {
   position: absolute;
   top: 0.4rem;
   right: 0.4rem;
+}
+
+/* A species has the longest card, and beside the notebook its height is fixed. */
+@media (width >= 56rem) {
+  .note:has(.beside) p {
+    font-size: 0.8rem;
+    line-height: 1.3;
+  }
 }
 
 /* On a phone the tree is far below the card's place, so a card that was asked for stays in view. */

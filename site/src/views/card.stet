@@ -94,7 +94,6 @@ view Founders() {
 view SpeciesCard(id: Size) {
   species = game.lineage.species[id]
 
-  <Portrait species={id} food={species.food}/>
   <div>
     <h2>{species_name(game.lineage, id)}</h2>
     <p>
@@ -111,6 +110,18 @@ view SpeciesCard(id: Size) {
       if species.parent is not none { " {describe.travels(game.chosen_journey.size)}" }
     </p>
   </div>
+  <div class="beside">
+    <Portrait species={id} food={species.food}/>
+    if not game.chosen_journey.is_empty() {
+      <button class="small" on.click={show_journey()}>"Show journey"</button>
+    }
+  </div>
+}
+
+// On a phone, the map may have been scrolled away.
+fn show_journey() {
+  game.show_journey()
+  Window.scroll_into_view("map")
 }
 
 view IslandCard(id: Size) {

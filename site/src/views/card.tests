@@ -1,4 +1,4 @@
-import test_tabs { BrowserTab, css, role }
+import test_tabs { BoundingBox, BrowserTab, css, role }
 import ../helpers { default_shove, open_doomed, open_page, open_shoved, shove }
 import ../rules/ecology
 import ../rules/shove as rules_shove { Shove }
@@ -30,8 +30,35 @@ test "a species' card counts its ancestors' flights" {
   tab.click("Skip to the end")
   tab.click("Faro cactus finch †")
   expect card(tab)[1].ends_with("million years. Its ancestors made 3 flights from Alba.")
+  expect tab.is_visible("Show journey")
   follow(tab, "Alba cactus finch")
   expect card(tab)[1].ends_with("million years. Its ancestors never left Alba.")
+  expect not tab.is_visible("Show journey")
+  follow(tab, "Alba ground finch")
+  expect not card(tab)[1].contains("ancestors") and not tab.is_visible("Show journey")
+}
+
+fn holds(outer: BoundingBox, inner: BoundingBox) -> Bool {
+  outer.x <= inner.x
+    and inner.x + inner.width <= outer.x + outer.width
+    and outer.y <= inner.y
+    and inner.y + inner.height <= outer.y + outer.height
+}
+
+test "a long card can be read whole, and doesn't hide the tree's last row" {
+  set_time_limit(120s)
+  width = each(320, 390, 896, 1152)
+  tab = open_shoved(Shove { heading: 195, speed: 95, spin: -25 }, width: width)
+  tab.click("Skip to the end")
+  for (name, flights) in [("Sol warbler finch", 18), ("Espuma ground finch †", 4)] {
+    tab.press_in(name, "enter")
+    expect card(tab)[1].ends_with("Its ancestors made {flights} flights from Alba.")
+    note = tab.bounding_box(css(".note"))
+    expect holds(BoundingBox { x: 0.0, y: 0.0, width: F64(width), height: 800.0 }, note)
+    expect tab.bounding_boxes(css(".note :is(h2, p, button)")).all(part => holds(note, part))
+    tab.scroll_by(css("html"), 0.0, 5000.0)
+    expect not tab.bounding_box(css(".tree li:last-child")).overlaps(note)
+  }
 }
 
 test "an island's card follows it from its eruption to its drowning" {

@@ -29,6 +29,10 @@ live hotspot = camera.place_hotspot(game.lineage.chain.plate, @size, @span)
 
 fn wanted_camera() -> Camera {
   if game.is_aiming { return camera.centered(@size) }
+  if game.shows_journey {
+    return camera.over_journey(game.lineage, game.chosen_journey, @size, game.time)
+  }
+
   camera.framing(game.lineage.chain.plate, @hotspot, @size, @span, game.time)
 }
 
@@ -145,7 +149,8 @@ pub view SeaMap() {
   </div>
   if not game.is_aiming {
     <button class="small zoom" on.click={game.switch_zoom()}>
-      if game.shows_whole_chain {
+      // From a journey, the button goes back to the usual view, and otherwise to the other one.
+      if game.shows_whole_chain != game.shows_journey {
         <Icon name={icons.zoom_in}/> "Close up"
       } else {
         <Icon name={icons.zoom_out}/> "Whole chain"

@@ -1,5 +1,5 @@
-import test_tabs { BrowserTab, css, wait }
-import ../helpers { color, doomed, is_land, map, on_screen, open_doomed, wind_to }
+import test_tabs { BrowserTab, css, role, wait }
+import ../helpers { close_up, color, doomed, is_land, map, on_screen, open_doomed, wind_to }
 import ../rules/chain { Chain }
 import ../rules/plate { Plate }
 
@@ -83,4 +83,52 @@ test "someone who has asked for less motion gets a still map during a pause" {
   before = color(tab, hotspot_glow)
   wait(1s)
   expect before.r > before.b and color(tab, hotspot_glow) == before
+}
+
+// In tick 150 the hotspot glows on the west of the usual view, and the journey is far to its east.
+test "Show journey pauses, and lasts until the time, the zoom or the choice is touched" {
+  set_time_limit(120s)
+  tab = open_doomed()
+  tab.set_reduced_motion(true)
+  tab.type("Time", "150")
+  glow = close_up(tab, doomed, 150).hotspot + Vector { y: 20.0 }
+  for way_out in ["play", "wind", "zoom", "parent", "island", "again", "close", "escape", "sea"] {
+    tab.press("escape")
+    tab.type("Time", "150")
+    tab.click("Duna ground finch †")
+    tab.click("Play")
+    tab.click("Show journey")
+    wait(500ms)
+    expect tab.is_visible("Play") and color(tab, glow).r < 80
+    match way_out {
+      "play" => tab.click("Play")
+      "wind" => tab.type("Time", "149")
+      "zoom" => tab.click("Close up")
+      "parent" => tab.click(css(".note button", text: "Alba ground finch"))
+      "island" => tab.click(css(".note button", text: "Duna"))
+      "again" => tab.click("Duna ground finch †")
+      "close" => tab.click("Close the card")
+      "escape" => tab.press("escape")
+      else => click_map(tab, Vector { x: 300.0, y: 30.0 })
+    }
+
+    wait(500ms)
+    expect color(tab, glow).r > 120 and tab.is_visible("Whole chain")
+  }
+}
+
+test "a story's entry or a new shove also ends a journey's view" {
+  tab = open_doomed()
+  tab.type("Time", "150")
+  tab.click(role(:tab, "Story"))
+  for _ in 0..2 {
+    tab.click(css(".story button", showing: "The Duna ground finch dies out."))
+    expect tab.is_visible("Whole chain")
+    tab.click("Show journey")
+    expect tab.is_visible("Close up")
+  }
+
+  tab.click("New shove")
+  tab.click("Shove!")
+  expect tab.is_visible("Whole chain")
 }
