@@ -20,6 +20,17 @@ pub fn paint_finches(pen: Pen, scene: Scene, lineage: Lineage, chosen: Size?) {
   claim before paint_crossing(_, _, _, crossing, _) { flown.has(crossing) }
   claim every flight in flown { paint_crossing(crossing: flight) called }
 
+  // Just the chosen species' journey is bold, and each of its flights has an arrowhead.
+  claim before paint_bold_route(_, _, _, flight) {
+    chosen is some(species) and journey.flights(lineage, species).has(flight)
+  }
+
+  claim if chosen is some(species) {
+    every leg in journey.flights(lineage, species) {
+      paint_bold_route(flight: leg) called and paint_arrowhead(flight: leg) called
+    }
+  }
+
   // No bird wheels round an island that's under water.
   claim before paint_flock(_, _, _, flock) {
     lineage.flocks.has(flock)

@@ -22,6 +22,8 @@ pub fn words(subject: Subject) -> Str {
 
 // `origin` is the chosen species' island of origin, if there is one.
 pub fn paint_names(pen: Pen, scene: Scene, chain: Chain, origin: Size?) {
+  require is_born(scene, chain, origin)
+
   // A name is only ever written beside its own subject, and only once that's born and in view.
   claim before label(_, text, at, _, _) {
     (text == "hotspot" and scene.shows(scene.camera.hotspot))
@@ -36,6 +38,17 @@ pub fn paint_names(pen: Pen, scene: Scene, chain: Chain, origin: Size?) {
   // No name is cut off by an edge of the map, or overlaps what's in its corners.
   claim before label(_, _, at, _, _) { fits_label(scene.size, at) and is_clear(scene, at) }
 
+  // None is dropped for that, but only for the sake of the island of origin.
+  claim every name in written_names(scene, chain, origin) {
+    label(text: words(name.subject)) called
+  }
+
+  claim if origin is some(id) and scene.shows(scene.summit(chain.volcanoes[id])) {
+    label(text: island_name(id)) called
+  }
+
+  claim if origin is none and scene.shows(scene.camera.hotspot) { label(text: "hotspot") called }
+
   for name in written_names(scene, chain, origin) {
     (color, font) = match name.subject {
       :hotspot => ("#ffc08a", small_font)
@@ -49,12 +62,52 @@ pub fn paint_names(pen: Pen, scene: Scene, chain: Chain, origin: Size?) {
 
 // The island of origin has the last word too, since a corner may have moved its name or another.
 pub fn written_names(scene: Scene, chain: Chain, origin: Size?) -> List<Name> {
+  require is_born(scene, chain, origin)
+  claim every name in result { is_in_place(scene, chain, name) }
+
+  // No other name overlaps the island of origin's, and that's the only reason to drop one.
+  claim every name in result {
+    every other in result {
+      if is_of(name, origin) and not is_of(other, origin) { not other.tag.overlaps(name.tag) }
+    }
+  }
+
+  claim every name in placed_names(scene, chain, origin) {
+    result.any(kept => kept.subject == name.subject)
+      or result.any(kept => is_of(kept, origin) and name.tag.overlaps(kept.tag))
+  }
+
   names = placed_names(scene, chain, origin)
-  first = names.first_where(name => name.subject is :volcano(id) and origin == id) else return names
-  names.filter(name => name.subject == first.subject or not name.tag.overlaps(first.tag))
+  first = names.first_where(name => is_of(name, origin)) else return names
+  [first] + names.filter(name => not is_of(name, origin) and not name.tag.overlaps(first.tag))
+}
+
+fn is_of(name: Name, island: Size?) -> Bool { name.subject is :volcano(id) and island == id }
+
+fn is_born(scene: Scene, chain: Chain, island: Size?) -> Bool {
+  id = island else return true
+  id < chain.volcanoes.size and chain.volcanoes[id].born <= scene.tick()
+}
+
+spec fn is_in_view(scene: Scene, chain: Chain, subject: Subject) -> Bool {
+  match subject {
+    :hotspot => scene.shows(scene.camera.hotspot)
+    :volcano(id) => is_born(scene, chain, id) and scene.shows(scene.summit(chain.volcanoes[id]))
+  }
+}
+
+spec fn is_in_place(scene: Scene, chain: Chain, name: Name) -> Bool {
+  is_in_view(scene, chain, name.subject)
+    and is_place_for(scene, usual_tag(scene, chain, name.subject), name.tag.at)
+    and fits_label(scene.size, name.tag.at)
+    and is_clear(scene, name.tag.at)
 }
 
 fn placed_names(scene: Scene, chain: Chain, origin: Size?) -> List<Name> {
+  require is_born(scene, chain, origin)
+  claim result.map(name => name.subject) == picked(scene, chain, origin)
+  claim every name in result { is_in_place(scene, chain, name) }
+
   subjects = picked(scene, chain, origin)
   placed = tags.all_cleared(scene, subjects.map(subject => usual_tag(scene, chain, subject)))
   List.filled_by(subjects.size, index => Name { subject: subjects[index], tag: placed[index] })
@@ -63,16 +116,34 @@ fn placed_names(scene: Scene, chain: Chain, origin: Size?) -> List<Name> {
 // Where names would overlap, the island of origin keeps its own, then the hotspot, and then the
 // younger island. The corners have no say in this.
 fn picked(scene: Scene, chain: Chain, origin: Size?) -> List<Subject> {
+  require is_born(scene, chain, origin)
+  claim every subject in result { is_in_view(scene, chain, subject) }
+
+  spec foremost = if origin is some(id) { Subject.volcano(id) } else { Subject.hotspot }
+  claim if is_in_view(scene, chain, foremost) { result.first() == some(foremost) }
+
   var wanted = List<Subject>()
   if origin is some(id) { wanted.push(:volcano(id)) }
   wanted.push(:hotspot)
   for id, volcano in reverse chain.volcanoes {
+    invariant wanted.first() == some(foremost)
+    invariant every subject in wanted {
+      if subject is :volcano(other) { is_born(scene, chain, other) }
+    }
+
     has_been_island = volcano.is_above_water(scene.tick()) or volcano.has_sunk(scene.tick())
     if has_been_island and origin != id { wanted.push(:volcano(id)) }
   }
 
   var named = List<Subject>(), taken = List<Vector>()
-  for subject in wanted {
+  for at, subject in wanted {
+    invariant every other in named { is_in_view(scene, chain, other) }
+    invariant if at == 0 {
+      named.is_empty() and taken.is_empty()
+    } else if is_in_view(scene, chain, foremost) {
+      named.first() == some(foremost)
+    }
+
     tag = usual_tag(scene, chain, subject)
     if not scene.shows(tag.subject) { continue }
     if taken.any(other => (other.x - tag.at.x).abs() < 46.0 and (other.y - tag.at.y).abs() < 15.0) {

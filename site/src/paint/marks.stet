@@ -48,6 +48,11 @@ pub fn paint_homes(pen: Pen, scene: Scene, lineage: Lineage, species: Size) {
     text == "★" or (fits_label(scene.size, at) and is_clear(scene, at))
   }
 
+  // Nor do they overlap a name.
+  claim before label(_, text, at, _, _) {
+    text == "★" or is_off_names(scene, lineage.chain, lineage.species[species].origin, at)
+  }
+
   color = "hsl({species_hue(species)} 90% 75%)"
   for home in describe.homes(lineage, species, scene.tick()) {
     ring(pen, scene, lineage.chain.volcanoes[home], color)
@@ -59,8 +64,20 @@ pub fn paint_homes(pen: Pen, scene: Scene, lineage: Lineage, species: Size) {
   if caption_place(scene, lineage.chain, origin) is some(at) { label(pen, "arose here", at, color) }
 }
 
+// Whether words here, 76 pixels wide, are clear of all the names.
+spec fn is_off_names(scene: Scene, chain: Chain, origin: Size, at: Vector) -> Bool {
+  every name in written_names(scene, chain, origin) {
+    not ((at.x - name.tag.at.x).abs() < (76.0 + name.tag.width) / 2.0
+      and (at.y - name.tag.at.y).abs() < 16.0)
+  }
+}
+
 // Where "arose here" goes, if the island of origin is in view.
 fn caption_place(scene: Scene, chain: Chain, origin: Size) -> Vector? {
+  claim if result is some(at) {
+    is_off_names(scene, chain, origin, at) and fits_label(scene.size, at) and is_clear(scene, at)
+  }
+
   summit = scene.summit(chain.volcanoes[origin])
   if not scene.shows(summit) { return none }
   tag = Tag(scene, "arose here", summit, Vector { x: 50.0, y: 20.0 }, 180.0)

@@ -59,6 +59,12 @@ pub fn Tag.clear_place(self, scene: Scene, all: [Tag]) -> Vector {
 
 // The same for words that mustn't overlap any of the others. It's none if there's no such place.
 pub fn Tag.free_place(self, scene: Scene, others: [Tag]) -> Vector? {
+  claim if result is some(at) {
+    is_clear(scene, at)
+      and (if fits_label(scene.size, @at) { fits_label(scene.size, at) })
+      and @is_free(at, others)
+  }
+
   if not is_covered(scene, @at) and @is_free(@at, others) { return @at }
   free = moves.filter(move => @is_free(@moved(scene, move), others))
   @moved(scene, try free.min_by(move => @cost(scene, move, others)))

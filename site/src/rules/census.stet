@@ -31,6 +31,9 @@ pub fn crossings(lineage: Lineage, tick: Tick) -> List<Crossing> {
   claim never panics
   claim result == lineage.flocks.filter_map(flock => flight_of(lineage, flock, tick))
   claim every crossing in result { is_in_range(lineage.chain, crossing) }
+  claim every later in 0..result.size {
+    every earlier in 0..later { result[earlier] != result[later] }
+  }
 
   // No bird is seen flying from or to an island that's under water.
   claim every crossing in result { stays_dry(lineage.chain, crossing) }
@@ -39,8 +42,15 @@ pub fn crossings(lineage: Lineage, tick: Tick) -> List<Crossing> {
   }
 
   var found = List<Crossing>()
-  for flock in lineage.flocks {
+  for id, flock in lineage.flocks {
     invariant every crossing in found { stays_dry(lineage.chain, crossing) }
+    invariant every crossing in found {
+      any earlier in 0..id {
+        lineage.flocks[earlier].species == crossing.species
+          and lineage.flocks[earlier].island == crossing.to
+          and lineage.flocks[earlier].from == crossing.tick
+      }
+    }
 
     source = lineage.flocks[flock.source else continue]
     if flock.from <= tick and source.island != flock.island {
@@ -65,6 +75,11 @@ spec fn flight_of(lineage: Lineage, flock: Flock, tick: Tick) -> Crossing? {
     tick: flock.from,
     lands: lands_at(flock),
   }
+}
+
+// Whether this crossing is one that founded a flock.
+pub spec fn is_flown(lineage: Lineage, crossing: Crossing) -> Bool {
+  any flock in lineage.flocks { flight_of(lineage, flock, crossing.tick) == some(crossing) }
 }
 
 spec fn is_in_range(chain: Chain, crossing: Crossing) -> Bool {
