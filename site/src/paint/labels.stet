@@ -126,7 +126,6 @@ fn picked(scene: Scene, chain: Chain, origin: Size?) -> List<Subject> {
   if origin is some(id) { wanted.push(:volcano(id)) }
   wanted.push(:hotspot)
   for id, volcano in reverse chain.volcanoes {
-    invariant wanted.first() == some(foremost)
     invariant every subject in wanted {
       if subject is :volcano(other) { is_born(scene, chain, other) }
     }

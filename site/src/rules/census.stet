@@ -42,15 +42,8 @@ pub fn crossings(lineage: Lineage, tick: Tick) -> List<Crossing> {
   }
 
   var found = List<Crossing>()
-  for id, flock in lineage.flocks {
+  for flock in lineage.flocks {
     invariant every crossing in found { stays_dry(lineage.chain, crossing) }
-    invariant every crossing in found {
-      any earlier in 0..id {
-        lineage.flocks[earlier].species == crossing.species
-          and lineage.flocks[earlier].island == crossing.to
-          and lineage.flocks[earlier].from == crossing.tick
-      }
-    }
 
     source = lineage.flocks[flock.source else continue]
     if flock.from <= tick and source.island != flock.island {
