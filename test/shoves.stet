@@ -4,13 +4,16 @@ import parallel
 import /site/src/rules/chain { Chain }
 import /site/src/rules/ecology { play_out }
 import /site/src/rules/ending
+import /site/src/rules/journey
 import /site/src/rules/lava
 import /site/src/rules/lineage { Flock, Lineage }
 import /site/src/rules/names { island_name, species_name }
 import /site/src/rules/profile
 import /site/src/rules/shove { Shove, fastest, most_spin, slowest }
+import /site/src/rules/story { entries, sentence }
 import /site/src/rules/ticks { Tick, last_tick }
 import /site/src/rules/vector { Vector }
+import /site/src/rules/volcano { shore_radius }
 
 fn main() -> u8 { sweep(1) }
 
@@ -60,6 +63,8 @@ fn broken_rule(lineage: Lineage) -> Literal? {
   names = List.filled_by(lineage.species.size, id => species_name(lineage, id))
   if Set.of(names).size != names.size { return "two species have the same name" }
   if not is_told_truly(lineage) { return "the ending isn't true" }
+  if not gives_true_distances(lineage) { return "the story gives a wrong distance" }
+  if not waits_to_land(lineage) { return "a journey went on before a flight had landed" }
   none
 }
 
@@ -174,7 +179,35 @@ fn had_cause(lineage: Lineage, parent: Flock, child: Flock) -> Bool {
       .all(flock => water_km(lineage.chain, parent.island, flock.island, tick) > 17.999)
 }
 
-// Telling the story mustn't panic, and one that blames the distance has to give a strait that's
+// This measures in whole meters, so it would catch a float that's rounded up past a kilometer.
+fn gives_true_distances(lineage: Lineage) -> Bool {
+  for entry in entries(lineage, last_tick) {
+    :flies(flight) = entry.event else continue
+    (from, to) = (lineage.chain.volcanoes[flight.from], lineage.chain.volcanoes[flight.to])
+    shores = shore_radius(from.height(entry.tick)) + shore_radius(to.height(entry.tick))
+    var km = 0
+    while not from.place.is_within(shores + 1000 * km, to.place) { km += 1 }
+    wanted = if km == 0 { ", where their shores meet." } else { ", across {km} km of sea." }
+    if not sentence(lineage, entry.event).ends_with(wanted) { return false }
+  }
+
+  true
+}
+
+// Each flight is seen to land before the next sets off, and the last before the species arises.
+fn waits_to_land(lineage: Lineage) -> Bool {
+  for id, species in lineage.species {
+    var next = species.born
+    for flight in reverse journey.flights(lineage, id) {
+      if flight.lands > next { return false }
+      next = flight.tick
+    }
+  }
+
+  true
+}
+
+// Telling the ending mustn't panic, and one that blames the distance has to give a strait that's
 // wider than the range. No finch can have come nearer than that, or had a refuge in range.
 fn is_told_truly(lineage: Lineage) -> Bool {
   survives = lineage.flocks.any(flock => flock.is_alive(last_tick))
