@@ -88,6 +88,8 @@ chosen for play.
   newer island.
 - On a small map, a name that has moved can be some way from a sunken volcano that lies under the
   scale or the legend. Very rarely, on a map under 390 pixels wide, it touches another name.
+- If there's no room near the star for "arose here", it's left out. That hasn't been seen on a map
+  of 320 by 318 pixels or more.
 
 ## The rules, and how they're checked
 
@@ -104,10 +106,12 @@ These hold for every shove and every tick. The files are in site/src/rules.
 | Finches live only on islands that are above water, and high enough for their food. | lineage.stet |
 | A band feeds one flock at a time. A flock lasts until its band wears away, or until it becomes a new species. | lineage.stet |
 | Every flock but the founders arose on its island, or flew there from an island where its species was living. Both islands were then above water and within flying range, which is never over 95 km. | lineage.stet, flight.stet |
-| The list of crossings has just those flights, and both islands stay above water while one is shown. | census.stet |
+| The list of crossings has just those flights, once each, and both islands stay above water while one is shown. | census.stet |
 | Every species but the founders has exactly one parent. The parent is older, and was living on the new species' island of origin. | lineage.stet |
 | Every species begins as a flock on its island of origin, and never comes back once it has died out. A split adds that one flock, and can end none but the one that it came from. | lineage.stet |
 | The tree has one row for each species that's been born, below its parent's, and marks it extinct just when it has no flock. Every line of descent leads back to the founders. Working out the rows can't panic. | family.stet |
+| The story has each event exactly once, none from after the tick that it's given as the latest reached, and nothing that didn't happen. It's in order of ticks, and within one, of kinds. | story.stet |
+| A journey is just the flights that the species' first flock inherited, flock by flock. It starts on Alba and ends on the island of origin. Each flight is a real crossing that leaves, in a later tick, from where the one before landed. | journey.stet |
 | A shove can't be changed once it's made, and its history is that shove's, played to the end. | turn.stet |
 
 Those claims take the plate's track, the wind's effect on the range, and the formulas for a
@@ -122,18 +126,23 @@ These hold for every frame. The files are in site/src/paint.
 | Rule | Where |
 |-|-|
 | Every island that's above water has its letter written in the side view, and a letter is written only at its own island's place. | side_view.stet |
-| A volcano's name is written only at its usual place, or if that's covered, at one of the places that are tried round that volcano. Each volcano that's picked for a name has it written. | labels.stet, tags.stet |
+| A volcano's name is written only at its usual place, or if that's covered, at one of the places that are tried round that volcano. Each volcano that's picked for a name has it written, unless that would overlap the island of origin's. | labels.stet, tags.stet |
+| A chosen species' island of origin is named if its summit is in view, and no other name overlaps that one. "arose here" overlaps no name. | labels.stet, marks.stet |
+| The hotspot is named only while it's in view. It always is then, if no species is chosen. | labels.stet |
 | No name reaches into the corners that are kept for the zoom button, the scale and the wind's legend, if the map is high enough for a name between them. | corners.stet, labels.stet, marks.stet |
 | A name's middle is at least 38 pixels from the map's sides, and 10 from its top and bottom. | labels.stet, marks.stet |
 | A chosen species has a ring for each island where it lives, and for no other. | marks.stet |
 | Every crossing so far has a route, and no other does. A flock wheels only while it lives, on an island that's above water. No bird is drawn of a species that has died out. | finches.stet |
+| Each flight of a chosen species' journey has a bold route and an arrowhead, and no other route is bold. | finches.stet |
 | The map paints no slopes or smoke for a volcano that isn't born. | islands.stet |
 
 Each is about what a painter asks its helpers to draw, and rests on Stet's experimental model of a
-page. They take a name to be at most 76 by 20 pixels. Where that lands on the screen, its color, and
-which volcanoes are picked for a name, are only tested. So is that the corners are large enough for
-what's in them, that a moved name stays near its subject and off other names, and that the map
-passes the painters the right time, the button's size and the chosen species.
+page. They take a name to be at most 76 by 20 pixels, and judge whether two overlap by a guess of 9
+pixels a letter and 16 a line. Where a name lands on the screen, its color, and which other
+volcanoes are picked for one, are only tested. So is that the corners are large enough for what's in
+them, that a moved name stays near its subject and off other names, that there's room for "arose
+here", how routes and arrowheads look, and that the map passes the painters the right time, the
+button's size, the chosen species and its island of origin.
 
 ### Tried on every shove
 
@@ -154,6 +163,8 @@ page test checks on three shoves that the page's JavaScript gives the same tree.
 - A species arises only by taking up the next band's food, or as immigrants over 18 km from their
   kin. A flock settles for eight ticks before it has an offshoot.
 - No two species have the same name.
+- The story can be told with no panic, and each flight's distance is right to the kilometer. A
+  journey's flights have each landed before the next sets off, and before the species arises.
 - If the ending blames the distance, its figures are the nearest that any finch came to that island,
   and no flock ever had in range an island that would have saved it.
 - If the ending says that finches didn't find an island, a settled flock had it in range, with its
@@ -164,10 +175,15 @@ page test checks on three shoves that the page's JavaScript gives the same tree.
 - The track, the wind and the formulas, against figures worked out by hand.
 - How often the finches try things, and that a shove always ends alike. Three links' histories are
   pinned, so retuning the world fails a test.
-- That no time passes before the shove, which is checked after each event of the page tests.
-- The rest of what's shown: the map, the side view, the tree's layout, the figures, the cards, the
-  goals and their saving, the toast's place and the link. Page tests read these back, the canvases
-  by sampling their pixels. They tell the names on the map apart only by their widths.
+- That no time passes before the shove, that the latest time reached is never behind the time
+  shown, and that a journey has the map only during a pause. These are checked after each event of
+  the page tests.
+- The story's wording and its alphabetical order, and that the page gives it the latest time
+  reached. How fast time plays, and that a journey's view holds all its arcs.
+- The rest of what's shown: the map, the side view, the tree's layout, the story's list, the
+  figures, the cards, the goals and their saving, the toast's place and the link. Page tests read
+  these back, the canvases by sampling their pixels. They tell the names on the map apart only by
+  their widths and places.
 
 The shapes of the smoke, the gusts and the portraits were only looked at. A drawn coast is a
 rippled version of the round one that the rules measure from.
@@ -184,6 +200,7 @@ rippled version of the round one that the rules measure from.
 The page uses Stet's look, icons, tabs, toasts, tooltips and extra/data_table. It leaves these:
 
 - extra/tree_view draws an outline, and the family tree needs a time axis with lines between rows.
+- extra/data_table isn't used for the story, which is a list of buttons in one fixed order.
 - extra/zoomable takes over dragging, which here aims the shove, and the camera has to hold the
   hotspot still while the plate moves.
 - widgets/shortcuts is for a list of commands, and the page has just one key, Escape.
