@@ -78,7 +78,8 @@ chosen for play.
   one is left out, even the hotspot's. "arose here" moves round the star until it overlaps no name.
 - **Show journey** pauses, and lasts until you play, wind, press the zoom button, or change or close
   the choice. The zoom button then only goes back to the view that you had, and is labeled for that.
-- Where the notebook is beside the map, toasts go at the notebook's foot.
+- Where the notebook is beside the map, toasts go at the notebook's foot, clear of the goals' **Aim**
+  buttons.
 
 ### Limits
 

@@ -139,11 +139,12 @@ h1 {
   font: 700 1.1rem/1.8 var(--font-heading);
 }
 
-/* Toasts go at the notebook's foot. However many there are, they stay below New shove. */
+/* Toasts go at the notebook's foot, and leave its right edge free for the goals' Aim buttons.
+   However many there are, they stay below New shove. */
 @media (width >= 56rem) {
   .toasts {
-    --toasts-inset: auto 0 0 auto;
-    max-width: 22.5rem;
+    --toasts-inset: auto 4rem 0 auto;
+    max-width: 18.9rem;
     padding: 0.75rem;
     overflow-y: auto;
 
