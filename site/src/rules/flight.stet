@@ -34,6 +34,18 @@ pub fn strait_km(from: Volcano, to: Volcano, tick: Tick) -> F64 {
   max(step_between(from, to).length() - F64(both_shores(from, to, tick)) / 1000.0, 0.0)
 }
 
+// The same, rounded up. A float would take some straits of a whole number of km to be a bit more.
+pub fn whole_strait_km(from: Volcano, to: Volcano, tick: Tick) -> Int {
+  claim result >= 0 and are_within(1000 * result, from, to, tick)
+  claim result == 0 or not are_within(1000 * (result - 1), from, to, tick)
+
+  shores = both_shores(from, to, tick)
+  var km = 0
+  while not from.place.is_within(shores + 1000 * km, to.place) { km += 1 }
+
+  km
+}
+
 // Whether at most this many meters of water lie between two islands' shores.
 pub spec fn are_within(meters: Int, a: Volcano, b: Volcano, tick: Tick) -> Bool {
   (across, down) = (a.place.x - b.place.x, a.place.y - b.place.y)

@@ -1,7 +1,7 @@
 // A history as a list of what happened, with a sentence for each event.
 import ./census { Crossing, crossings, is_flown }
 import ./family { dies_out_at }
-import ./flight { strait_km }
+import ./flight { whole_strait_km }
 import ./lineage { Lineage, has_flock }
 import ./names { island_name, species_name }
 import ./ticks { Tick }
@@ -171,8 +171,8 @@ pub fn sentence(lineage: Lineage, event: Event) -> Text {
 
 fn flight_sentence(lineage: Lineage, crossing: Crossing) -> Text {
   volcanoes = lineage.chain.volcanoes
-  km = strait_km(volcanoes[crossing.from], volcanoes[crossing.to], crossing.tick).ceil()
-  water = if km > 0.0 { "across {km.to_fixed(0)} km of sea" } else { "where their shores meet" }
+  km = whole_strait_km(volcanoes[crossing.from], volcanoes[crossing.to], crossing.tick)
+  water = if km > 0 { "across {km} km of sea" } else { "where their shores meet" }
   "The {species_name(lineage, crossing.species)} flies from {island_name(crossing.from)} "
     + "to {island_name(crossing.to)}, {water}."
 }

@@ -23,6 +23,13 @@ test "a flight between islands that have grown together crosses no sea" {
     .has("The Alba cactus finch flies from Alba to Duna, where their shores meet.")
 }
 
+test "a strait of a whole number of kilometers isn't rounded up to the next" {
+  expect told_in(Shove { heading: 125, speed: 34, spin: -1 }, 170)
+    .has("The Coral ground finch flies from Duna to Espuma, across 44 km of sea.")
+  expect told_in(Shove { heading: 300, speed: 62, spin: 29 }, 301)
+    .has("The Kelp cactus finch flies from Kelp to Luna, across 31 km of sea.")
+}
+
 // helpers.tests has this history's ticks.
 test "a species dies out in its first tick with no flock, and an island sinks in its first wet one" {
   doomed = Shove { heading: 90, speed: 120, spin: 0 }
