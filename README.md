@@ -45,7 +45,14 @@ chosen for play.
 - Lava and smoke are gone by the time that the summit leaves the hotspot's ring, and don't return.
 - Flying range is measured from shore to shore. It's 95 km with the trade wind, which blows west,
   and 45 km against it. Only a flight that founds a flock is drawn and counted. The flock counts
-  from the tick that it sets off, and is shown flying for eight ticks, or less if it starves sooner.
+  from the tick that it sets off.
+- A flight is shown for 20 ticks, and its flock wheels round the new island once it has landed. If
+  that flock starves, sends out a flight or has a species arise from it sooner, the flight is
+  quicker, and lands in the first such tick. So no flock does any of those while it's in the air.
+- Both islands stay above water while a flight is shown. So if the one that it left is about to sink,
+  the flight is quicker too, and lands in that island's last tick above water.
+- The end of the twenty million years doesn't hurry a flight. Any that's still in the air is then
+  drawn as finished.
 - An island has up to five bands of habitat, by its height, and each feeds one flock. A flock dies
   when its band wears away.
 - A species arises when a flock takes up the food of the next band, or is cut off from its kin.
@@ -75,9 +82,13 @@ chosen for play.
 - While a species is chosen, its journey is bold, with an arrowhead partway along each flight. Its
   own crossings look as usual, and other routes fade, though not the birds on them.
 - Its island of origin is named whenever that summit is in view. Any name that would overlap that
-  one is left out, even the hotspot's. "arose here" moves round the star until it overlaps no name.
+  one is left out, even the hotspot's. "arose here" moves round the star until it overlaps no name,
+  and where there's room, no arrowhead either.
 - **Show journey** pauses, and lasts until you play, wind, press the zoom button, or change or close
   the choice. The zoom button then only goes back to the view that you had, and is labeled for that.
+- On a phone, the card is between the timeline and the side view. Choosing an entry or **Show
+  journey** brings all of those into view with the map, or if there isn't room, the map first. While
+  a chosen card's place is off the screen, the card stays at the screen's foot.
 - Where the notebook is beside the map, toasts go at the notebook's foot, clear of the goals' **Aim**
   buttons.
 
