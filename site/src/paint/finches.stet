@@ -43,25 +43,24 @@ pub fn paint_finches(pen: Pen, scene: Scene, lineage: Lineage, chosen: Size?) {
     has_flock(lineage.flocks, species, scene.tick())
   }
 
-  for crossing in census.crossings(lineage, scene.tick()) {
+  crossings = census.crossings(lineage, scene.tick())
+  for crossing in crossings {
     is_faded = chosen is some(species) and crossing.species != species
     paint_crossing(pen, scene, lineage, crossing, is_faded)
   }
 
   if chosen is some(species) { paint_journey(pen, scene, lineage, species) }
 
+  in_the_air = crossings.filter(crossing => not has_landed(scene, crossing.lands))
   for flock in census.living_flocks(lineage, scene.tick()) {
-    if not is_still_flying(scene, lineage, flock) { paint_flock(pen, scene, lineage, flock) }
+    if not in_the_air.any(crossing => crossing.founded(flock)) {
+      paint_flock(pen, scene, lineage, flock)
+    }
   }
 }
 
 // A flight that the end of time would cut short is drawn as finished.
 fn has_landed(scene: Scene, lands: Int) -> Bool { scene.tick() >= lands or scene.is_over() }
-
-fn is_still_flying(scene: Scene, lineage: Lineage, flock: Flock) -> Bool {
-  source = lineage.flocks[flock.source else return false]
-  source.island != flock.island and not has_landed(scene, census.lands_at(flock))
-}
 
 // A route is bright while it's flown, and stays on the map as a faint line.
 fn paint_crossing(pen: Pen, scene: Scene, lineage: Lineage, crossing: Crossing, is_faded: Bool) {

@@ -1,35 +1,56 @@
 // What there is at one time of a history.
 import ./chain { Chain }
-import ./ecology { settling_ticks }
 import ./flight { can_fly }
 import ./lineage { Flock, Lineage }
-import ./ticks { Tick }
+import ./ticks { Tick, last_tick }
 import ./volcano { sinks_slowly }
 
 // A flight that founded a flock. It's shown from `tick` up to `lands`.
 pub data Crossing { species: Size, from: Size, to: Size, tick: Tick, lands: Int }
 
-// A flight is shown for this long after it's recorded, while its flock settles in.
-const flight_ticks = settling_ticks
+pub fn Crossing.founded(self, flock: Flock) -> Bool {
+  flock.species == @species and flock.island == @to and flock.from == @tick
+}
 
-// A flock that starves sooner than that has to be seen to arrive first.
-pub fn lands_at(flock: Flock) -> Int { min(flock.from + flight_ticks, flock.until) }
+// A flight is shown for this long after it's recorded, unless something hurries it.
+const flight_ticks = 20
 
-// The flight that founded a flock, from the one that it came from.
-pub fn crossing_from(source: Flock, flock: Flock) -> Crossing {
+// When the flock `id` is seen to land, after flying from the island `home`. The end of time hurries
+// no flight, so this can be after the last tick.
+fn lands_at(lineage: Lineage, home: Size, id: Size) -> Int {
+  flock = lineage.flocks[id]
+  var lands = flock.from + flight_ticks
+
+  // It has to be seen to arrive before it starves, sends out a flight or gives rise to a species.
+  if flock.until <= last_tick { lands = min(lands, flock.until) }
+  for heir in lineage.flocks[id + 1..] {
+    if heir.source == id { lands = min(lands, heir.from) }
+  }
+
+  // And the island that it left has to outlast the flight.
+  for tick in flock.from + 1..=min(lands, last_tick) {
+    if not lineage.chain.volcanoes[home].is_above_water(tick) { return tick - 1 }
+  }
+
+  lands
+}
+
+// The flight that founded the flock `id`, from the one that it came from.
+pub fn crossing_from(lineage: Lineage, source: Flock, id: Size) -> Crossing {
+  flock = lineage.flocks[id]
   Crossing {
     species: flock.species,
     from: source.island,
     to: flock.island,
     tick: flock.from,
-    lands: lands_at(flock),
+    lands: lands_at(lineage, source.island, id),
   }
 }
 
 // The crossings up to a tick, oldest first.
 pub fn crossings(lineage: Lineage, tick: Tick) -> List<Crossing> {
   claim never panics
-  claim result == lineage.flocks.filter_map(flock => flight_of(lineage, flock, tick))
+  claim result == range_list(0, lineage.flocks.size).filter_map(id => flight_of(lineage, id, tick))
   claim every crossing in result { is_in_range(lineage.chain, crossing) }
   claim every later in 0..result.size {
     every earlier in 0..later { result[earlier] != result[later] }
@@ -42,15 +63,12 @@ pub fn crossings(lineage: Lineage, tick: Tick) -> List<Crossing> {
   }
 
   var found = List<Crossing>()
-  for flock in lineage.flocks {
+  for id, flock in lineage.flocks {
     invariant every crossing in found { stays_dry(lineage.chain, crossing) }
 
     source = lineage.flocks[flock.source else continue]
     if flock.from <= tick and source.island != flock.island {
-      // Both islands feed finches, so they're high enough to outlast the flight.
-      proof sinks_slowly(lineage.chain.volcanoes[source.island], flock.from - 1)
-      proof sinks_slowly(lineage.chain.volcanoes[flock.island], flock.from)
-      found.push(crossing_from(source, flock))
+      found.push(crossing_from(lineage, source, id))
     }
   }
 
@@ -58,7 +76,8 @@ pub fn crossings(lineage: Lineage, tick: Tick) -> List<Crossing> {
 }
 
 // The flight that brought a flock, if it came from another island by this tick.
-spec fn flight_of(lineage: Lineage, flock: Flock, tick: Tick) -> Crossing? {
+spec fn flight_of(lineage: Lineage, id: Int, tick: Tick) -> Crossing? {
+  flock = try lineage.flocks.get(id)
   source = try lineage.flocks.get(try flock.source)
   if flock.from > tick or flock.island == source.island { return none }
   Crossing {
@@ -66,13 +85,13 @@ spec fn flight_of(lineage: Lineage, flock: Flock, tick: Tick) -> Crossing? {
     from: source.island,
     to: flock.island,
     tick: flock.from,
-    lands: lands_at(flock),
+    lands: lands_at(lineage, source.island, id),
   }
 }
 
 // Whether this crossing is one that founded a flock.
 pub spec fn is_flown(lineage: Lineage, crossing: Crossing) -> Bool {
-  any flock in lineage.flocks { flight_of(lineage, flock, crossing.tick) == some(crossing) }
+  any id in 0..lineage.flocks.size { flight_of(lineage, id, crossing.tick) == some(crossing) }
 }
 
 spec fn is_in_range(chain: Chain, crossing: Crossing) -> Bool {
@@ -88,7 +107,7 @@ spec fn is_in_range(chain: Chain, crossing: Crossing) -> Bool {
 
 spec fn stays_dry(chain: Chain, crossing: Crossing) -> Bool {
   crossing.from < chain.volcanoes.size and crossing.to < chain.volcanoes.size and every tick: Tick {
-    if crossing.tick <= tick <= crossing.tick + flight_ticks {
+    if crossing.tick <= tick <= crossing.lands {
       chain.volcanoes[crossing.from].height(tick) > 0
         and chain.volcanoes[crossing.to].height(tick) > 0
     }

@@ -37,7 +37,7 @@ pub fn flights(lineage: Lineage, species: Size) -> List<Crossing> {
     decreases id
 
     (flock, elder) = (lineage.flocks[id], lineage.flocks[source])
-    if elder.island != flock.island { found.insert(0, crossing_from(elder, flock)) }
+    if elder.island != flock.island { found.insert(0, crossing_from(lineage, elder, id)) }
     id = source
   }
 
@@ -53,7 +53,7 @@ spec fn inherited(lineage: Lineage, id: Size) -> [Crossing] {
   if source >= id { return [] }
   elder = lineage.flocks[source]
   inherited(lineage, source)
-    + if elder.island == flock.island { [] } else { [crossing_from(elder, flock)] }
+    + if elder.island == flock.island { [] } else { [crossing_from(lineage, elder, id)] }
 }
 
 // Each flight leaves, later, from where the one before landed.

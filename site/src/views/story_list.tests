@@ -58,6 +58,15 @@ test "going back keeps the story and dims what's later, and a new shove starts i
   expect counts(tab) == (1, 0)
 }
 
+test "the story and the tally count a flight from when it sets off" {
+  tab = open_story(default_shove)
+  tab.click("Skip to the end")
+  expect counts(tab) == (98, 0) and tab.texts(css(".tally dd")).join(" ") == "5 9 26 8 21"
+  tab.click(line("The Alba ground finch flies from Alba to Brisa"))
+  expect moment(tab) == ("28", "Alba ground finch")
+  expect tab.texts(css(".tally dd")).join(" ") == "2 0 1 1 0"
+}
+
 // The first three events are in ticks 12, 17 and 21, and the fourth in tick 30.
 test "time that plays adds to the story, even while another tab is open" {
   tab = open_shoved(doomed)
