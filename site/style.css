@@ -13,6 +13,7 @@
   --mist: #a3c3d1;
   --lava: #ffab5e;
   --bar-height: 3.1rem;
+  --card-height: 8.25rem;
 }
 
 main {
@@ -68,7 +69,7 @@ main {
 
 .band {
   display: grid;
-  grid-template: 8.25rem / minmax(0, 1.15fr) minmax(0, 1fr);
+  grid-template: var(--card-height) / minmax(0, 1.15fr) minmax(0, 1fr);
   border-top: 1px solid #1b3c55;
 }
 
@@ -185,8 +186,9 @@ h1 {
     --toasts-inset: 6.5rem auto auto 1rem;
   }
 
+  /* This lets the card stick to the screen's foot anywhere over the stage. */
   .band {
-    grid-template: 8.25rem 6.5rem / minmax(0, 1fr);
+    display: contents;
   }
 
   /* Its last row can be scrolled clear of the tallest card. */

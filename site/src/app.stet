@@ -10,7 +10,7 @@ import ./views/timeline { Timeline }
 view Page() {
   <main on.keydown.escape={game.choose_nothing()}>
     <h1>"Shove an Ocean Plate"</h1>
-    <section class="stage dark" aria-label="The ocean">
+    <section class="stage dark" id="stage" aria-label="The ocean">
       <div class="sea"><SeaMap/></div>
       if game.is_aiming {
         <p class="prompt">

@@ -75,14 +75,26 @@ p {
   }
 }
 
-/* On a phone the tree is far below the card's place, so a card that was asked for stays in view. */
+/* On a phone, a card that was asked for stays at the screen's foot while its place is out of view.
+   It sticks there if its place is lower, and floats there once that has been scrolled past. */
 @media (width < 56rem) {
+  .note {
+    height: var(--card-height);
+    border-top: 1px solid #1b3c55;
+  }
+
   .chosen {
-    position: fixed;
+    position: sticky;
     z-index: 1;
+    bottom: 0;
+    height: auto;
+    min-height: min(var(--card-height), 30svh);
+    background: var(--deep);
+  }
+
+  .afloat {
+    position: fixed;
     inset: auto 0 0;
     min-height: 7rem;
-    border-top: 1px solid #1b3c55;
-    background: var(--deep);
   }
 }

@@ -1,20 +1,37 @@
 // The card under the map, about the species or the island that's chosen.
 import icons { Icon }
+import page
 import ../game
 import ../rules/describe
 import ../rules/ending
 import ../rules/names { island_name, species_name }
 import ../rules/ticks { in_words }
+import ./map { show_map }
 import ./portrait { Portrait }
 
 pub view Card() {
-  <article class="note" class.chosen={game.chosen is not none} tabindex="-1">
+  // The card's place is just under the timeline.
+  var is_scrolled_past = false
+  live is_chosen = game.chosen is not none
+
+  task watch_place {
+    await page.watch_rect(".timeline", box => {
+      @is_scrolled_past = box is some(bar) and bar.y + bar.height < 0.0
+    })
+  }
+
+  <article
+    class="note"
+    class.chosen={@is_chosen}
+    class.afloat={@is_chosen and @is_scrolled_past}
+    tabindex="-1"
+  >
     match game.chosen {
       some(:species(id)) => <SpeciesCard id={id}/>
       some(:island(id)) => <IslandCard id={id}/>
       none => <News/>
     }
-    if game.chosen is not none {
+    if @is_chosen {
       <button
         class="ghost icon small close"
         aria-label="Close the card"
@@ -118,10 +135,9 @@ view SpeciesCard(id: Size) {
   </div>
 }
 
-// On a phone, the map may have been scrolled away.
 fn show_journey() {
   game.show_journey()
-  Window.scroll_into_view("map")
+  show_map()
 }
 
 view IslandCard(id: Size) {

@@ -1,4 +1,4 @@
-import test_tabs { BoundingBox, BrowserTab, css, role }
+import test_tabs { BoundingBox, BrowserTab, css, role, wait }
 import ../helpers { default_shove, open_doomed, open_page, open_shoved, shove }
 import ../rules/ecology
 import ../rules/shove as rules_shove { Shove }
@@ -59,6 +59,86 @@ test "a long card can be read whole, and doesn't hide the tree's last row" {
     tab.scroll_by(css("html"), 0.0, 5000.0)
     expect not tab.bounding_box(css(".tree li:last-child")).overlaps(note)
   }
+}
+
+// Whether these are all on the screen, each starting where the one before ends.
+fn are_stacked(tab: BrowserTab, parts: Str, height: Int) -> Bool {
+  boxes = tab.bounding_boxes(css(parts))
+  var edge = boxes[0].y
+  for box in boxes {
+    if (box.y - edge).abs() > 1.0 { return false }
+    edge = box.y + box.height
+  }
+
+  boxes[0].y > -1.0 and edge < F64(height) + 1.0
+}
+
+const stage = "#map, .timeline, .note, .side-view"
+
+fn choose_from_story(width: Int, height: Int) -> BrowserTab {
+  tab = open_shoved(default_shove, width: width, height: height)
+  tab.type("Time", "200")
+  tab.click(role(:tab, "Story"))
+  sentence = "The Garza ground finch arises from the Espuma ground finch."
+  tab.click(css(".story button", showing: sentence))
+  wait(1s)
+  tab
+}
+
+fn scroll(tab: BrowserTab, pixels: F64) {
+  tab.scroll_by(css("html"), 0.0, pixels)
+  wait(0.5s)
+}
+
+fn is_at_foot(tab: BrowserTab, height: Int) -> Bool {
+  note = tab.bounding_box(css(".note"))
+  (note.y + note.height).is_near(F64(height), 1.0)
+}
+
+// The lower screen has no room for the title as well.
+test "on a phone, an entry or Show journey shows the map, the card and the side view together" {
+  set_time_limit(120s)
+  height = each(800, 750)
+  tab = choose_from_story(390, height)
+  expect card(tab)[0] == "Garza ground finch" and are_stacked(tab, stage, height)
+  note = tab.bounding_box(css(".note"))
+  expect tab.bounding_boxes(css(".note :is(h2, p, button)")).all(part => holds(note, part))
+
+  scroll(tab, 900.0)
+  expect is_at_foot(tab, height) and tab.bounding_box(css(".story")).y < note.y
+  tab.click("Show journey")
+  wait(1s)
+  expect are_stacked(tab, stage, height)
+
+  scroll(tab, -900.0)
+  tab.click("Show journey")
+  wait(1s)
+  expect are_stacked(tab, stage, height)
+}
+
+test "on a phone with no room for the side view, the map and the card are still shown" {
+  (width, height) = each((320, 568), (667, 375))
+  tab = choose_from_story(width, height)
+  expect are_stacked(tab, "#map", height) and is_at_foot(tab, height)
+}
+
+test "however far a phone is scrolled, the whole card is in view, and leaves no empty band" {
+  set_time_limit(120s)
+  tab = choose_from_story(390, 800)
+  for _ in 0..10 {
+    scroll(tab, 90.0)
+    [bar, note, side] =
+      tab.bounding_boxes(css(".timeline, .note, .side-view")) else panic("there's one of each")
+    expect are_stacked(tab, ".note", 800)
+    above_side = if is_at_foot(tab, 800) { bar } else { note }
+    expect side.y.is_near(above_side.y + above_side.height, 1.0)
+  }
+
+  // Down in the notebook, the card comes and goes without moving anything.
+  before = tab.bounding_box(css(".story"))
+  tab.click("Close the card")
+  wait(1s)
+  expect tab.bounding_box(css(".story")) == before
 }
 
 test "an island's card follows it from its eruption to its drowning" {

@@ -24,7 +24,12 @@ figcaption {
 
 @media (width < 56rem) {
   .side-view {
-    grid-row: 2;
+    height: 6.5rem;
     border-left: none;
+  }
+
+  /* It fills the place that the card has left, so the notebook stays where it was. */
+  :global(.afloat) + .side-view {
+    height: calc(6.5rem + var(--card-height));
   }
 }

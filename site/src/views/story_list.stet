@@ -5,6 +5,7 @@ import page
 import ../game
 import ../rules/story { Entry }
 import ../rules/ticks { Tick, in_words }
+import ./map { show_map }
 
 pub view StoryList() {
   live entries = story.entries(game.lineage, game.reached)
@@ -22,11 +23,10 @@ pub view StoryList() {
     scroll_to_line(@past)
   }
 
-  // On a phone, the map may have been scrolled away.
   fn choose(entry: Entry) {
     @chosen_tick = entry.tick
     game.visit(entry)
-    Window.scroll_into_view("map")
+    show_map()
   }
 
   <p class="unit">"Million years"</p>
