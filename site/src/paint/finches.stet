@@ -8,6 +8,7 @@ import ../rules/route
 import ../rules/vector { Vector }
 import ./colors { species_hue }
 import ./scene { Pen, Scene, path_through, scatter }
+import ./tags { Mark }
 
 const outline = "rgb(5 20 35 / 0.85)"
 
@@ -103,10 +104,16 @@ fn paint_bold_route(pen: Pen, scene: Scene, lineage: Lineage, flight: Crossing) 
 }
 
 // It's partway along, since the end of a route is under a star, or the start of the next one.
+pub fn arrowhead(scene: Scene, lineage: Lineage, flight: Crossing) -> Mark {
+  // Its barbs and its outline reach a little farther than its tip.
+  Mark { at: along(scene, lineage, flight, 0.6), radius: arrowhead_size(scene) + 1.5 }
+}
+
+fn arrowhead_size(scene: Scene) -> F64 { (5.0 + 4.0 * scene.camera.zoom).clamp(7.0, 12.0) }
+
 fn paint_arrowhead(pen: Pen, scene: Scene, lineage: Lineage, flight: Crossing) {
-  at = along(scene, lineage, flight, 0.6)
+  (at, size) = (arrowhead(scene, lineage, flight).at, arrowhead_size(scene))
   bearing = (along(scene, lineage, flight, 0.62) - along(scene, lineage, flight, 0.58)).bearing()
-  size = (5.0 + 4.0 * scene.camera.zoom).clamp(7.0, 12.0)
   dart = [(0.0, -1.0), (0.65, 0.8), (0.0, 0.4), (-0.65, 0.8), (0.0, -1.0)]
   path_through(pen, dart.map(((x, y)) => at + Vector { x, y }.turned(bearing) * size))
   pen.stroke_style = outline

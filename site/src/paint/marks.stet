@@ -3,14 +3,16 @@ import browser
 import ../rules/chain { Chain }
 import ../rules/describe
 import ../rules/flight { range_toward }
+import ../rules/journey
 import ../rules/lineage { Lineage }
 import ../rules/vector { Vector }
 import ../rules/volcano { Volcano }
 import ./colors { species_hue }
 import ./corners { is_clear }
+import ./finches { arrowhead }
 import ./labels { written_names }
 import ./scene { Pen, Scene, circle, fits_label, label, path_through }
-import ./tags { Tag }
+import ./tags { Mark, Tag }
 
 // A finch from this island can reach any shore that's inside the line.
 pub fn paint_range(pen: Pen, scene: Scene, island: Volcano) {
@@ -53,6 +55,18 @@ pub fn paint_homes(pen: Pen, scene: Scene, lineage: Lineage, species: Size) {
     text == "★" or is_off_names(scene, lineage.chain, lineage.species[species].origin, at)
   }
 
+  // They're off the journey's arrowheads too, if there's room.
+  claim before label(_, text, at, _, _) {
+    text == "★"
+      or spares(
+        scene,
+        lineage.chain,
+        lineage.species[species].origin,
+        arrowheads(scene, lineage, species),
+        at,
+      )
+  }
+
   color = "hsl({species_hue(species)} 90% 75%)"
   for home in describe.homes(lineage, species, scene.tick()) {
     ring(pen, scene, lineage.chain.volcanoes[home], color)
@@ -61,7 +75,12 @@ pub fn paint_homes(pen: Pen, scene: Scene, lineage: Lineage, species: Size) {
   origin = lineage.species[species].origin
   summit = scene.summit(lineage.chain.volcanoes[origin])
   label(pen, "★", summit, color, font: "22px system-ui, sans-serif")
-  if caption_place(scene, lineage.chain, origin) is some(at) { label(pen, "arose here", at, color) }
+  place = caption_place(scene, lineage.chain, origin, arrowheads(scene, lineage, species))
+  if place is some(at) { label(pen, "arose here", at, color) }
+}
+
+fn arrowheads(scene: Scene, lineage: Lineage, species: Size) -> List<Mark> {
+  journey.flights(lineage, species).map(flight => arrowhead(scene, lineage, flight))
 }
 
 // Whether words here, 76 pixels wide, are clear of all the names.
@@ -72,17 +91,39 @@ spec fn is_off_names(scene: Scene, chain: Chain, origin: Size, at: Vector) -> Bo
   }
 }
 
+// Whether those words, 16 pixels high, are clear of all the arrowheads, or else have no room to be.
+spec fn spares(scene: Scene, chain: Chain, origin: Size, heads: [Mark], at: Vector) -> Bool {
+  if caption(scene, chain, origin).has_room(scene, other_words(scene, chain, origin), heads) {
+    every head in heads {
+      not ((at.x - head.at.x).abs() < 38.0 + head.radius
+        and (at.y - head.at.y).abs() < 8.0 + head.radius)
+    }
+  }
+}
+
 // Where "arose here" goes, if the island of origin is in view.
-fn caption_place(scene: Scene, chain: Chain, origin: Size) -> Vector? {
+fn caption_place(scene: Scene, chain: Chain, origin: Size, heads: [Mark]) -> Vector? {
+  claim if result is some(at) { spares(scene, chain, origin, heads, at) }
   claim if result is some(at) {
     is_off_names(scene, chain, origin, at) and fits_label(scene.size, at) and is_clear(scene, at)
   }
 
+  tag = caption(scene, chain, origin)
+  if not scene.shows(tag.subject) { return none }
+  others = other_words(scene, chain, origin)
+  tag.free_place(scene, others, heads) else tag.free_place(scene, others, [])
+}
+
+fn caption(scene: Scene, chain: Chain, origin: Size) -> Tag {
   summit = scene.summit(chain.volcanoes[origin])
-  if not scene.shows(summit) { return none }
-  tag = Tag(scene, "arose here", summit, Vector { x: 50.0, y: 20.0 }, 180.0)
-  star = Tag { ..tag, at: summit, width: 16.0 }
-  tag.free_place(scene, written_names(scene, chain, origin).map(name => name.tag) + [star])
+  Tag(scene, "arose here", summit, Vector { x: 50.0, y: 20.0 }, 180.0)
+}
+
+// The names, and the star.
+fn other_words(scene: Scene, chain: Chain, origin: Size) -> List<Tag> {
+  tag = caption(scene, chain, origin)
+  star = Tag { ..tag, at: tag.subject, width: 16.0 }
+  written_names(scene, chain, origin).map(name => name.tag) + [star]
 }
 
 fn ring(pen: Pen, scene: Scene, island: Volcano, color: Str) {

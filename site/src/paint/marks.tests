@@ -1,8 +1,11 @@
 import test_tabs { BrowserTab, TestColor, css, wait }
 import ../helpers {
-  close_up, color, doomed, is_near, measured_width, on_screen, open_doomed, sampled, scene_of,
-  wind_to,
+  close_up, color, default_shove, doomed, is_near, map_size, measured_width, on_screen, open_doomed,
+  open_shoved, sampled, scene_of, wind_to,
 }
+import ../rules/camera
+import ../rules/ecology
+import ../rules/names { species_name }
 import ../rules/plate { Plate }
 import ./labels { words }
 
@@ -70,11 +73,76 @@ test "an island of origin that's in view has its caption nearby, and that overla
       for origin, volcano in chain.volcanoes {
         summit = scene.summit(volcano)
         if volcano.born > tick or not scene.shows(summit) { continue }
-        at = caption_place(scene, chain, origin) else panic("there's no room for the caption")
+        at = caption_place(scene, chain, origin, []) else panic("there's no room for the caption")
         expect (at - summit).length() < 100.0 and not touches(at, summit, 16.0)
         expect not written_names(scene, chain, origin)
           .any(name => touches(at, name.tag.at, measured_width(words(name.subject))))
       }
     }
+  }
+}
+
+test "every species' caption finds room nearby that's off its arrowheads, and off the names" {
+  set_time_limit(120s)
+  size = each(Vector { x: 848.0, y: 617.0 }, Vector { x: 320.0, y: 318.0 })
+  var moved = 0
+  for n in 0..100 {
+    lineage = ecology.play_out(sampled(n))
+    chain = lineage.chain
+    scene = scene_of(chain, size, if n % 2 == 0 { 400.0 } else { 120.0 }, 400)
+    for id, species in lineage.species {
+      summit = scene.summit(chain.volcanoes[species.origin])
+      if not scene.shows(summit) { continue }
+      heads = arrowheads(scene, lineage, id)
+      at = caption_place(scene, chain, species.origin, heads) else panic("there's no room")
+      if at != caption_place(scene, chain, species.origin, []) { moved += 1 }
+      expect (at - summit).length() < 100.0 and not touches(at, summit, 16.0)
+      expect not written_names(scene, chain, species.origin)
+        .any(name => touches(at, name.tag.at, measured_width(words(name.subject))))
+
+      // The smallest arrowhead reaches 8 pixels from its middle.
+      expect heads.all(head => (head.at.x - at.x).abs() > 44.5 or (head.at.y - at.y).abs() > 15.5)
+    }
+  }
+
+  expect moved > 100
+}
+
+test "a caption that has no room off the arrowheads is still written" {
+  chain = Chain(Plate(default_shove))
+  scene = scene_of(chain, Vector { x: 848.0, y: 617.0 }, 400.0, 400)
+  everywhere = Mark { at: scene.summit(chain.volcanoes[5]), radius: 200.0 }
+  expect caption_place(scene, chain, 5, [everywhere]) is some(at)
+    and caption_place(scene, chain, 5, []) == at
+}
+
+// Counts the pixels of a color within so far of a point. It looks at every other row and column.
+fn count_near(tab: BrowserTab, at: Vector, reach: Int, wanted: TestColor) -> Int {
+  steps = List.filled_by(reach + 1, step => F64(2 * step - reach))
+  steps.sum(y => steps.count(x => is_near(color(tab, at + Vector { x, y }), wanted)))
+}
+
+test "the caption is clear of a journey's arrowheads, in the whole chain and in the journey's view"
+    with test_tabs {
+  set_time_limit(120s)
+  (tab, lineage) = (open_shoved(default_shove), ecology.play_out(default_shove))
+  tab.set_reduced_motion(true)
+  tab.click("Skip to the end")
+  tab.click("Faro cactus finch †")
+  id = List.filled_by(29, species => species_name(lineage, species)).find("Faro cactus finch")
+    else panic("there's no such species")
+  var scene = scene_of(lineage.chain, map_size(tab), 400.0, 400)
+  if each(false, true) {
+    tab.click("Show journey")
+    scene.camera = camera.over_journey(lineage, journey.flights(lineage, id), scene.size, 400.0)
+  }
+
+  wait(1s)
+  (ink, plumage) = (TestColor { r: 245, g: 249, b: 134 }, TestColor { r: 110, g: 247, b: 245 })
+  heads = arrowheads(scene, lineage, id)
+  at = caption_place(scene, lineage.chain, 5, heads) else panic("there's no room")
+  expect heads.size == 3 and count_near(tab, at - Vector { x: 18.0 }, 8, ink) > 3
+  for head in heads {
+    expect count_near(tab, head.at, 8, ink) == 0 and count_near(tab, head.at, 8, plumage) > 6
   }
 }

@@ -7,6 +7,9 @@ import ./scene { Scene, fits_label }
 // room. `reach` is how far the oval goes across, and how far down.
 pub data Tag { subject: Vector, reach: Vector, at: Vector, width: F64 }
 
+// Something small that words shouldn't hide. It's all within `radius` of its middle.
+pub data Mark { at: Vector, radius: F64 }
+
 // A name that has to move tries each bearing on its oval, and if those are crowded, on wider ones.
 data Move { bearing: F64, outward: F64 }
 
@@ -57,22 +60,33 @@ pub fn Tag.clear_place(self, scene: Scene, all: [Tag]) -> Vector {
   @moved(scene, best else panic("there are always moves"))
 }
 
-// The same for words that mustn't overlap any of the others. It's none if there's no such place.
-pub fn Tag.free_place(self, scene: Scene, others: [Tag]) -> Vector? {
+// The same for words that mustn't overlap any of the others, or hide a mark. It's none if there's
+// no such place.
+pub fn Tag.free_place(self, scene: Scene, others: [Tag], marks: [Mark]) -> Vector? {
+  claim if @has_room(scene, others, marks) { result is not none }
   claim if result is some(at) {
     is_clear(scene, at)
       and (if fits_label(scene.size, @at) { fits_label(scene.size, at) })
-      and @is_free(at, others)
+      and @is_free(at, others, marks)
   }
 
-  if not is_covered(scene, @at) and @is_free(@at, others) { return @at }
-  free = moves.filter(move => @is_free(@moved(scene, move), others))
+  if not is_covered(scene, @at) and @is_free(@at, others, marks) { return @at }
+  free = moves.filter(move => @is_free(@moved(scene, move), others, marks))
   @moved(scene, try free.min_by(move => @cost(scene, move, others)))
 }
 
-fn Tag.is_free(self, at: Vector, others: [Tag]) -> Bool {
+pub spec fn Tag.has_room(self, scene: Scene, others: [Tag], marks: [Mark]) -> Bool {
+  any move in moves { @is_free(@moved(scene, move), others, marks) }
+}
+
+fn Tag.is_free(self, at: Vector, others: [Tag], marks: [Mark]) -> Bool {
   tag = Tag { ..self, at }
-  not others.any(other => tag.overlaps(other))
+  not others.any(other => tag.overlaps(other)) and not marks.any(mark => tag.hides(mark))
+}
+
+fn Tag.hides(self, mark: Mark) -> Bool {
+  (@at.x - mark.at.x).abs() < @width / 2.0 + mark.radius
+    and (@at.y - mark.at.y).abs() < 8.0 + mark.radius
 }
 
 fn Tag.cost(self, scene: Scene, move: Move, others: [Tag]) -> F64 {
