@@ -47,7 +47,9 @@ pub fn paint_names(pen: Pen, scene: Scene, chain: Chain, origin: Size?) {
     label(text: island_name(id)) called
   }
 
-  claim if origin is none and scene.shows(scene.camera.hotspot) { label(text: "hotspot") called }
+  claim if scene.shows(scene.camera.hotspot) and not displaces_hotspot(scene, chain, origin) {
+    label(text: "hotspot") called
+  }
 
   for name in written_names(scene, chain, origin) {
     (color, font) = match name.subject {
@@ -58,6 +60,23 @@ pub fn paint_names(pen: Pen, scene: Scene, chain: Chain, origin: Size?) {
 
     label(pen, words(name.subject), name.tag.at, color, font: font)
   }
+}
+
+// Whether the island of origin's name is on the hotspot's, in their usual places or once the
+// corners have moved them.
+spec fn displaces_hotspot(scene: Scene, chain: Chain, origin: Size?) -> Bool {
+  id = origin else return false
+  names = placed_names(scene, chain, origin)
+  scene.shows(scene.summit(chain.volcanoes[id]))
+    and (shares_place_with_hotspot(scene, chain, id) or any first in names {
+      first.subject == :volcano(id)
+        and any name in names { name.subject == :hotspot and name.tag.overlaps(first.tag) }
+    })
+}
+
+spec fn shares_place_with_hotspot(scene: Scene, chain: Chain, island: Size) -> Bool {
+  (own, hotspot) = (beside(scene, chain, island).at, beside_hotspot(scene, chain).at)
+  (own.x - hotspot.x).abs() < 46.0 and (own.y - hotspot.y).abs() < 15.0
 }
 
 // The island of origin has the last word too, since a corner may have moved its name or another.
@@ -122,6 +141,12 @@ fn picked(scene: Scene, chain: Chain, origin: Size?) -> List<Subject> {
   spec foremost = if origin is some(id) { Subject.volcano(id) } else { Subject.hotspot }
   claim if is_in_view(scene, chain, foremost) { result.first() == some(foremost) }
 
+  spec keeps_hotspot = scene.shows(scene.camera.hotspot)
+    and not (origin is some(id)
+      and is_in_view(scene, chain, :volcano(id))
+      and shares_place_with_hotspot(scene, chain, id))
+  claim if keeps_hotspot { result.has(:hotspot) }
+
   var wanted = List<Subject>()
   if origin is some(id) { wanted.push(:volcano(id)) }
   wanted.push(:hotspot)
@@ -142,6 +167,17 @@ fn picked(scene: Scene, chain: Chain, origin: Size?) -> List<Subject> {
     } else if is_in_view(scene, chain, foremost) {
       named.first() == some(foremost)
     }
+
+    // The hotspot is second in line if there's an island of origin, and otherwise first.
+    invariant if at == 1 and origin is some(id) {
+      if is_in_view(scene, chain, foremost) {
+        taken.size == 1 and identical(taken[0], beside(scene, chain, id).at)
+      } else {
+        taken.is_empty()
+      }
+    }
+
+    invariant if keeps_hotspot and at > (if origin is none { 0 } else { 1 }) { named.has(:hotspot) }
 
     tag = usual_tag(scene, chain, subject)
     if not scene.shows(tag.subject) { continue }

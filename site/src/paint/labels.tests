@@ -1,7 +1,7 @@
 import test_tabs { BoundingBox, BrowserTab, TestColor, css, wait }
 import ../helpers {
-  close_up, color, doomed, map_size, measured_width, on_screen, open_doomed, open_page, sampled,
-  scene_of, scene_through, open_shoved, wind_to,
+  close_up, color, default_shove, doomed, map_size, measured_width, on_screen, open_doomed,
+  open_page, sampled, scene_of, scene_through, open_shoved, wind_to,
 }
 import ../rules/camera
 import ../rules/ecology
@@ -247,6 +247,43 @@ test "any island of origin that's in view is named, and no name overlaps that on
   }
 
   expect displaced_hotspot > 0
+}
+
+// A name in a corner can be moved, so this only asks about names that are outside them.
+test "the hotspot is named unless the island of origin's name is in its place" {
+  set_time_limit(120s)
+  size = each(Vector { x: 848.0, y: 617.0 }, Vector { x: 320.0, y: 318.0 })
+  var named = 0
+  for n in 0..100 {
+    chain = Chain(Plate(sampled(n)))
+    scene = scene_of(chain, size, if n % 2 == 0 { 400.0 } else { 120.0 }, 250)
+    hotspot = beside_hotspot(scene, chain)
+    for origin, volcano in chain.volcanoes {
+      own = beside(scene, chain, origin)
+      if volcano.born > 250 or [own, hotspot].any(tag => corners.is_covered(scene, tag.at)) {
+        continue
+      }
+
+      is_displaced = scene.shows(own.subject)
+        and box_of(own, own.width, 16.0).overlaps(box_of(hotspot, hotspot.width, 16.0))
+      expect written_names(scene, chain, origin).any(name => name.subject == :hotspot)
+        != is_displaced
+      if not is_displaced { named += 1 }
+    }
+  }
+
+  expect named > 500
+}
+
+test "the hotspot is still named while an island of origin is in view" with test_tabs {
+  tab = open_at(1280, default_shove, 400)
+  tab.click("Faro cactus finch †")
+  wait(1s)
+  chain = Chain(Plate(default_shove))
+  scene = scene_of(chain, map_size(tab), 400.0, 400)
+  at = beside_hotspot(scene, chain).at
+  expect ink_of(tab, beside(scene, chain, 5)) > 8
+  expect count_in(tab, around(at.x, at.y), is_hotspot_ink) > 15
 }
 
 // Chooses a species at the end, presses Show journey, and returns what the map should come to show.
