@@ -5,6 +5,7 @@ import ../rules/census { Crossing }
 import ../rules/journey
 import ../rules/lineage { Flock, Lineage, has_flock }
 import ../rules/route
+import ../rules/ticks { last_tick }
 import ../rules/vector { Vector }
 import ./colors { species_hue }
 import ./scene { Pen, Scene, path_through, scatter }
@@ -39,6 +40,9 @@ pub fn paint_finches(pen: Pen, scene: Scene, lineage: Lineage, chosen: Size?) {
       and lineage.chain.volcanoes[flock.island].height(scene.tick()) > 0
   }
 
+  // Nor does a flock that's still in the air.
+  claim before paint_flock(_, _, _, flock) { not is_in_the_air(flown, flock, scene.tick()) }
+
   // Every bird, whatever it's doing, is of a species that's alive.
   claim before paint_bird(_, _, _, _, _, species) {
     has_flock(lineage.flocks, species, scene.tick())
@@ -51,17 +55,41 @@ pub fn paint_finches(pen: Pen, scene: Scene, lineage: Lineage, chosen: Size?) {
   }
 
   if chosen is some(species) { paint_journey(pen, scene, lineage, species) }
+  paint_flocks(pen, scene, lineage, crossings)
+}
 
-  in_the_air = crossings.filter(crossing => not has_landed(scene, crossing.lands))
-  for flock in census.living_flocks(lineage, scene.tick()) {
-    if not in_the_air.any(crossing => crossing.founded(flock)) {
-      paint_flock(pen, scene, lineage, flock)
+fn paint_flocks(pen: Pen, scene: Scene, lineage: Lineage, crossings: [Crossing]) {
+  claim every living in lineage.flocks {
+    if living.is_alive(scene.tick()) and not is_in_the_air(crossings, living, scene.tick()) {
+      paint_flock(flock: living) called
     }
+  }
+
+  flocks = census.living_flocks(lineage, scene.tick())
+  for at, flock in flocks {
+    invariant every done in flocks[..at] {
+      is_in_the_air(crossings, done, scene.tick()) or paint_flock(flock: done) called
+    }
+
+    if not is_still_flying(scene, crossings, flock) { paint_flock(pen, scene, lineage, flock) }
+  }
+}
+
+spec fn is_in_the_air(flown: [Crossing], flock: Flock, tick: Int) -> Bool {
+  tick < last_tick and any flight in flown {
+    (flight.species, flight.to, flight.tick) == (flock.species, flock.island, flock.from)
+      and tick < flight.lands
   }
 }
 
 // A flight that the end of time would cut short is drawn as finished.
 fn has_landed(scene: Scene, lands: Int) -> Bool { scene.tick() >= lands or scene.is_over() }
+
+fn is_still_flying(scene: Scene, crossings: [Crossing], flock: Flock) -> Bool {
+  claim result == is_in_the_air(crossings, flock, scene.tick())
+
+  crossings.any(crossing => crossing.founded(flock) and not has_landed(scene, crossing.lands))
+}
 
 // A route is bright while it's flown, and stays on the map as a faint line.
 fn paint_crossing(pen: Pen, scene: Scene, lineage: Lineage, crossing: Crossing, is_faded: Bool) {
@@ -88,6 +116,10 @@ fn paint_crossing(pen: Pen, scene: Scene, lineage: Lineage, crossing: Crossing, 
 
 // The arrowheads go on last, so that no later flight hides one.
 fn paint_journey(pen: Pen, scene: Scene, lineage: Lineage, species: Size) {
+  claim every leg in journey.flights(lineage, species) {
+    paint_bold_route(flight: leg) called and paint_arrowhead(flight: leg) called
+  }
+
   flights = journey.flights(lineage, species)
   for flight in flights { paint_bold_route(pen, scene, lineage, flight) }
   for flight in flights { paint_arrowhead(pen, scene, lineage, flight) }
