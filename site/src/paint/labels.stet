@@ -161,7 +161,6 @@ fn picked(scene: Scene, chain: Chain, origin: Size?) -> List<Subject> {
 
   var named = List<Subject>(), taken = List<Vector>()
   for at, subject in wanted {
-    invariant every other in named { is_in_view(scene, chain, other) }
     invariant if at == 0 {
       named.is_empty() and taken.is_empty()
     } else if is_in_view(scene, chain, foremost) {

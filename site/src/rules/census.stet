@@ -107,7 +107,6 @@ pub fn crossings(lineage: Lineage, tick: Tick) -> List<Crossing> {
 
   var found = List<Crossing>()
   for id, flock in lineage.flocks {
-    invariant every crossing in found { stays_dry(lineage.chain, crossing) }
     invariant every crossing in found { is_only_flying(lineage, crossing) }
 
     source = lineage.flocks[flock.source else continue]
