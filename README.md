@@ -53,6 +53,8 @@ chosen for play.
   the flight is quicker too, and lands in that island's last tick above water.
 - The end of the twenty million years doesn't hurry a flight. Any that's still in the air is then
   drawn as finished.
+- A bird covers the same share of the way between the two summits in each tick. Its route bows out,
+  so on the screen it's quicker at the ends of the arc than in the middle.
 - An island has up to five bands of habitat, by its height, and each feeds one flock. A flock dies
   when its band wears away.
 - A species arises when a flock takes up the food of the next band, or is cut off from its kin.
@@ -88,7 +90,8 @@ chosen for play.
   the choice. The zoom button then only goes back to the view that you had, and is labeled for that.
 - On a phone, the card is between the timeline and the side view. Choosing an entry or **Show
   journey** brings all of those into view with the map, or if there isn't room, the map first. While
-  a chosen card's place is off the screen, the card stays at the screen's foot.
+  a chosen card's place is off the screen, even partly, the card stays at the screen's foot. Once
+  that place has been scrolled past, the side view grows to fill it.
 - Where the notebook is beside the map, toasts go at the notebook's foot, clear of the goals' **Aim**
   buttons.
 
@@ -119,6 +122,7 @@ These hold for every shove and every tick. The files are in site/src/rules.
 | A band feeds one flock at a time. A flock lasts until its band wears away, or until it becomes a new species. | lineage.stet |
 | Every flock but the founders arose on its island, or flew there from an island where its species was living. Both islands were then above water and within flying range, which is never over 95 km. | lineage.stet, flight.stet |
 | The list of crossings has just those flights, once each, and both islands stay above water while one is shown. | census.stet |
+| A flight lands after 20 ticks, or in the first tick that its flock starves, sends out a flight or gives rise to a species, or that's the last above water for the island that it left. So a flock does none of those while it's in the air. | census.stet |
 | Every species but the founders has exactly one parent. The parent is older, and was living on the new species' island of origin. | lineage.stet |
 | Every species begins as a flock on its island of origin, and never comes back once it has died out. A split adds that one flock, and can end none but the one that it came from. | lineage.stet |
 | The tree has one row for each species that's been born, below its parent's, and marks it extinct just when it has no flock. Every line of descent leads back to the founders. Working out the rows can't panic. | family.stet |
@@ -139,12 +143,12 @@ These hold for every frame. The files are in site/src/paint.
 |-|-|
 | Every island that's above water has its letter written in the side view, and a letter is written only at its own island's place. | side_view.stet |
 | A volcano's name is written only at its usual place, or if that's covered, at one of the places that are tried round that volcano. Each volcano that's picked for a name has it written, unless that would overlap the island of origin's. | labels.stet, tags.stet |
-| A chosen species' island of origin is named if its summit is in view, and no other name overlaps that one. "arose here" overlaps no name. | labels.stet, marks.stet |
-| The hotspot is named only while it's in view. It always is then, if no species is chosen. | labels.stet |
+| A chosen species' island of origin is named if its summit is in view, and no other name overlaps that one. "arose here" overlaps no name. It overlaps none of the journey's arrowheads either, if one of the places that are tried is clear of both. | labels.stet, marks.stet |
+| The hotspot is named only while it's in view. It always is then, unless the island of origin is in view and its name overlaps that one, in their usual places or once they've moved. | labels.stet |
 | No name reaches into the corners that are kept for the zoom button, the scale and the wind's legend, if the map is high enough for a name between them. | corners.stet, labels.stet, marks.stet |
 | A name's middle is at least 38 pixels from the map's sides, and 10 from its top and bottom. | labels.stet, marks.stet |
 | A chosen species has a ring for each island where it lives, and for no other. | marks.stet |
-| Every crossing so far has a route, and no other does. A flock wheels only while it lives, on an island that's above water. No bird is drawn of a species that has died out. | finches.stet |
+| Every crossing so far has a route, and no other does. A flock wheels only while it lives, on an island that's above water, and not until its flight has landed or time has ended. No bird is drawn of a species that has died out. | finches.stet |
 | Each flight of a chosen species' journey has a bold route and an arrowhead, and no other route is bold. | finches.stet |
 | The map paints no slopes or smoke for a volcano that isn't born. | islands.stet |
 
@@ -153,8 +157,9 @@ page. They take a name to be at most 76 by 20 pixels, and judge whether two over
 pixels a letter and 16 a line. Where a name lands on the screen, its color, and which other
 volcanoes are picked for one, are only tested. So is that the corners are large enough for what's in
 them, that a moved name stays near its subject and off other names, that there's room for "arose
-here", how routes and arrowheads look, and that the map passes the painters the right time, the
-button's size, the chosen species and its island of origin.
+here", how routes and arrowheads look and how far an arrowhead reaches, where a bird is along its
+route, and that the map passes the painters the right time, the button's size, the chosen species
+and its island of origin.
 
 ### Tried on every shove
 
@@ -193,9 +198,9 @@ page test checks on three shoves that the page's JavaScript gives the same tree.
 - The story's wording and its alphabetical order, and that the page gives it the latest time
   reached. How fast time plays, and that a journey's view holds all its arcs.
 - The rest of what's shown: the map, the side view, the tree's layout, the story's list, the
-  figures, the cards, the goals and their saving, the toast's place and the link. Page tests read
-  these back, the canvases by sampling their pixels. They tell the names on the map apart only by
-  their widths and places.
+  figures, the cards and their place on a phone, the goals and their saving, the toast's place and
+  the link. Page tests read these back, the canvases by sampling their pixels. They tell the names on
+  the map apart only by their widths and places.
 
 The shapes of the smoke, the gusts and the portraits were only looked at. A drawn coast is a
 rippled version of the round one that the rules measure from.
