@@ -117,49 +117,64 @@ These hold for every shove and every tick. The files are in site/src/rules.
 | A volcano rises only while it erupts, and erupts only while its summit is within 40 km of the hotspot. Only the first has risen before the shove. | volcano.stet, chain.stet |
 | Volcanoes keep their birth order: they're listed in it, and each goes quiet before the next is born. | chain.stet |
 | Every volcano has a name, and the names' first letters run from A in birth order. | chain.stet, names.stet |
-| The longer a volcano erupts, the taller it gets. Afterward it's lower in every tick, by 15 m at most, and an island is under water within a tick for each 15 m of its peak. | volcano.stet |
+| The longer a volcano erupts, the taller it gets. Afterward it gets lower in every tick, by 15 m at most. An island takes about a tick to sink for each 15 m of its peak. | volcano.stet |
 | Finches live only on islands that are above water, and high enough for their food. | lineage.stet |
 | A band feeds one flock at a time. A flock lasts until its band wears away, or until it becomes a new species. | lineage.stet |
 | Every flock but the founders arose on its island, or flew there from an island where its species was living. Both islands were then above water and within flying range, which is never over 95 km. | lineage.stet, flight.stet |
-| The list of crossings has just those flights, once each, and both islands stay above water while one is shown. | census.stet |
-| A flight lands after 20 ticks, or in the first tick that its flock starves, sends out a flight or gives rise to a species, or that's the last above water for the island that it left. So a flock does none of those while it's in the air. | census.stet |
+| Each of those flights counts as one crossing, and nothing else does. Both islands stay above water until it lands. | census.stet |
+| A flight lands after 20 ticks, or sooner if its flock starves, sends out a flight or gives rise to a species, or if the island that it left is about to sink. It lands in the first such tick, so none of that happens while it's in the air. | census.stet |
 | Every species but the founders has exactly one parent. The parent is older, and was living on the new species' island of origin. | lineage.stet |
-| Every species begins as a flock on its island of origin, and never comes back once it has died out. A split adds that one flock, and can end none but the one that it came from. | lineage.stet |
-| The tree has one row for each species that's been born, below its parent's, and marks it extinct just when it has no flock. Every line of descent leads back to the founders. Working out the rows can't panic. | family.stet |
-| The story has each event exactly once, none from after the tick that it's given as the latest reached, and nothing that didn't happen. It's in order of ticks, and within one, of kinds. | story.stet |
-| A journey is just the flights that the species' first flock inherited, flock by flock. It starts on Alba and ends on the island of origin. Each flight is a real crossing that leaves, in a later tick, from where the one before landed. | journey.stet |
+| Every species begins as a flock on its island of origin, and never comes back once it has died out. A new species ends no flock except, at most, the one that it arose from. | lineage.stet |
+| The family tree has one row for each species so far, below its parent's. A species is marked extinct exactly when it has no flock left. Every line of descent leads back to the founders. Working out the rows can't panic. | family.stet |
+| The story has every event so far exactly once, and nothing else. It's in order of time, and within a tick, by kind of event. | story.stet |
+| A species' journey is its own ancestors' flights, from Alba to its island of origin. Each is a real crossing that leaves, in a later tick, from where the one before landed. | journey.stet |
 | A shove can't be changed once it's made, and its history is that shove's, played to the end. | turn.stet |
 
-Those claims take the plate's track, the wind's effect on the range, and the formulas for a
-volcano's height and shore as the code gives them. They don't say that there's a second volcano, that
-any finch ever tries to fly, or that working out a history can't panic. The sweep and the tests cover
-those. That the page only drops a shove at **New shove** or a goal's **Aim** is only tested.
+The proofs take the plate's track, the wind's effect on the range, and the formulas for a volcano's
+height and shore as the code gives them. They don't say that there's a second volcano, that any
+finch ever tries to fly, or that working out a history can't panic. The sections below cover those.
+
+They're about the history, and not how the page shows it. So the tally, the cards, the tree's bars
+and the story's sentences are only tested. So is that the page stops the story at the latest time
+reached, and drops a shove only at **New shove** or a goal's **Aim**.
 
 ### Proved of the painters
 
-These hold for every frame. The files are in site/src/paint.
+These hold for every frame. The files are in site/src/paint. A frame's "layout" is the list of names
+and their places that's worked out before any is written.
 
 | Rule | Where |
 |-|-|
-| Every island that's above water has its letter written in the side view, and a letter is written only at its own island's place. | side_view.stet |
-| A volcano's name is written only at its usual place, or if that's covered, at one of the places that are tried round that volcano. Each volcano that's picked for a name has it written, unless that would overlap the island of origin's. | labels.stet, tags.stet |
-| A chosen species' island of origin is named if its summit is in view, and no other name overlaps that one. "arose here" overlaps no name. It overlaps none of the journey's arrowheads either, if one of the places that are tried is clear of both. | labels.stet, marks.stet |
-| The hotspot is named only while it's in view. It always is then, unless the island of origin is in view and its name overlaps that one, in their usual places or once they've moved. | labels.stet |
+| The side view writes a letter for every island that's above water, at that island's distance along the chain, and no other letter. | side_view.stet |
+| A volcano's name goes in its usual place, or if a corner covers that, in one of the places that are tried round it. A volcano that's picked for a name gets it, unless it would overlap the island of origin's. | labels.stet, tags.stet |
+| A chosen species' island of origin is named if its summit is in view. The layout has no other name overlapping that one. | labels.stet |
+| If "arose here" is written, it overlaps no name in the layout. It's off the journey's arrowheads too, if any place that's tried has room. | marks.stet |
+| The hotspot is named only while its center is in view. It always is then, unless the island of origin's name overlaps it, before or after either has moved. | labels.stet |
 | No name reaches into the corners that are kept for the zoom button, the scale and the wind's legend, if the map is high enough for a name between them. | corners.stet, labels.stet, marks.stet |
 | A name's middle is at least 38 pixels from the map's sides, and 10 from its top and bottom. | labels.stet, marks.stet |
 | A chosen species has a ring for each island where it lives, and for no other. | marks.stet |
-| Every crossing so far has a route, and no other does. A flock wheels only while it lives, on an island that's above water, and not until its flight has landed or time has ended. No bird is drawn of a species that has died out. | finches.stet |
+| Every crossing so far has a route, and there are no other routes. A flock wheels only while it lives, on an island that's above water, and not until its flight has landed or time has ended. No bird is drawn of a species that has died out. | finches.stet |
 | Each flight of a chosen species' journey has a bold route and an arrowhead, and no other route is bold. | finches.stet |
 | The map paints no slopes or smoke for a volcano that isn't born. | islands.stet |
 
-Each is about what a painter asks its helpers to draw, and rests on Stet's experimental model of a
-page. They take a name to be at most 76 by 20 pixels, and judge whether two overlap by a guess of 9
-pixels a letter and 16 a line. Where a name lands on the screen, its color, and which other
-volcanoes are picked for one, are only tested. So is that the corners are large enough for what's in
-them, that a moved name stays near its subject and off other names, that there's room for "arose
-here", how routes and arrowheads look and how far an arrowhead reaches, where a bird is along its
-route, and that the map passes the painters the right time, the button's size, the chosen species
-and its island of origin.
+These are about what the code asks to have drawn, and not the pixels. They rest on Stet's
+experimental model of a page. They take a name to be at most 76 by 20 pixels, and judge overlaps by
+a guess of 9 pixels a letter and 16 a line.
+
+Every name in the layout is proved to be written. It isn't proved that each is written just where
+the layout has it, or that names left out of the layout stay unwritten. The tests cover only part of
+that.
+
+These are only tested:
+
+- That a flight has a bird on it, where that bird is, and that a flock wheels once it has landed.
+- That the star and "arose here" are drawn at all.
+- Which other volcanoes are picked for a name, and each name's color and usual place. Two that are
+  picked can still overlap a little, as REVIEWS.md shows.
+- That a moved name stays near its subject and off other names.
+- That the corners are large enough for what's in them.
+- How routes and arrowheads look, and how far an arrowhead reaches.
+- That the painters are given the right time, zoom button, species and island of origin.
 
 ### Tried on every shove
 
@@ -178,7 +193,9 @@ page test checks on three shoves that the page's JavaScript gives the same tree.
   left the ring. It's proved to be gone for good three ticks after the eruption.
 - Each crossing is within range for the wind, as measured afresh on the map.
 - A species arises only by taking up the next band's food, or as immigrants over 18 km from their
-  kin. A flock settles for eight ticks before it has an offshoot.
+  kin. This check leaves out kin that come or go in that same tick, and REVIEWS.md has a case where
+  those are nearer.
+- A flock settles for eight ticks before it has an offshoot.
 - No two species have the same name.
 - The story can be told with no panic, and each flight's distance is right to the kilometer. A
   journey's flights have each landed before the next sets off, and before the species arises.
@@ -195,8 +212,7 @@ page test checks on three shoves that the page's JavaScript gives the same tree.
 - That no time passes before the shove, that the latest time reached is never behind the time
   shown, and that a journey has the map only during a pause. These are checked after each event of
   the page tests.
-- The story's wording and its alphabetical order, and that the page gives it the latest time
-  reached. How fast time plays, and that a journey's view holds all its arcs.
+- The story's alphabetical order, how fast time plays, and that a journey's view holds all its arcs.
 - The rest of what's shown: the map, the side view, the tree's layout, the story's list, the
   figures, the cards and their place on a phone, the goals and their saving, the toast's place and
   the link. Page tests read these back, the canvases by sampling their pixels. They tell the names on
