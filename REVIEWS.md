@@ -57,3 +57,62 @@ none of SPEC.md's rules was seen to break.
   over 1 km inside Brisa's line, and is out of range. No case of 2 km was found.
 - **At 320 by 568,** Skip to the end drops to a row of its own, and after Show journey a long card
   covers part of it.
+
+## 2027-01-09, a second look at the same code
+
+Three bugs were found, all in how the page is shown on screens that the first review didn't try. No
+panic or wrong history was seen.
+
+### What was tried
+
+- In Chromium, with real mouse, key and touch events: phones held sideways, tablets, windows up to
+  2560 by 1300, large fonts, forced colors, Tab through the tree, double clicks, a right click during
+  a drag, clicks all over the drawn land, three shoves running on a phone, and odd links.
+- Storage that's blocked or full, and saved goals with one bad entry among good ones.
+- The page's JavaScript against native code, on 40,000 shoves. Volcanoes, flocks and endings all
+  agreed.
+- The endings against their histories, on 147,864 shoves. The largest tree among those, (214, 73,
+  -12) with 42 species, plays at over 55 frames a second.
+- "arose here", on 72,228 phone maps, with and without Show journey. It always found room.
+
+### Bugs
+
+1. **In high contrast, the family tree shows the wrong parents.** Turn on forced colors, as Windows'
+   contrast themes do (here, Chromium's emulation of them). At 1280 by 800, shove (65, 60, 9), and
+   skip to the end.
+   - The page: no species has a bar, and 11 of the 28 lines of descent start in the wrong row. The
+     Alba cactus finch hangs from the Coral ground finch, and the Faro ground finch from the Humo
+     ground finch.
+   - The right answer: they hang from the Alba ground finch and the Espuma ground finch, as their
+     cards say. In ordinary colors, all 28 do start at their parents.
+2. **On a phone held sideways, the card hides the end of the journey.** At 844 by 340, which allows
+   for a browser's bars, shove (0, 40, 0), skip to the end, choose the Humo parrot finch, and press
+   Show journey.
+   - The page: the card covers the lowest 60 of the map's 272 pixels. Humo, the star, "arose here"
+     and most of the last flight are under it until the page is scrolled. Closing the card ends the
+     journey. At 800 by 280, it covers 120 pixels.
+   - The right answer: the whole journey in view. README.md says that Show journey fits the map to
+     it, and brings "the map first" if there isn't room for everything. It also keeps the card at
+     the screen's foot, and here that rule wins.
+3. **The keyboard's focus goes out of sight behind the card.** At 800 by 600, shove (65, 60, 9), skip
+   to the end, choose the Alba ground finch in the tree with Enter, and press Tab eight times.
+   - The page: the focus is on the Iris ground finch, wholly behind the card, and the page doesn't
+     scroll. That's so for 8 of the 28 rows, and for 22 at 853 by 533, which is a 1280 by 800 window
+     zoomed to 150%.
+   - The right answer: the row that has the focus is in view, so that the player can see what Enter
+     will choose.
+
+### For the owner to decide
+
+- **A volcano can be "under water" on dry land.** In (258, 24, 30) at tick 355, Faro's card says
+  "1,500 m under water", while its ring is on Coral's land. At 358, it "rises from the sea" there.
+  It's about one shove in 2,000. README.md's limit covers the merging, but not these words.
+- **The zoom button can cover the star.** At 320 by 568 on a touch screen, it does after Show journey
+  for the Faro parrot finch, at the end of (94, 46, -16). Only names are kept out of that corner.
+- **A large phone held sideways gets the wide layout.** At 932 by 340, the map is 129 pixels high,
+  and the dial's N and S are cut off.
+- **On a very large screen, a click on a headland can miss.** At 2560 by 1300, in (270, 20, 0) at
+  tick 40, the tip of Alba's northeast coast chooses nothing. None missed at 1920 by 1000.
+- **One unreadable saved goal hides all the others.** The page shows "0 of 7 met" with no notice, and
+  the next win starts a new list. The old text stays in storage as `goals.unread`. This was seen only
+  by editing the storage, but renaming a goal could lead to it.
