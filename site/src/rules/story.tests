@@ -1,3 +1,5 @@
+import codec
+import sha256 { sha256 }
 import ./census { Census }
 import ./ecology { play_out }
 import ./shove { Shove }
@@ -35,6 +37,33 @@ test "a species dies out in its first tick with no flock, and an island sinks in
   doomed = Shove { heading: 90, speed: 120, spin: 0 }
   expect told_in(doomed, 70) == ["The Brisa ground finch dies out."]
   expect told_in(doomed, 79) == ["Brisa sinks."]
+}
+
+// How many entries come before a tick, and the start of their hash.
+fn told_before(shove: Shove, tick: Tick) -> (Int, Text) {
+  lineage = play_out(shove)
+  lines = entries(lineage, tick - 1).map(entry => "{entry.tick} {sentence(lineage, entry.event)}")
+  (lines.size, codec.hex(sha256(lines.join("\n"))[..4]))
+}
+
+// In each, the parent's flock on Duna would set off for Faro, which is within 18 km of Coral.
+test "a split and a flight to the land next to it don't share a tick" {
+  (shove, tick, bird, before) = each(
+    (Shove { heading: 176, speed: 24, spin: 28 }, Tick(355), "ground finch", (34, "cdc570c5")),
+    (Shove { heading: 238, speed: 22, spin: -30 }, Tick(391), "cactus finch", (35, "fa9ee60c")),
+  )
+  expect told_before(shove, tick) == before
+  expect told_in(shove, tick) == ["The Coral {bird} arises from the Alba {bird}."]
+}
+
+test "a split and a flight to an island 23 km from it do share a tick" {
+  shove = Shove { heading: 89, speed: 54, spin: -6 }
+  expect told_in(shove, 85) == [
+    "The Alba cactus finch flies from Brisa to Duna, across 89 km of sea.",
+    "The Coral cactus finch arises from the Alba cactus finch.",
+  ]
+  lineage = play_out(shove)
+  expect (entries(lineage, 400).size, lineage.species.size) == (108, 30)
 }
 
 const verbs = ["lives on", "rises from the sea", "flies", " arises", "dies out", "sinks"]
