@@ -164,18 +164,16 @@ fn is_in_range(chain: Chain, source: Flock, flock: Flock) -> Bool {
 }
 
 // A new species eats the next band's food, or else was immigrants whose kin were all over 18 km
-// away.
+// away once that tick was over.
 fn had_cause(lineage: Lineage, parent: Flock, child: Flock) -> Bool {
   bands_apart = (Int(lineage.food_of(child)) - Int(lineage.food_of(parent))).abs()
   if bands_apart > 0 { return bands_apart == 1 }
   tick = child.from
   kin = lineage.flocks.filter(kin => kin.species == parent.species and kin.island != parent.island)
-
-  // Kin that came or went in that very tick may have done so before the split, or after it.
   lineage.species[parent.species].origin != parent.island
     and kin.any(flock => flock.from <= tick <= flock.until)
     and kin
-      .filter(flock => flock.from < tick < flock.until)
+      .filter(flock => flock.is_alive(tick))
       .all(flock => water_km(lineage.chain, parent.island, flock.island, tick) > 17.999)
 }
 

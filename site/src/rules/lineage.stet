@@ -1,7 +1,7 @@
 // The record of every flock and species that has lived on a chain. Nothing else can write it, and
 // it refuses whatever would break a rule. ecology.stet decides what the finches try.
 import ./chain { Chain }
-import ./flight { can_fly }
+import ./flight { are_within, can_fly }
 import ./food { Food }
 import ./ticks { Tick, last_tick }
 import ./volcano { Volcano }
@@ -65,6 +65,20 @@ pub type Lineage {
       and parent < id
       and @species[id].born <= @now
       and any flock in @flocks { flock.species == parent and is_cradle(flock, @species[id]) }
+  }
+  // A species with no new food is over 18 km from every flock that its parent has in the tick of
+  // its birth, whichever of the two came first in that tick.
+  claim every kind in @species {
+    every flock in @flocks {
+      if has_parents_food(@species, kind, flock.species) and flock.is_alive(kind.born) {
+        not are_within(
+          18_000,
+          @chain.volcanoes[kind.origin],
+          @chain.volcanoes[flock.island],
+          kind.born,
+        )
+      }
+    }
   }
   // Species are listed in the order of their birth.
   claim every later in 0..@species.size {
@@ -133,6 +147,10 @@ spec fn descends(chain: Chain, species: [Species], flock: Flock, source: Flock) 
         and kind.origin == flock.island
         and kind.born == flock.from
     }
+}
+
+spec fn has_parents_food(species: [Species], child: Species, parent: Size) -> Bool {
+  child.parent == some(parent) and child.food == species[parent].food
 }
 
 spec fn is_cradle(flock: Flock, species: Species) -> Bool {
