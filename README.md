@@ -59,6 +59,9 @@ chosen for play.
   when its band wears away.
 - A species arises when a flock takes up the food of the next band, or is cut off from its kin.
   That, and finding an island that's in range, are left to dice that the shove seeds.
+- A species with no new food arises only over 18 km from every flock of its parent, even one that
+  sets off in that tick. Flocks take their turns in a tick from the oldest on, and if a split and a
+  flight would break this rule together, the one whose turn is later doesn't happen.
 - A new flock settles for eight ticks before it explores. The ending says that finches didn't find
   an island only if a settled flock could have flown there. If only a settling one had a way out, it
   says that they were still settling in.
@@ -124,6 +127,7 @@ These hold for every shove and every tick. The files are in site/src/rules.
 | Each of those flights counts as one crossing, and nothing else does. Both islands stay above water until it lands. | census.stet |
 | A flight lands after 20 ticks, or sooner if its flock starves, sends out a flight or gives rise to a species, or if the island that it left is about to sink. It lands in the first such tick, so none of that happens while it's in the air. | census.stet |
 | Every species but the founders has exactly one parent. The parent is older, and was living on the new species' island of origin. | lineage.stet |
+| A species with no new food arises over 18 km from every flock of its parent that's alive once that tick is over. | lineage.stet |
 | Every species begins as a flock on its island of origin, and never comes back once it has died out. A new species ends no flock except, at most, the one that it arose from. | lineage.stet |
 | The family tree has one row for each species so far, below its parent's. A species is marked extinct exactly when it has no flock left. Every line of descent leads back to the founders. Working out the rows can't panic. | family.stet |
 | The story has every event so far exactly once, and nothing else. It's in order of time, and within a tick, by kind of event. | story.stet |
@@ -193,8 +197,7 @@ page test checks on three shoves that the page's JavaScript gives the same tree.
   left the ring. It's proved to be gone for good three ticks after the eruption.
 - Each crossing is within range for the wind, as measured afresh on the map.
 - A species arises only by taking up the next band's food, or as immigrants over 18 km from their
-  kin. This check leaves out kin that come or go in that same tick, and REVIEWS.md has a case where
-  those are nearer.
+  kin, as measured afresh on the map.
 - A flock settles for eight ticks before it has an offshoot.
 - No two species have the same name.
 - The story can be told with no panic, and each flight's distance is right to the kilometer. A

@@ -1,7 +1,7 @@
 // What the finches try, tick by tick. The lineage decides whether they can.
 import random { Rng }
 import ./chain { Chain }
-import ./flight { strait_km }
+import ./flight { strait_km, visiting_range }
 import ./food { Food }
 import ./lineage { Flock, Lineage }
 import ./plate { Plate }
@@ -13,8 +13,8 @@ const chance_to_cross = 0.16
 const chance_of_new_food = 0.02
 const chance_to_drift_apart = 0.07
 
-// Kin that are this near keep visiting, and so stay one species.
-const visiting_km = 18.0
+// Kin that are this near never drift apart.
+const visiting_km = F64(visiting_range) / 1000.0
 
 // Kin that are this far away may as well not be there.
 const isolated_km = 60.0

@@ -12,6 +12,9 @@ pub const range_upwind = 45_000
 pub const range_downwind = 95_000
 pub type Range = Int where range_upwind <= it <= range_downwind
 
+// Kin with no more than this many meters of water between them keep visiting, and stay one species.
+pub const visiting_range = 18_000
+
 // The flying range toward a compass bearing on the map.
 pub fn range_toward(bearing: F64) -> Range {
   tailwind = (1.0 + (bearing - downwind).to_radians().cos()) / 2.0
@@ -65,4 +68,10 @@ pub fn can_fly(plate: Plate, from: Volcano, to: Volcano, tick: Tick) -> Bool {
   if not from.is_above_water(tick) or not to.is_above_water(tick) { return false }
   reach = both_shores(from, to, tick) + range_between(plate, from, to, tick)
   from.place.is_within(reach, to.place)
+}
+
+pub fn can_visit(a: Volcano, b: Volcano, tick: Tick) -> Bool {
+  claim result == are_within(18_000, a, b, tick)
+
+  a.place.is_within(both_shores(a, b, tick) + visiting_range, b.place)
 }

@@ -1,7 +1,7 @@
 // The record of every flock and species that has lived on a chain. Nothing else can write it, and
 // it refuses whatever would break a rule. ecology.stet decides what the finches try.
 import ./chain { Chain }
-import ./flight { are_within, can_fly }
+import ./flight { are_within, can_fly, can_visit }
 import ./food { Food }
 import ./ticks { Tick, last_tick }
 import ./volcano { Volcano }
@@ -224,6 +224,27 @@ pub fn Lineage.has_room(self, island: Size, food: Food) -> Bool {
 // A flock has no offshoots in its first tick, so nothing can hop along two straits at once.
 pub fn Lineage.is_settled(self, flock: Flock) -> Bool { flock.from < @now < flock.until }
 
+// Whether a species has a flock within visiting range of an island, besides the one that's on it.
+fn Lineage.has_kin_near(self, species: Size, island: Size) -> Bool {
+  @flocks.any(kin => {
+    kin.species == species
+      and kin.island != island
+      and kin.is_alive(@now)
+      and can_visit(@chain.volcanoes[island], @chain.volcanoes[kin.island], @now)
+  })
+}
+
+// Whether the sea has cut a new species off from this one in this tick, within visiting range of an
+// island.
+fn Lineage.has_split_near(self, species: Size, island: Size) -> Bool {
+  @species.any(child => {
+    child.born == @now
+      and child.parent == some(species)
+      and child.food == @species[species].food
+      and can_visit(@chain.volcanoes[child.origin], @chain.volcanoes[island], @now)
+  })
+}
+
 spec fn is_offshoot(flock: Flock, source: Int, species: Int, island: Int, now: Tick) -> Bool {
   flock.source is some(id)
     and id == source
@@ -240,7 +261,8 @@ pub fn Lineage.cross(edit self, source: Size, island: Size) -> Bool {
     == (flier.island != island
       and flier.from < @now < flier.until
       and can_fly(@chain.plate, @chain.volcanoes[flier.island], @chain.volcanoes[island], @now)
-      and old @has_room(island, @species[flier.species].food))
+      and old @has_room(island, @species[flier.species].food)
+      and not old @has_split_near(flier.species, island))
   claim @species == old @species and @flocks[..old @flocks.size] == old @flocks
   claim if not result { identical(self, old self) }
   claim @now == old @now
@@ -254,19 +276,23 @@ pub fn Lineage.cross(edit self, source: Size, island: Size) -> Bool {
   food = @food_of(flock)
   if flock.island == island or not @is_settled(flock) { return false }
   if not can_fly(@chain.plate, from, to, @now) or not @has_room(island, food) { return false }
+  if @has_split_near(flock.species, island) { return false }
   until = starves_at(to, food, @now)
   @flocks.push(Flock { species: flock.species, island, from: @now, until, source })
   true
 }
 
 // A flock gives rise to a species that eats `food`, on its own island. If that's what it eats
-// already, the whole flock becomes the new species. Returns false if it can't.
+// already, the whole flock becomes the new species, and has to be cut off from its kin. Returns
+// false if it can't.
 pub fn Lineage.branch(edit self, source: Size, food: Food) -> Bool {
   require source < @flocks.size
   spec parent = old @flocks[source]
   spec is_same_food = food == old @species[parent.species].food
+  spec is_cut_off = not old @has_kin_near(parent.species, parent.island)
   claim result
-    == (parent.from < @now < parent.until and (is_same_food or old @has_room(parent.island, food)))
+    == (parent.from < @now < parent.until
+      and if is_same_food { is_cut_off } else { old @has_room(parent.island, food) })
   claim if not result { identical(self, old self) }
   claim if result {
     @species
@@ -292,6 +318,7 @@ pub fn Lineage.branch(edit self, source: Size, food: Food) -> Bool {
   flock = @flocks[source]
   is_replaced = food == @food_of(flock)
   if not @is_settled(flock) or not (is_replaced or @has_room(flock.island, food)) { return false }
+  if is_replaced and @has_kin_near(flock.species, flock.island) { return false }
   until = starves_at(@chain.volcanoes[flock.island], food, @now)
   if is_replaced { @flocks[source].until = @now }
   @flocks.push(Flock { species: @species.size, island: flock.island, from: @now, until, source })

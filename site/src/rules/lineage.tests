@@ -58,6 +58,35 @@ test "a flock that drifts apart from its kin becomes the new species itself" {
   expect lineage.flocks.map(flock => flock.is_alive(41)) == [true, false, true]
 }
 
+// The founders have a second flock on Coral, in tick 260. That's 28 km from Alba, just under 18
+// from Brisa, and 9 from Duna.
+fn curled_lineage() -> Lineage {
+  var lineage = Lineage(Chain(Plate(Shove { heading: 270, speed: 20, spin: 30 })))
+  while lineage.now < 259 { lineage.pass_tick() }
+  expect lineage.cross(0, 2)
+  lineage.pass_tick()
+  lineage
+}
+
+test "kin that set off for an island within 18 km stop a split, unless it's for a new food" {
+  var lineage = curled_lineage()
+  expect lineage.cross(0, each(1, 3))
+  expect not lineage.branch(1, :seeds) and lineage.branch(1, :cactus)
+}
+
+test "a split with no new food stops a flight to within 18 km of it, for that tick alone" {
+  var lineage = curled_lineage()
+  island = each(1, 3)
+  expect lineage.branch(1, :seeds) and not lineage.cross(0, island)
+  lineage.pass_tick()
+  expect lineage.cross(0, island)
+}
+
+test "a split for a new food stops no flight" {
+  var lineage = curled_lineage()
+  expect lineage.branch(1, :cactus) and lineage.cross(0, 3)
+}
+
 test "a flock that has died out has no offshoots" {
   var lineage = lineage_at(161)
   expect not lineage.branch(0, :seeds) and not lineage.cross(0, 1)
