@@ -1,5 +1,5 @@
 import test_tabs { BrowserTab, css, role, wait }
-import ./helpers { map, open_page, shove }
+import ./helpers { is_on_screen, map, map_size, open_page, shove, wheel_to }
 
 with test_tabs
 
@@ -96,6 +96,39 @@ test "the page fits its window, and the button to shove is in view from the star
   tab.click(css(".tree li:last-child button"))
   card = tab.bounding_box(css(".note"))
   expect card.y >= 0.0 and card.y + card.height <= F64(height)
+}
+
+// Each letter is 16 pixels outside the rim, and reaches 8 from its middle.
+fn has_whole_dial(tab: BrowserTab) -> Bool {
+  size = map_size(tab)
+  reach = 1.0 + 16.0 / (0.39 * min(size.x, size.y))
+  [(0.0, -reach), (reach, 0.0), (0.0, reach), (-reach, 0.0)].all(((east, south)) => {
+    (x, y) = on_dial(tab, east, south)
+    8.0 <= x <= size.x - 8.0
+      and 8.0 <= y <= size.y - 8.0
+      and [-3.0, -2.0, -1.0, 0.0, 1.0].any(aside => tab.color_at(map(), x + aside, y).r > 110)
+  })
+}
+
+test "a low, wide window has a map 240 pixels high, and scrolls to the rest" {
+  set_time_limit(120s)
+  (width, height) = each((932, 340), (1280, 400))
+  tab = open_page()
+  tab.resize(width, height)
+  wait(1s)
+  expect map_size(tab).y >= 240.0 and has_whole_dial(tab)
+  expect wheel_to(tab, "Shove!", ".notebook", height)
+  tab.click("Shove!")
+  tab.type("Time", "200")
+  expect map_size(tab).y >= 240.0 and is_on_screen(tab.bounding_box(map()), height)
+  for part in [".timeline", ".note", ".side-view", "#map"] {
+    expect wheel_to(tab, css(part), ".stage", height)
+  }
+
+  for sheet in ["Story", "Islands", "Goals", "Family tree"] {
+    expect wheel_to(tab, role(:tab, sheet), ".tally", height)
+    tab.click(role(:tab, sheet))
+  }
 }
 
 test "nothing panics under random use" {

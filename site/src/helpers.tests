@@ -1,5 +1,5 @@
 // Steps that the page tests share.
-import test_tabs { BrowserTab, TestColor, css, open_tab, wait }
+import test_tabs { BoundingBox, BrowserTab, TestColor, css, open_tab, wait }
 import ./paint/scene { Scene }
 import ./rules/camera { Camera }
 import ./rules/chain { Chain }
@@ -61,6 +61,20 @@ pub const doomed = Shove { heading: 90, speed: 120, spin: 0 }
 pub fn map_size(tab: BrowserTab) -> Vector {
   box = tab.bounding_box(map())
   Vector { x: box.width, y: box.height }
+}
+
+// The page can only be scrolled by whole pixels, so a box may stick out by less than one.
+pub fn is_on_screen(box: BoundingBox, height: Int) -> Bool {
+  box.y > -1.0 and box.y + box.height < F64(height) + 1.0
+}
+
+// Turns the wheel over one part of the page, by enough to bring a target to the screen's foot.
+// Returns whether that has put all of it on the screen.
+pub fn wheel_to(tab: BrowserTab, target: Str, over: Str, height: Int) -> Bool {
+  box = tab.bounding_box(target)
+  tab.scroll_by(css(over), 0.0, (box.y + box.height - F64(height)).ceil())
+  wait(0.5s)
+  is_on_screen(tab.bounding_box(target), height)
 }
 
 // Where the close-up camera comes to rest.
