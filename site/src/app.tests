@@ -1,4 +1,4 @@
-import test_tabs { BrowserTab, css, role, wait }
+import test_tabs { BoundingBox, BrowserTab, css, role, wait }
 import ./helpers { is_on_screen, map, map_size, open_page, shove, wheel_to }
 
 with test_tabs
@@ -98,14 +98,17 @@ test "the page fits its window, and the button to shove is in view from the star
   expect card.y >= 0.0 and card.y + card.height <= F64(height)
 }
 
-// Each letter is 16 pixels outside the rim, and reaches 8 from its middle.
+// Whether N, E, S and W are all on the map, and none is under the button to shove. Each is 16
+// pixels outside the rim, and reaches 8 from its middle.
 fn has_whole_dial(tab: BrowserTab) -> Bool {
-  size = map_size(tab)
-  reach = 1.0 + 16.0 / (0.39 * min(size.x, size.y))
+  (box, button) = (tab.bounding_box(map()), tab.bounding_box("Shove!"))
+  reach = 1.0 + 16.0 / (0.39 * min(box.width, box.height))
   [(0.0, -reach), (reach, 0.0), (0.0, reach), (-reach, 0.0)].all(((east, south)) => {
     (x, y) = on_dial(tab, east, south)
-    8.0 <= x <= size.x - 8.0
-      and 8.0 <= y <= size.y - 8.0
+    letter = BoundingBox { x: box.x + x - 8.0, y: box.y + y - 8.0, width: 16.0, height: 16.0 }
+    8.0 <= x <= box.width - 8.0
+      and 8.0 <= y <= box.height - 8.0
+      and not letter.overlaps(button)
       and [-3.0, -2.0, -1.0, 0.0, 1.0].any(aside => tab.color_at(map(), x + aside, y).r > 110)
   })
 }
@@ -128,6 +131,23 @@ test "a low, wide window has a map 240 pixels high, and scrolls to the rest" {
   for sheet in ["Story", "Islands", "Goals", "Family tree"] {
     expect wheel_to(tab, role(:tab, sheet), ".tally", height)
     tab.click(role(:tab, sheet))
+  }
+}
+
+// The widths are on each side of every change in the layout.
+test "any window from 280 pixels high can show a map of 240 whole, with the whole dial on it" {
+  set_time_limit(5m)
+  width = each(1152, 1151, 896, 895, 576, 575, 320)
+  tab = open_page()
+  for is_shoved in [false, true] {
+    if is_shoved { shove(tab, 65, 60) }
+    for height in [280, 340, 383, 384, 420, 460] {
+      tab.resize(width, height)
+      tab.scroll_by(css("html"), 0.0, tab.bounding_box(map()).y)
+      wait(0.5s)
+      expect map_size(tab).y >= 240.0 and is_on_screen(tab.bounding_box(map()), height)
+      expect is_shoved or has_whole_dial(tab)
+    }
   }
 }
 
