@@ -95,6 +95,9 @@ chosen for play.
   journey** brings all of those into view with the map, or if there isn't room, the map first. While
   a chosen card's place is off the screen, even partly, the card stays at the screen's foot. Once
   that place has been scrolled past, the side view grows to fill it.
+- The map is at least 240 pixels high, unless the window is lower, and is never higher than the
+  window. Where the notebook is beside it and there isn't room for all that's under it, the map's
+  side of the page scrolls by itself. On a low phone, **Shove!** keeps to a corner, off the dial.
 - Where the notebook is beside the map, toasts go at the notebook's foot, clear of the goals' **Aim**
   buttons.
 

@@ -27,14 +27,17 @@ main {
   display: flex;
   flex-direction: column;
   min-height: 0;
+  overflow-y: auto;
   background: var(--deep);
   color: var(--foam);
 }
 
+/* The dial needs 240 pixels, so in a low window the stage scrolls. The map always fits the screen. */
 .sea {
   position: relative;
   flex: 1;
-  min-height: 0;
+  min-height: min(240px, 100svh);
+  max-height: 100dvh;
 }
 
 .sea canvas {
@@ -196,6 +199,7 @@ h1 {
     padding: 1rem 1rem 13rem;
   }
 
+  .stage,
   .notebook,
   .sheet {
     overflow: visible;

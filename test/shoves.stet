@@ -100,14 +100,15 @@ fn stays_in_line(chain: Chain) -> Bool {
 }
 
 // A volcano only moves outward, so it's in view for as long as it's dry if it's in view at its
-// birth and at its sinking. The view is 202 pixels wide at its narrowest, and a letter up to 16.
+// birth and at its sinking. The view is 195 pixels wide at its narrowest, beside a scroll bar, and a
+// letter up to 16.
 fn fits_side_view(chain: Chain) -> Bool {
   for volcano in chain.volcanoes {
     var sinks = volcano.quiet
     while sinks < last_tick and volcano.is_above_water(sinks) { sinks += 1 }
     for tick in [max(volcano.born, 0), sinks] {
-      x = profile.across(202.0, profile.km_from_hotspot(chain, volcano, F64(tick)))
-      if not (8.0 <= x <= 202.0 - 8.0) { return false }
+      x = profile.across(195.0, profile.km_from_hotspot(chain, volcano, F64(tick)))
+      if not (8.0 <= x <= 195.0 - 8.0) { return false }
     }
   }
 

@@ -102,6 +102,7 @@ test "the page fits its window, and the button to shove is in view from the star
 // pixels outside the rim, and reaches 8 from its middle.
 fn has_whole_dial(tab: BrowserTab) -> Bool {
   (box, button) = (tab.bounding_box(map()), tab.bounding_box("Shove!"))
+  near = [0.0, -1.0, 1.0, -2.0, 2.0]
   reach = 1.0 + 16.0 / (0.39 * min(box.width, box.height))
   [(0.0, -reach), (reach, 0.0), (0.0, reach), (-reach, 0.0)].all(((east, south)) => {
     (x, y) = on_dial(tab, east, south)
@@ -109,7 +110,7 @@ fn has_whole_dial(tab: BrowserTab) -> Bool {
     8.0 <= x <= box.width - 8.0
       and 8.0 <= y <= box.height - 8.0
       and not letter.overlaps(button)
-      and [-3.0, -2.0, -1.0, 0.0, 1.0].any(aside => tab.color_at(map(), x + aside, y).r > 110)
+      and near.any(down => near.any(across => tab.color_at(map(), x + across, y + down).r > 110))
   })
 }
 

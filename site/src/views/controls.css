@@ -37,3 +37,11 @@ small {
     box-shadow: 0 2px 12px rgb(0 0 0 / 0.4);
   }
 }
+
+/* A low screen has no room for it under the map, so it keeps to a corner, off the dial. */
+@media (width < 56rem) and (height < 24rem) {
+  .shove {
+    right: auto;
+    width: auto;
+  }
+}
