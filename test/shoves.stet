@@ -100,8 +100,8 @@ fn stays_in_line(chain: Chain) -> Bool {
 }
 
 // A volcano only moves outward, so it's in view for as long as it's dry if it's in view at its
-// birth and at its sinking. The view is 195 pixels wide at its narrowest, beside a scroll bar, and a
-// letter up to 16.
+// birth and at its sinking. The view is 195 pixels wide at its narrowest, beside a scroll bar, and
+// a letter up to 16.
 fn fits_side_view(chain: Chain) -> Bool {
   for volcano in chain.volcanoes {
     var sinks = volcano.quiet

@@ -7,6 +7,7 @@ import ../rules/camera
 import ../rules/ecology
 import ../rules/names { species_name }
 import ../rules/plate { Plate }
+import ../rules/shove { Shove }
 import ./labels { words }
 
 test "a chosen species' island of origin gets a star in its color" with test_tabs {
@@ -145,4 +146,32 @@ test "the caption is clear of a journey's arrowheads, in the whole chain and in 
   for head in heads {
     expect count_near(tab, head.at, 8, ink) == 0 and count_near(tab, head.at, 8, plumage) > 6
   }
+}
+
+test "on a phone held sideways, a journey's view has its flights, its origin's name and its caption"
+    with test_tabs {
+  set_time_limit(120s)
+  (width, height) = each((844, 340), (800, 280), (932, 340))
+  made = Shove { heading: 0, speed: 40, spin: 0 }
+  (tab, lineage) = (open_shoved(made, width: width, height: height), ecology.play_out(made))
+  tab.set_reduced_motion(true)
+  tab.click("Skip to the end")
+  tab.click(css(".tree button", showing: "Humo parrot finch"))
+  tab.click("Show journey")
+  wait(1s)
+  id = List
+      .filled_by(lineage.species.size, species => species_name(lineage, species))
+      .find("Humo parrot finch")
+    else panic("there's no such species")
+  var scene = scene_of(lineage.chain, map_size(tab), 400.0, 400)
+  scene.camera = camera.over_journey(lineage, journey.flights(lineage, id), scene.size, 400.0)
+  heads = arrowheads(scene, lineage, id)
+  expect heads.size == 7 and heads.all(head => scene.shows(head.at))
+  expect written_names(scene, lineage.chain, 7).any(name => words(name.subject) == "Humo")
+
+  // The star and the caption are in the same ink.
+  ink = color(tab, scene.summit(lineage.chain.volcanoes[7]))
+  at = caption_place(scene, lineage.chain, 7, heads) else panic("there's no room")
+  expect max(ink.r, max(ink.g, ink.b)) == 249
+    and count_near(tab, at - Vector { x: 18.0 }, 8, ink) > 3
 }

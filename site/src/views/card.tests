@@ -1,5 +1,7 @@
 import test_tabs { BoundingBox, BrowserTab, css, role, wait }
-import ../helpers { default_shove, open_doomed, open_page, open_shoved, shove }
+import ../helpers {
+  default_shove, is_on_screen, map, open_doomed, open_page, open_shoved, shove, wheel_to,
+}
 import ../rules/ecology
 import ../rules/shove as rules_shove { Shove }
 
@@ -120,6 +122,44 @@ test "on a phone with no room for the side view, the map and the card are still 
   (width, height) = each((320, 568), (667, 375))
   tab = choose_from_story(width, height)
   expect are_stacked(tab, "#map", height) and is_at_foot(tab, height)
+}
+
+// Whether the whole map is on the screen, with none of it under the card or the side view.
+fn shows_whole_map(tab: BrowserTab, height: Int) -> Bool {
+  box = tab.bounding_box(map())
+  is_on_screen(box, height)
+    and tab.bounding_boxes(css(".note, .side-view")).all(it => it.y > box.y + box.height - 0.1)
+}
+
+fn open_ended(made: Shove, width: Int, height: Int) -> BrowserTab {
+  tab = open_shoved(made, width: width, height: height)
+  tab.click("Skip to the end")
+  tab
+}
+
+const due_north = Shove { heading: 0, speed: 40, spin: 0 }
+
+test "on a phone held sideways, Show journey shows the whole map, and the card takes a scroll" {
+  set_time_limit(120s)
+  (width, height) = each((844, 340), (800, 280), (932, 340))
+  tab = open_ended(due_north, width, height)
+  tab.click(css(".tree button", showing: "Humo parrot finch"))
+  wait(1s)
+  expect is_on_screen(tab.bounding_box(css(".note")), height)
+  tab.click("Show journey")
+  wait(1s)
+  expect shows_whole_map(tab, height)
+  expect wheel_to(tab, css(".note"), "#map", height) and card(tab)[0] == "Humo parrot finch"
+}
+
+test "on a phone held sideways, an entry shows the whole map, and the card is back at the story" {
+  tab = open_ended(due_north, 844, 340)
+  tab.click(role(:tab, "Story"))
+  tab.click(css(".story button", showing: "The Humo parrot finch arises"))
+  wait(1s)
+  expect shows_whole_map(tab, 340)
+  expect wheel_to(tab, css(".story"), "#map", 340) and is_at_foot(tab, 340)
+  expect card(tab)[0] == "Humo parrot finch"
 }
 
 test "however far a phone is scrolled, the whole card is in view, and leaves no empty band" {
