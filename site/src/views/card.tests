@@ -162,6 +162,26 @@ test "on a phone held sideways, an entry shows the whole map, and the card is ba
   expect card(tab)[0] == "Humo parrot finch"
 }
 
+// The cards are a species' with a long journey, and an island's.
+test "in any window, an entry or Show journey shows the whole map, and the whole card can follow" {
+  set_time_limit(5m)
+  width = each(320, 568, 895, 896, 1152)
+  tab = open_ended(Shove { heading: 195, speed: 95, spin: -25 }, width, 800)
+  tab.click(role(:tab, "Story"))
+  for height in [280, 420, 560] {
+    tab.resize(width, height)
+    for button in [
+      css(".story button", showing: "The Sol warbler finch arises"),
+      "Show journey",
+      css(".story button", showing: "Sol rises"),
+    ] {
+      if height == 420 { tab.click(button) } else { tab.press_in(button, "enter") }
+      wait(0.5s)
+      expect shows_whole_map(tab, height) and wheel_to(tab, css(".note"), "#map", height)
+    }
+  }
+}
+
 test "however far a phone is scrolled, the whole card is in view, and leaves no empty band" {
   set_time_limit(120s)
   tab = choose_from_story(390, 800)
