@@ -91,10 +91,12 @@ chosen for play.
   and where there's room, no arrowhead either.
 - **Show journey** pauses, and lasts until you play, wind, press the zoom button, or change or close
   the choice. The zoom button then only goes back to the view that you had, and is labeled for that.
-- On a phone, the card is between the timeline and the side view. Choosing an entry or **Show
-  journey** brings all of those into view with the map, or if there isn't room, the map first. While
-  a chosen card's place is off the screen, even partly, the card stays at the screen's foot. Once
-  that place has been scrolled past, the side view grows to fill it.
+- On a phone, the card is between the timeline and the side view. Once the card's place has been
+  scrolled past, the side view grows to fill it.
+- While a chosen card's place is off the screen, even partly, the card stays at the screen's foot.
+- Choosing an entry or **Show journey** brings the whole map into view, and as much as fits of
+  what's under it. The card then covers none of the map until the next choice, even if reading it
+  takes a scroll. Down in the notebook, it's still at the screen's foot.
 - The map is at least 240 pixels high, unless the window is lower, and is never higher than the
   window. Where the notebook is beside it and there isn't room for all that's under it, the map's
   side of the page scrolls by itself. On a low phone, **Shove!** keeps to a corner, off the dial.

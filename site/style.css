@@ -59,6 +59,12 @@ main {
   color: var(--foam);
 }
 
+/* A card that sticks to the screen's foot can't leave its parent's box. With no box here, that's the
+   whole stage. With one, the card stays off the map. */
+.under-map:not(.gives-way) {
+  display: contents;
+}
+
 .prompt {
   display: grid;
   place-content: center;
@@ -74,6 +80,13 @@ main {
   display: grid;
   grid-template: var(--card-height) / minmax(0, 1.15fr) minmax(0, 1fr);
   border-top: 1px solid #1b3c55;
+}
+
+/* In a low window, a card that was asked for stays in view as the stage scrolls. */
+.band:has(.chosen) {
+  position: sticky;
+  bottom: 0;
+  background: var(--deep);
 }
 
 .notebook {
@@ -189,7 +202,7 @@ h1 {
     --toasts-inset: 6.5rem auto auto 1rem;
   }
 
-  /* This lets the card stick to the screen's foot anywhere over the stage. */
+  /* This lets the card stick to the screen's foot without the side view. */
   .band {
     display: contents;
   }

@@ -12,14 +12,16 @@ view Page() {
     <h1>"Shove an Ocean Plate"</h1>
     <section class="stage dark" id="stage" aria-label="The ocean">
       <div class="sea"><SeaMap/></div>
-      if game.is_aiming {
-        <p class="prompt">
-          "Drag on the ocean to aim the arrow. Slide the blue knob round to add spin."
-        </p>
-      } else {
-        <Timeline/>
-      }
-      <div class="band"><Card/><SideView/></div>
+      <div class="under-map" class.gives-way={game.puts_map_first}>
+        if game.is_aiming {
+          <p class="prompt">
+            "Drag on the ocean to aim the arrow. Slide the blue knob round to add spin."
+          </p>
+        } else {
+          <Timeline/>
+        }
+        <div class="band"><Card/><SideView/></div>
+      </div>
     </section>
     <Notebook/>
     <toasts.ToastList/>

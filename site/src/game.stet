@@ -43,9 +43,13 @@ pub live shows_whole_chain = @wants_whole_chain else @is_over
 pub var shows_journey = false
 tested claim if @shows_journey { not @is_playing and not @chosen_journey.is_empty() }
 
+// From Show journey or an entry of the story until the next choice, the card stays off the map.
+pub var puts_map_first = false
+
 pub fn show_journey() {
   @is_playing = false
   @shows_journey = true
+  @puts_map_first = true
 }
 
 // From a journey, it goes back to the view that there was before.
@@ -83,6 +87,7 @@ pub live chosen_journey: List<Crossing> = if @chosen_species is some(id) {
 fn choose(wanted: Choice?) {
   @choice = wanted
   @shows_journey = false
+  @puts_map_first = false
 }
 
 pub fn toggle(wanted: Choice) {
@@ -137,6 +142,7 @@ pub fn visit(entry: Entry) {
     :flies(crossing) => :species(crossing.species)
     :arises(id) | :dies_out(id) => :species(id)
   })
+  @puts_map_first = true
 }
 
 task pass_time {

@@ -119,9 +119,14 @@ test "on a phone, an entry or Show journey shows the map, the card and the side 
 }
 
 test "on a phone with no room for the side view, the map and the card are still shown" {
-  (width, height) = each((320, 568), (667, 375))
-  tab = choose_from_story(width, height)
-  expect are_stacked(tab, "#map", height) and is_at_foot(tab, height)
+  tab = choose_from_story(320, 568)
+  expect are_stacked(tab, "#map", 568) and is_at_foot(tab, 568)
+}
+
+test "on a phone with no room for the card either, that starts where the map ends" {
+  tab = choose_from_story(667, 375)
+  (box, note) = (tab.bounding_box(map()), tab.bounding_box(css(".note")))
+  expect is_on_screen(box, 375) and note.y.is_near(box.y + box.height, 0.1)
 }
 
 // Whether the whole map is on the screen, with none of it under the card or the side view.
@@ -158,8 +163,21 @@ test "on a phone held sideways, an entry shows the whole map, and the card is ba
   tab.click(css(".story button", showing: "The Humo parrot finch arises"))
   wait(1s)
   expect shows_whole_map(tab, 340)
-  expect wheel_to(tab, css(".story"), "#map", 340) and is_at_foot(tab, 340)
+  scroll(tab, tab.bounding_box(css(".story")).y - 50.0)
+  expect is_on_screen(tab.bounding_box(css(".story")), 340) and is_at_foot(tab, 340)
   expect card(tab)[0] == "Humo parrot finch"
+}
+
+test "on a phone held sideways, the next choice brings the whole card back" {
+  width = each(844, 932)
+  tab = open_ended(due_north, width, 340)
+  tab.click(css(".tree button", showing: "Humo parrot finch"))
+  tab.click("Show journey")
+  wait(1s)
+  expect not is_on_screen(tab.bounding_box(css(".note")), 340)
+  tab.fire_event(css(".note button", text: "Humo"), "click")
+  wait(1s)
+  expect card(tab)[0] == "Humo" and is_at_foot(tab, 340)
 }
 
 // The cards are a species' with a long journey, and an island's.
@@ -175,7 +193,13 @@ test "in any window, an entry or Show journey shows the whole map, and the whole
       "Show journey",
       css(".story button", showing: "Sol rises"),
     ] {
-      if height == 420 { tab.click(button) } else { tab.press_in(button, "enter") }
+      if height == 420 {
+        scroll(tab, 5000.0)
+        tab.click(button)
+      } else {
+        tab.press_in(button, "enter")
+      }
+
       wait(0.5s)
       expect shows_whole_map(tab, height) and wheel_to(tab, css(".note"), "#map", height)
     }

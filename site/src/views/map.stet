@@ -132,7 +132,7 @@ fn choose_island(event: PointerEvent) {
   }
 }
 
-// On a phone, the map may have been scrolled away. What's under it comes too, as far as there's
+// In a small window, the map may have been scrolled away. What's under it comes too, as far as there's
 // room.
 pub fn show_map() {
   Window.scroll_into_view("stage")
