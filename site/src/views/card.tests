@@ -225,6 +225,36 @@ test "however far a phone is scrolled, the whole card is in view, and leaves no 
   expect tab.bounding_box(css(".story")) == before
 }
 
+// Whether what has the focus is on the screen, and if it's outside the card, clear of that too.
+fn shows_focus(tab: BrowserTab, height: Int) -> Bool {
+  (box, note) = (tab.bounding_box(css(":focus")), tab.bounding_box(css(".note")))
+  is_on_screen(box, height) and (not box.overlaps(note) or tab.count(css(".note :focus")) == 1)
+}
+
+// Goes from the first of a list's buttons to the last, and back.
+fn tab_through(tab: BrowserTab, list: Str, count: Int, height: Int) {
+  for (key, end) in [("tab", "last"), ("shift+tab", "first")] {
+    for _ in 1..count {
+      expect shows_focus(tab, height)
+      tab.press(key)
+    }
+
+    expect shows_focus(tab, height) and tab.is_focused(css("{list} li:{end}-child button"))
+  }
+}
+
+test "Tab shows each of the tree's rows and the story's entries, clear of the card" {
+  set_time_limit(5m)
+  (width, height) = each((800, 600), (853, 533))
+  tab = open_ended(default_shove, width, height)
+  tab.press_in("Alba ground finch †", "enter")
+  tab_through(tab, ".tree", 29, height)
+  tab.press_in(role(:tab, "Family tree"), "right")
+  tab.focus(css(".story li:first-child button"))
+  tab_through(tab, ".story", 98, height)
+  expect card(tab)[0] == "Alba ground finch"
+}
+
 test "an island's card follows it from its eruption to its drowning" {
   tab = open_doomed()
   tab.type("Time", "60")
