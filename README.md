@@ -97,6 +97,8 @@ chosen for play.
 - Choosing an entry or **Show journey** brings the whole map into view, and as much as fits of
   what's under it. The card then covers none of the map until the next choice, even if reading it
   takes a scroll. Down in the notebook, it's still at the screen's foot.
+- Whatever Tab reaches is scrolled onto the screen, and clear of the card and of **Shove!** Tab goes
+  straight to a sheet's buttons. A card scrolls inside itself if it would leave no room for that.
 - The map is at least 240 pixels high, unless the window is lower, and is never higher than the
   window. Where the notebook is beside it and there isn't room for all that's under it, the map's
   side of the page scrolls by itself. On a low phone, **Shove!** keeps to a corner, off the dial.

@@ -14,6 +14,26 @@
   --lava: #ffab5e;
   --bar-height: 3.1rem;
   --card-height: 8.25rem;
+  --tallest-card: min(13rem, 100svh - 5rem);
+  --covered-foot: 0px;
+}
+
+/* The keyboard's focus is scrolled clear of the screen's foot, where the card or Shove! may be. In
+   the notebook that's so even with no card, since Enter can open one. */
+:root:has(.notebook :focus-visible),
+:root:has(.chosen):has(.zoom:focus-visible, .timeline :focus-visible) {
+  --covered-foot: calc(var(--tallest-card) + 0.5rem);
+}
+
+:root,
+.stage {
+  scroll-padding-bottom: var(--covered-foot);
+}
+
+/* These are still given the whole screen when they're brought into view. */
+.stage,
+#map {
+  scroll-margin-bottom: calc(-1 * var(--covered-foot));
 }
 
 main {
@@ -216,5 +236,12 @@ h1 {
   .notebook,
   .sheet {
     overflow: visible;
+  }
+}
+
+/* A long card would fill a window this small, so it scrolls inside. */
+@media (width < 30rem) and (height < 24rem) {
+  :root {
+    --tallest-card: var(--card-height);
   }
 }

@@ -142,6 +142,7 @@ pub fn visit(entry: Entry) {
     :flies(crossing) => :species(crossing.species)
     :arises(id) | :dies_out(id) => :species(id)
   })
+
   @puts_map_first = true
 }
 

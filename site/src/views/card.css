@@ -89,6 +89,7 @@ p {
     bottom: 0;
     height: auto;
     min-height: min(var(--card-height), 30svh);
+    max-height: var(--tallest-card);
     background: var(--deep);
   }
 

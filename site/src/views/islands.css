@@ -32,6 +32,9 @@
 
   /* The table otherwise reaches out past its sheet. */
   margin-inline: 0;
+
+  /* The browser otherwise leaves a heading that has the focus half out of view. */
+  scroll-padding-inline: 5rem;
 }
 
 .islands,

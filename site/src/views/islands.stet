@@ -38,7 +38,7 @@ pub view IslandTable() {
   live table = data_table.table(@rows, row => row.name, @columns, default_sort: "born")
 
   <Habitats/>
-  <data_table.Table table={@table} label="Islands" cards={false} class="islands">
+  <data_table.Table table={@table} label="Islands" cards={false} class="islands" tabindex="-1">
     view cell(row, field) {
       match field {
         "name" => <IslandButton id={row.id}/>

@@ -132,8 +132,8 @@ fn choose_island(event: PointerEvent) {
   }
 }
 
-// In a small window, the map may have been scrolled away. What's under it comes too, as far as there's
-// room.
+// In a small window, the map may have been scrolled away. What's under it comes too, as far as
+// there's room.
 pub fn show_map() {
   Window.scroll_into_view("stage")
   Window.scroll_into_view("map")

@@ -55,7 +55,10 @@ view Sheets() {
   >
     view label(sheet) { {sheet.title} }
   </tabs.Tabs>
-  <tabs.Panel id="sheets" class="sheet">
+
+  // A sheet can be too long to show whole, so Tab goes straight to its buttons. The browser still
+  // stops at one that scrolls and has none.
+  <tabs.Panel id="sheets" class="sheet" tabindex={none}>
     match @open {
       :tree => <FamilyTree/>
       :story => <StoryList/>
