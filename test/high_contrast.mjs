@@ -108,8 +108,10 @@ async function read(png) {
     contrast(span(left, right).flatMap((x) => span(top, bottom).map((y) => light(x, y)))) >= 4.5;
 
   const boxOf = (selector, within = document) => within.querySelector(selector).getBoundingClientRect();
+  const wordsIn = (name) => ({ ...name.getBoundingClientRect().toJSON(), left: boxOf("svg", name).right + 2 });
   const rows = [...document.querySelectorAll(".tree li")].map((row) => ({
     name: row.textContent.replace("†", "").trim(),
+    words: wordsIn(row.querySelector(".name")),
     bar: boxOf(".life", row),
     line: boxOf(".descent", row),
   }));
@@ -125,8 +127,9 @@ async function read(png) {
   };
 
   return {
-    rows: rows.map(({ name, bar, line }) => ({
+    rows: rows.map(({ name, words, bar, line }) => ({
       name,
+      hasName: isReadable(words),
       hasBar: span(bar.left, bar.right - 2).every((x) => span(bar.top, bar.bottom).some((y) => stands(x, y))),
       hasLine:
         line.height > 0 &&
@@ -158,12 +161,42 @@ async function checkDefaultShove(theme) {
   }
 }
 
+// Whichever species is chosen, every row is whole, and hangs from the parent that its card names.
+async function checkEveryChoice(shove, size, theme) {
+  await openEnded(shove, size, theme);
+  const pictures = [await look()];
+  const wanted = [];
+  for (const [at, { name }] of pictures[0].rows.entries()) {
+    await click(".tree button", name);
+    const parent = await inPage(() => document.querySelectorAll(".note .link")[1]?.textContent);
+    wanted.push({ name, hasName: true, hasBar: true, hasLine: at > 0, from: parent ?? name, to: name });
+    pictures.push(await look());
+  }
+
+  assert.ok(wanted.length >= 10);
+  for (const picture of pictures) assert.deepEqual(picture, { rows: wanted, heights: [2000, 4000] });
+}
+
+// The key to the bands of habitat has to match the canvases, whose colors aren't forced.
+async function checkKey() {
+  await click("[role=tab]", "Islands");
+  const colors = () =>
+    inPage(() => [...document.querySelectorAll(".habitats li")].map((it) => getComputedStyle(it).borderTopColor));
+  const forced = await colors();
+  await send("Emulation.setEmulatedMedia", { features: [] });
+  assert.deepEqual(forced, await colors());
+  assert.equal(new Set(forced).size, 5);
+}
+
 try {
   const { targetId } = await send("Target.createTarget", { url: "about:blank" });
   ({ sessionId } = await send("Target.attachToTarget", { targetId, flatten: true }));
   await send("Page.enable");
   for (const theme of ["dark", "light"]) {
     console.log(`In a ${theme} theme`);
+    await checkEveryChoice([200, 47, -13], [1280, 800], theme);
+    await checkEveryChoice([90, 20, 0], [390, 1400], theme);
+    await checkKey();
     await checkDefaultShove(theme);
   }
 } finally {
