@@ -102,6 +102,8 @@ chosen for play.
 - The map is at least 240 pixels high, unless the window is lower, and is never higher than the
   window. Where the notebook is beside it and there isn't room for all that's under it, the map's
   side of the page scrolls by itself. On a low phone, **Shove!** keeps to a corner, off the dial.
+- In forced colors, the tree's lines take the theme's color, and a chosen species is marked on its
+  name. The bars, the key to the habitats and both canvases keep their own colors.
 - Where the notebook is beside the map, toasts go at the notebook's foot, clear of the goals' **Aim**
   buttons.
 

@@ -26,6 +26,17 @@
   font-size: inherit;
 }
 
+/* The bands keep the map's colors, and only their words take the theme's. */
+@media (forced-colors: active) {
+  .habitats li {
+    forced-color-adjust: none;
+  }
+
+  .habitats :is(li, small) {
+    color: CanvasText;
+  }
+}
+
 .islands {
   --border: var(--rule);
   flex: none;

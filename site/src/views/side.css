@@ -4,10 +4,13 @@
   border-left: 1px solid #1b3c55;
 }
 
+/* Its painter counts on this background, even in forced colors. */
 canvas {
   position: absolute;
   width: 100%;
   height: 100%;
+  background: var(--deep);
+  forced-color-adjust: none;
 }
 
 figcaption {

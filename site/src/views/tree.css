@@ -114,3 +114,32 @@
     grid-auto-rows: 1.75rem;
   }
 }
+
+/* A line crosses other species' rows, so they all keep the theme's background, and only the name
+   marks a chosen one. */
+@media (forced-colors: active) {
+  /* A line is measured in lanes, so those have to be as high as their rows. */
+  .tree button {
+    border: none;
+  }
+
+  .tree button[aria-pressed="true"] {
+    background: ButtonFace;
+  }
+
+  [aria-pressed="true"] .name {
+    background: Highlight;
+    color: HighlightText;
+  }
+
+  .tree .descent {
+    border-color: ButtonText;
+  }
+
+  /* Its color is the key to the map, and its edge shows against any theme. */
+  .tree .life {
+    forced-color-adjust: none;
+    border: 1px solid ButtonText;
+    opacity: 1;
+  }
+}
