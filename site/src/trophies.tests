@@ -1,5 +1,6 @@
 import test_tabs { BrowserTab, css, open_blank_tab, role, wait }
 import ./helpers { open_page, shove }
+import ./rules/ecology
 
 with test_tabs
 
@@ -34,6 +35,26 @@ test "a goal remembers the shove that first met it" {
   expect tab.value("Speed") == "20"
   tab.click("Met. Aim again for Tailwind")
   expect tab.value("Speed") == "100"
+}
+
+// This shove met High life until a flight in tick 276 had to give way to a split.
+test "a goal stays won, even if its shove no longer meets it" {
+  made = Shove { heading: 40, speed: 24, spin: -28 }
+  expect not goals.is_met(:high_life, ecology.play_out(made))
+  tab = open_blank_tab()
+  tab.store(
+    :local,
+    "goals",
+    `{"trophies":[{"goal":"high_life","shove":{"heading":40,"speed":24,"spin":-28}}]}`,
+  )
+  tab.visit("/")
+  tab.click("Met. Aim again for High life")
+  tab.click("Shove!")
+  tab.click("Skip to the end")
+  tab.reload()
+  expect saved(tab)
+    == [Trophy { goal: :high_life, shove: made }, Trophy { goal: :keep_up, shove: made }]
+  expect met(tab) == ["Keep up", "High life"]
 }
 
 test "saved goals that make no sense are ignored" {
