@@ -8,7 +8,7 @@ It's a web page written in Stet. Stet's pages are experimental, and this one has
 Chromium.
 
     stet run --watch    # serves it at http://127.0.0.1:8080, and needs Node 22.15 or later
-    stet test --scripts # the page tests need Chromium
+    stet test --scripts # the page tests and test/high_contrast.mjs need Chromium
     stet prove
 
 After a change in site/src/rules, try every shove too. It takes about seven minutes on four cores.
@@ -101,7 +101,7 @@ chosen for play.
   straight to a sheet's buttons. A card scrolls inside itself if it would leave no room for that.
 - The map is at least 240 pixels high, unless the window is lower, and is never higher than the
   window. Where the notebook is beside it and there isn't room for all that's under it, the map's
-  side of the page scrolls by itself. On a low phone, **Shove!** keeps to a corner, off the dial.
+  side of the page scrolls separately. On a low phone, **Shove!** keeps to a corner, off the dial.
 - In forced colors, the tree's lines take the theme's color, and a chosen species is marked on its
   name. The bars, the key to the habitats and both canvases keep their own colors.
 - Where the notebook is beside the map, toasts go at the notebook's foot, clear of the goals' **Aim**
@@ -111,12 +111,23 @@ chosen for play.
 
 - Volcanoes that have grown together stay separate islands, even when one lies wholly inside
   another. So a flock can live, and starve, on an old volcano within a newer one's shore, as on Alba
-  in Duna (heading 270, speed 20 and spin 30, at 15 million years). Its name can then fall on the
-  newer island.
+  in Duna (heading 270, speed 20 and spin 30, at 15 million years). Its name or its star can then
+  fall on the newer island, and its card can say "under water" where that island's land is.
+- In a tightly curled chain, "hotspot" can be written on an island.
 - On a small map, a name that has moved can be some way from a sunken volcano that lies under the
-  scale or the legend. Very rarely, on a map under 390 pixels wide, it touches another name.
+  scale or the legend. Very rarely, on a phone, two names overlap by a few pixels, whether or not
+  one has moved.
 - If there's no room near the star for "arose here", it's left out. That hasn't been seen on a map
   of 320 by 318 pixels or more.
+- On a small phone, the zoom button can cover the star. **Skip to the end** drops to a row of its
+  own there, and a long card can cover part of it.
+- A hurried flight can be too quick to see. About one shove in 90 has one that lasts a single tick.
+- An ending may name an island that could only have been a stepping stone, or a dead end.
+- The dashed flying range is slightly generous, so a shore that's a kilometer or so inside it can be
+  out of range.
+- On a very large screen, a click on the tip of a headland can miss its island.
+- A goal stays won even if the rules have since changed, so its **Aim** may no longer meet it.
+- If one saved goal can't be read, none is shown, with no notice, and the next win starts a new list.
 
 ## The rules, and how they're checked
 
@@ -145,7 +156,8 @@ These hold for every shove and every tick. The files are in site/src/rules.
 
 The proofs take the plate's track, the wind's effect on the range, and the formulas for a volcano's
 height and shore as the code gives them. They don't say that there's a second volcano, that any
-finch ever tries to fly, or that working out a history can't panic. The sections below cover those.
+finch ever tries to fly, that a split or a flight gives way only when the 18 km call for it, or that
+working out a history can't panic. The sections below cover those.
 
 They're about the history, and not how the page shows it. So the tally, the cards, the tree's bars
 and the story's sentences are only tested. So is that the page stops the story at the latest time
@@ -219,6 +231,8 @@ page test checks on three shoves that the page's JavaScript gives the same tree.
 ### Only tested
 
 - The track, the wind and the formulas, against figures worked out by hand.
+- That a split and a flight can share a tick when they're over 18 km apart, or the split is for a
+  new food.
 - How often the finches try things, and that a shove always ends alike. Three links' histories are
   pinned, so retuning the world fails a test.
 - That no time passes before the shove, that the latest time reached is never behind the time
@@ -229,6 +243,10 @@ page test checks on three shoves that the page's JavaScript gives the same tree.
   figures, the cards and their place on a phone, the goals and their saving, the toast's place and
   the link. Page tests read these back, the canvases by sampling their pixels. They tell the names on
   the map apart only by their widths and places.
+- The map's height, that the card stays off it, and that the focus is in view, in windows from 280
+  pixels high.
+- The tree and the side view's heights in forced colors, dark and light. A page test can't turn
+  those on, so test/high_contrast.mjs measures pictures from Chromium, which only emulates them.
 
 The shapes of the smoke, the gusts and the portraits were only looked at. A drawn coast is a
 rippled version of the round one that the rules measure from.
