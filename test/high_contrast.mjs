@@ -9,7 +9,7 @@ import http from "node:http";
 import os from "node:os";
 import path from "node:path";
 
-const { SITE, PORT, CHROME, CHROME_PATH } = process.env;
+const { SITE, CHROME, CHROME_PATH } = process.env;
 const types = { ".html": "text/html", ".js": "text/javascript", ".svg": "image/svg+xml" };
 
 const server = http.createServer((request, response) => {
@@ -19,7 +19,7 @@ const server = http.createServer((request, response) => {
     response.end(body);
   });
 });
-await once(server.listen(PORT, "127.0.0.1"), "listening");
+await once(server.listen(0, "127.0.0.1"), "listening");
 
 // Chromium won't start its sandbox as root.
 const profile = fs.mkdtempSync(path.join(os.tmpdir(), "high-contrast-"));
@@ -82,7 +82,7 @@ async function openEnded([heading, speed, spin], [width, height], theme) {
   ];
   await send("Emulation.setEmulatedMedia", { features });
   await send("Emulation.setDeviceMetricsOverride", { width, height, deviceScaleFactor: 1, mobile: false });
-  const url = `http://127.0.0.1:${PORT}/?heading=${heading}&speed=${speed}&spin=${spin}`;
+  const url = `http://127.0.0.1:${server.address().port}/?heading=${heading}&speed=${speed}&spin=${spin}`;
   await Promise.all([heard("Page.loadEventFired"), send("Page.navigate", { url })]);
   await click("button", "Shove!");
   await click("button", "Skip to the end");
