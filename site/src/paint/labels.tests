@@ -221,6 +221,25 @@ test "a chosen species' island of origin is named, ahead of a younger island" wi
   expect ink_of(tab, brisa) > 8 and ink_of(tab, coral) == 0
 }
 
+// Which of the volcanoes from Brisa to Garza have a name in their usual place.
+fn sunken_names(tab: BrowserTab, scene: Scene, chain: Chain) -> List<Text> {
+  [1, 2, 3, 4, 5, 6]
+    .filter(id => ink_of(tab, beside(scene, chain, id)) > 8)
+    .map(id => "{island_name(id)}")
+}
+
+test "an island of origin's name takes the place of both its neighbors', and of no other"
+    with test_tabs {
+  made = Shove { heading: 90, speed: 60, spin: 0 }
+  tab = open_at(1280, made, 400)
+  chain = Chain(Plate(made))
+  scene = scene_of(chain, map_size(tab), 400.0, 400)
+  expect sunken_names(tab, scene, chain) == ["Brisa", "Duna", "Faro", "Garza"]
+  tab.click(css(".tree button", showing: "Espuma ground finch"))
+  wait(1s)
+  expect sunken_names(tab, scene, chain) == ["Brisa", "Espuma", "Garza"]
+}
+
 fn ink_box(name: Name) -> BoundingBox {
   box_of(name.tag, measured_width(words(name.subject)), 15.0)
 }

@@ -53,3 +53,8 @@ test "a story names an island that settled finches missed, before one that they 
   expect extinction_story(play_out(Shove { heading: 5, speed: 88, spin: -22 }))
     .ends_with("Faro came within range of the ground finches, but they didn't find it in time.")
 }
+
+test "a story of one surviving species speaks of one island" {
+  expect survival_story(play_out(Shove { heading: 131, speed: 96, spin: -2 }))
+    == "One flock became 23 species, with 1 still living on 1 island. The tallest peak reached 2,100 m."
+}

@@ -1,4 +1,5 @@
 import ./ecology { play_out }
+import ./ending { extinction_story }
 import ./shove { Shove }
 
 fn met_by(heading: Int, speed: Int, spin: Int) -> List<Goal> {
@@ -25,4 +26,21 @@ test "a goal isn't met by coming close" {
 
   // This is fast enough, but the finches are lost, and too soon.
   expect met_by(90, 110, 20).is_empty()
+}
+
+test "So near takes a loss at 10.0 million years, and not one at 9.9" {
+  early = play_out(Shove { heading: 50, speed: 93, spin: -29 })
+  expect all_gone_at(early) == 199 and extinction_story(early).contains("at 9.9 million years")
+  expect met_by(50, 93, -29).is_empty()
+
+  in_time = play_out(Shove { heading: 40, speed: 93, spin: -30 })
+  expect all_gone_at(in_time) == 200 and extinction_story(in_time).contains("at 10.0 million years")
+  expect met_by(40, 93, -30) == [:so_near]
+}
+
+test "finches that are lost in the very last tick haven't kept up" {
+  lineage = play_out(Shove { heading: 25, speed: 103, spin: 19 })
+  expect (Census.at(lineage, 399).living, Census.at(lineage, 400).living) == (1, 0)
+  met = met_by(25, 103, 19)
+  expect met.has(:so_near) and not met.has(:keep_up) and not met.has(:tailwind)
 }

@@ -316,6 +316,35 @@ test "an island's card follows it from its eruption to its drowning" {
   expect card(tab)[0] != "Brisa"
 }
 
+fn choose_island(tab: BrowserTab, name: Str) {
+  tab.click(role(:tab, "Islands"))
+  tab.click(css("tbody button", text: name))
+}
+
+test "an island's card lapses before its birth, and is back from that tick" {
+  tab = open_doomed()
+  tab.type("Time", "60")
+  choose_island(tab, "Coral")
+  tab.type("Time", "26")
+  expect card(tab)[..2] == ["Newest species", "Alba cactus finch"]
+  expect not tab.is_visible("Close the card")
+  tab.type("Time", "27")
+  expect card(tab)[..2]
+    == ["Coral", "It was born at 1.3 million years. It's erupting, 3,000 m under water."]
+  expect tab.is_visible("Close the card")
+}
+
+test "Alba's card has it erupting at the shove, with the founders on it" {
+  tab = open_shoved(default_shove)
+  tab.type("Time", "0")
+  choose_island(tab, "Alba")
+  expect card(tab) == [
+    "Alba",
+    "It was born just before the shove. It's erupting, and is 600 m high.",
+    "Home to: Alba ground finch",
+  ]
+}
+
 test "with nothing chosen, the card tells of the newest species, and then of the end" {
   tab = open_doomed()
   tab.type("Time", "11")
@@ -372,6 +401,18 @@ test "if the finches survive, the ending agrees with the tree" {
   expect card(tab)[0] == "The finches made it"
   expect card(tab)[1]
     == "One flock became 10 species, with 5 still living on 4 islands. The tallest peak reached 4,200 m."
+}
+
+test "if the last finch starves in the very last tick, the finches are gone" {
+  tab = open_shoved(Shove { heading: 25, speed: 103, spin: 19 })
+  tab.type("Time", "399")
+  expect card(tab)[0] == "Newest species"
+  tab.type("Time", "400")
+  expect card(tab)[..2] == [
+    "The finches are gone",
+    "The last of them starved as Perla wore away, at 20.0 million years. "
+      + "Quilla came within range, but none of them found it in time.",
+  ]
 }
 
 // The founders spread to five more islands before their first split, in tick 129.

@@ -1,5 +1,5 @@
 import test_tabs { css, role }
-import ../helpers { open_doomed }
+import ../helpers { default_shove, open_doomed, open_shoved }
 
 with test_tabs
 
@@ -25,4 +25,17 @@ test "the keyboard can choose an island from the table" {
   tab.click(role(:tab, "Islands"))
   tab.press_in(css("tbody button", text: "Duna"), "enter")
   expect tab.texts(css(".note h2")) == ["Duna"]
+}
+
+test "the key above the table gives the height at which each habitat starts" {
+  tab = open_shoved(default_shove)
+  tab.type("Time", "0")
+  tab.click(role(:tab, "Islands"))
+  expect tab.texts(css(".habitats li")) == [
+    "Dry scrub 150 m up",
+    "Cactus 700 m up",
+    "Woodland 1,400 m up",
+    "Rain forest 2,200 m up",
+    "Cloud heath 3,200 m up",
+  ]
 }
