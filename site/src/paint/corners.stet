@@ -1,20 +1,22 @@
 // The corners of the map that are taken, by the zoom button, the scale and the wind's legend.
 import browser
 import ../rules/vector { Vector }
-import ./scene { Pen, Scene, fits_label, label, path_through }
+import ./scene { Pen, Scene, fits_label, label, label_reach, path_through }
 
 // How far the scale and the legend reach in from the bottom, and the legend from the right.
 const keys_height = 38.0
 const legend_width = 112.0
 
+const keys_color = "#cfe6ef"
+
 // The lowest that a label can be above those, and the highest that it can be below the button.
-fn lowest(scene: Scene) -> F64 { scene.size.y - keys_height - 10.0 }
+fn lowest(scene: Scene) -> F64 { scene.size.y - keys_height - label_reach.y }
 
-fn highest(scene: Scene) -> F64 { scene.button.y + 10.0 }
+fn highest(scene: Scene) -> F64 { scene.button.y + label_reach.y }
 
-// Whether a label here, 76 pixels wide and 20 high, would reach into one of the corners.
+// Whether a label here would reach into one of the corners.
 pub fn is_covered(scene: Scene, at: Vector) -> Bool {
-  (left, right) = (at.x - 38.0, at.x + 38.0)
+  (left, right) = (at.x - label_reach.x, at.x + label_reach.x)
   (at.y < highest(scene) and right > scene.size.x - scene.button.x)
     or (at.y > lowest(scene) and (left < scale_width(scene) or right > scene.size.x - legend_width))
 }
@@ -45,10 +47,13 @@ pub fn paint_scale(pen: Pen, scene: Scene) {
   left = Vector { x: 18.0, y: scene.size.y - 16.0 }
   right = left + Vector { x: F64(km) * scene.camera.zoom }
   up = Vector { y: -5.0 }
-  pen.stroke_style = "#cfe6ef"
+  pen.stroke_style = keys_color
   pen.line_width = 1.5
   path_through(pen, [left + up, left, right, right + up])
   pen.stroke()
-  label(pen, "{km} km", (left + right) / 2.0 + up * 2.4, "#cfe6ef")
-  label(pen, "← trade wind", scene.size - Vector { x: 62.0, y: 22.0 }, "#cfe6ef")
+  label(pen, "{km} km", (left + right) / 2.0 + up * 2.4, keys_color)
+}
+
+pub fn paint_wind_legend(pen: Pen, scene: Scene) {
+  label(pen, "← trade wind", scene.size - Vector { x: 62.0, y: 22.0 }, keys_color)
 }

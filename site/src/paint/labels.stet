@@ -159,7 +159,7 @@ fn picked(scene: Scene, chain: Chain, origin: Size?) -> List<Subject> {
     if has_been_island and origin != id { wanted.push(:volcano(id)) }
   }
 
-  var named = List<Subject>(), taken = List<Vector>()
+  var named = List<Subject>(), taken = List<Tag>()
   for at, subject in wanted {
     invariant if at == 0 {
       named.is_empty() and taken.is_empty()
@@ -170,7 +170,7 @@ fn picked(scene: Scene, chain: Chain, origin: Size?) -> List<Subject> {
     // The hotspot is second in line if there's an island of origin, and otherwise first.
     invariant if at == 1 and origin is some(id) {
       if is_in_view(scene, chain, foremost) {
-        taken.size == 1 and identical(taken[0], beside(scene, chain, id).at)
+        taken.size == 1 and identical(taken[0].at, beside(scene, chain, id).at)
       } else {
         taken.is_empty()
       }
@@ -179,12 +179,9 @@ fn picked(scene: Scene, chain: Chain, origin: Size?) -> List<Subject> {
     invariant if keeps_hotspot and at > (if origin is none { 0 } else { 1 }) { named.has(:hotspot) }
 
     tag = usual_tag(scene, chain, subject)
-    if not scene.shows(tag.subject) { continue }
-    if taken.any(other => (other.x - tag.at.x).abs() < 46.0 and (other.y - tag.at.y).abs() < 15.0) {
-      continue
-    }
-
-    taken.push(tag.at)
+    if not scene.shows(tag.anchor) { continue }
+    if taken.any(other => other.is_rival_of(tag)) { continue }
+    taken.push(tag)
     named.push(subject)
   }
 

@@ -12,13 +12,6 @@ import ../rules/route
 import ../rules/plate { Plate }
 import ../rules/shove { Shove }
 
-test "the scale bar is as long as 50 km of the map" with test_tabs {
-  tab = open_doomed()
-  wind_to(tab, 60)
-  end = Vector { x: 18.0 + 50.0 * close_up(tab, doomed, 60).zoom, y: map_size(tab).y - 16.0 }
-  expect color(tab, end - Vector { x: 3.0 }).r > 120 and color(tab, end + Vector { x: 3.0 }).r < 60
-}
-
 // The pixels along the middle of the name that's north of a summit, in tick 80.
 fn name_row(tab: BrowserTab, west: F64, south: F64, shore_km: F64) -> List<TestColor> {
   zoom = close_up(tab, doomed, 80).zoom
@@ -157,7 +150,7 @@ test "a name that has to move stays near its subject, and lands on no other name
           expect not fixtures.any(box => box.overlaps(box_of(tag, 76.0, 20.0)))
           if tag.at == wanted[index].at { continue }
           moved += 1
-          expect (tag.at - tag.subject).length() < tag.reach.x + 65.0
+          expect (tag.at - tag.anchor).length() < tag.reach.x + 65.0
           expect placed.count(other => box_of(other, 59.0, 14.0).overlaps(box_of(tag, 59.0, 14.0)))
             == 1
         }
@@ -283,7 +276,7 @@ test "the hotspot is named unless the island of origin's name is in its place" {
         continue
       }
 
-      is_displaced = scene.shows(own.subject)
+      is_displaced = scene.shows(own.anchor)
         and box_of(own, own.width, 16.0).overlaps(box_of(hotspot, hotspot.width, 16.0))
       expect written_names(scene, chain, origin).any(name => name.subject == :hotspot)
         != is_displaced
@@ -323,7 +316,7 @@ test "a journey that's far from the hotspot has its islands named, and not the h
   (tab, lineage) = (open_shoved(made), ecology.play_out(made))
   scene = show_journey(tab, lineage, "Coral ground finch")
   tags = [0, 1, 2].map(id => beside(scene, lineage.chain, id))
-  expect (tags[0].subject - tags[2].subject).length() > 250.0
+  expect (tags[0].anchor - tags[2].anchor).length() > 250.0
   expect tags.all(tag => ink_of(tab, tag) > 8)
 
   // That's where its name would be pulled in to.

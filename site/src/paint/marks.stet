@@ -109,7 +109,7 @@ fn caption_place(scene: Scene, chain: Chain, origin: Size, heads: [Mark]) -> Vec
   }
 
   tag = caption(scene, chain, origin)
-  if not scene.shows(tag.subject) { return none }
+  if not scene.shows(tag.anchor) { return none }
   others = other_words(scene, chain, origin)
   tag.free_place(scene, others, heads) else tag.free_place(scene, others, [])
 }
@@ -122,7 +122,7 @@ fn caption(scene: Scene, chain: Chain, origin: Size) -> Tag {
 // The names, and the star.
 fn other_words(scene: Scene, chain: Chain, origin: Size) -> List<Tag> {
   tag = caption(scene, chain, origin)
-  star = Tag { ..tag, at: tag.subject, width: 16.0 }
+  star = Tag { ..tag, at: tag.anchor, width: 16.0 }
   written_names(scene, chain, origin).map(name => name.tag) + [star]
 }
 

@@ -29,6 +29,10 @@ pub fn Scene.summit(self, volcano: Volcano) -> Vector {
   @camera.on_screen(@pose.on_map(volcano.place.km()))
 }
 
+// The room that's kept for any label, in pixels, and how far that reaches from the label's middle.
+pub const label_size = Vector { x: 76.0, y: 20.0 }
+pub const label_reach = label_size / 2.0
+
 // Whether a label here is clear of the edges. None is over 76 pixels wide, or 20 high.
 pub spec fn fits_label(size: Vector, at: Vector) -> Bool {
   if size.x >= 76.0 and size.y >= 20.0 {
@@ -45,7 +49,10 @@ pub fn Scene.pulled_in(self, at: Vector) -> Vector {
   claim fits_label(@size, result)
   claim if 38.0 < at.x < @size.x - 38.0 and 10.0 < at.y < @size.y - 10.0 { result == at }
 
-  Vector { x: max(min(at.x, @size.x - 38.0), 38.0), y: max(min(at.y, @size.y - 10.0), 10.0) }
+  Vector {
+    x: max(min(at.x, @size.x - label_reach.x), label_reach.x),
+    y: max(min(at.y, @size.y - label_reach.y), label_reach.y),
+  }
 }
 
 // A volcano's height, smoothed between ticks.

@@ -1,11 +1,12 @@
 // Where a name goes, beside the thing that it names.
 import ../rules/vector { Vector }
 import ./corners { is_clear, is_covered, lifted_clear }
-import ./scene { Scene, fits_label }
+import ./scene { Scene, fits_label, label_size }
 
-// A name's middle is `at` a point of an oval round its `subject`, or as near to that as there's
-// room. `reach` is how far the oval goes across, and how far down.
-pub data Tag { subject: Vector, reach: Vector, at: Vector, width: F64 }
+// `anchor` is the point of the screen where the named thing is. The name's middle is `at` a point
+// of an oval round that, or as near to it as there's room. `reach` is how far the oval goes across,
+// and how far down.
+pub data Tag { anchor: Vector, reach: Vector, at: Vector, width: F64 }
 
 // Something small that words shouldn't hide. It's all within `radius` of its middle.
 pub data Mark { at: Vector, radius: F64 }
@@ -18,27 +19,44 @@ const moves = [0.0, 15.0, 30.0, 45.0, 60.0].flat_map(outward => List.filled_by(7
   outward,
 }))
 
+const line_height = 16.0
+
 // Fonts differ, so the width is a generous guess from the number of letters.
-pub fn Tag.new(scene: Scene, words: Str, subject: Vector, reach: Vector, bearing: F64) -> Tag {
-  width = min(9.0 * F64(words.size) + 4.0, 76.0)
-  Tag { subject, reach, at: scene.pulled_in(on_oval(subject, reach, bearing)), width }
+pub fn Tag.new(scene: Scene, words: Str, anchor: Vector, reach: Vector, bearing: F64) -> Tag {
+  width = min(9.0 * F64(words.size) + 4.0, label_size.x)
+  Tag { anchor, reach, at: scene.pulled_in(on_oval(anchor, reach, bearing)), width }
 }
 
+// Two names can collide in three ways, which differ in what a false alarm costs.
+//
+// This one is for what must never be written over: the island of origin's name, and "arose here".
+// It goes by the guessed widths, so it errs toward a collision.
 pub fn Tag.overlaps(self, other: Tag) -> Bool {
-  (@at.x - other.at.x).abs() < (@width + other.width) / 2.0 and (@at.y - other.at.y).abs() < 16.0
+  are_near(@at, other.at, (@width + other.width) / 2.0, line_height)
 }
 
-fn on_oval(subject: Vector, reach: Vector, bearing: F64) -> Vector {
+// This one costs the lesser of two rivals its name. So it allows only for a middling name, and two
+// long ones can still overlap a little.
+pub fn Tag.is_rival_of(self, other: Tag) -> Bool { are_near(@at, other.at, 46.0, 15.0) }
+
+// This one only steers a name that's moving anyway. So it allows for the widest name as it's drawn.
+fn Tag.could_touch(self, at: Vector) -> Bool { are_near(@at, at, 60.0, 15.0) }
+
+fn are_near(a: Vector, b: Vector, across: F64, down: F64) -> Bool {
+  (a.x - b.x).abs() < across and (a.y - b.y).abs() < down
+}
+
+fn on_oval(anchor: Vector, reach: Vector, bearing: F64) -> Vector {
   way = Vector.toward(bearing, 1.0)
-  subject + Vector { x: way.x * reach.x, y: way.y * reach.y }
+  anchor + Vector { x: way.x * reach.x, y: way.y * reach.y }
 }
 
 fn Tag.moved(self, scene: Scene, move: Move) -> Vector {
   reach = @reach + Vector { x: move.outward, y: move.outward }
-  lifted_clear(scene, on_oval(@subject, reach, move.bearing))
+  lifted_clear(scene, on_oval(@anchor, reach, move.bearing))
 }
 
-// A name stays in its place unless that's covered, and then goes round its own subject.
+// A name stays in its place unless that's covered, and then goes round its own anchor.
 pub spec fn is_place_for(scene: Scene, tag: Tag, at: Vector) -> Bool {
   if not is_covered(scene, tag.at) { return identical(at, tag.at) }
   any move in moves { identical(at, tag.moved(scene, move)) }
@@ -86,16 +104,24 @@ fn Tag.is_free(self, at: Vector, others: [Tag], marks: [Mark]) -> Bool {
 
 fn Tag.hides(self, mark: Mark) -> Bool {
   (@at.x - mark.at.x).abs() < @width / 2.0 + mark.radius
-    and (@at.y - mark.at.y).abs() < 8.0 + mark.radius
+    and (@at.y - mark.at.y).abs() < line_height / 2.0 + mark.radius
 }
 
+// How bad a move is, in pixels. A name would go that much farther to be spared it.
 fn Tag.cost(self, scene: Scene, move: Move, others: [Tag]) -> F64 {
   at = @moved(scene, move)
   (at - @at).length()
     + 4.0 * move.outward
-    + @crowding(at)
-    + others.sum(other => other.crowding(at) + other.clash(at))
+    + @cost_on_anchor(at)
+    + others.sum(other => other.cost_on_anchor(at) + other.cost_on_name(at))
 }
+
+fn Tag.cost_on_anchor(self, at: Vector) -> F64 {
+  gap = at - @anchor
+  200.0 * max(1.0 - (gap.x / @reach.x).hypot(gap.y / @reach.y), 0.0)
+}
+
+fn Tag.cost_on_name(self, at: Vector) -> F64 { if @could_touch(at) { 1000.0 } else { 0.0 } }
 
 // Moves each name that's covered, away from where the others are by then.
 pub fn all_cleared(scene: Scene, wanted: [Tag]) -> List<Tag> {
@@ -106,15 +132,4 @@ pub fn all_cleared(scene: Scene, wanted: [Tag]) -> List<Tag> {
   for index, tag in wanted { placed[index].at = tag.clear_place(scene, placed) }
 
   placed
-}
-
-// These two are how many pixels farther a name would go, so as not to be on a tag's subject, and
-// not to be on its name.
-fn Tag.crowding(self, at: Vector) -> F64 {
-  gap = at - @subject
-  200.0 * max(1.0 - (gap.x / @reach.x).hypot(gap.y / @reach.y), 0.0)
-}
-
-fn Tag.clash(self, at: Vector) -> F64 {
-  if (@at.x - at.x).abs() < 60.0 and (@at.y - at.y).abs() < 15.0 { 1000.0 } else { 0.0 }
 }

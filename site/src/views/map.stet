@@ -87,6 +87,7 @@ fn paint(pen: Pen, seafloor: CanvasPattern, scene: Scene) {
   origin = game.chosen_species.map(id => game.lineage.species[id].origin)
   labels.paint_names(pen, scene, chain, origin)
   corners.paint_scale(pen, scene)
+  corners.paint_wind_legend(pen, scene)
   if game.is_aiming { paint_aim(pen, scene, chain.plate) }
 }
 
