@@ -1,4 +1,9 @@
-// The words on the map.
+// The names on the map. They're laid out in four steps, and only the last list is written.
+//
+//   1. `ranked_subjects` lists what could be named, from the most important down.
+//   2. `subjects_with_room` leaves out each one whose usual place a rival has taken.
+//   3. `draft_names` moves the names that a corner would cover.
+//   4. `final_names` leaves out any that overlaps the island of origin's.
 import browser
 import ../rules/chain { Chain, hotspot_radius }
 import ../rules/names { island_name }
@@ -39,9 +44,7 @@ pub fn paint_names(pen: Pen, scene: Scene, chain: Chain, origin: Size?) {
   claim before label(_, _, at, _, _) { fits_label(scene.size, at) and is_clear(scene, at) }
 
   // None is dropped for that, but only for the sake of the island of origin.
-  claim every name in written_names(scene, chain, origin) {
-    label(text: words(name.subject)) called
-  }
+  claim every name in final_names(scene, chain, origin) { label(text: words(name.subject)) called }
 
   claim if origin is some(id) and scene.shows(scene.summit(chain.volcanoes[id])) {
     label(text: island_name(id)) called
@@ -51,7 +54,7 @@ pub fn paint_names(pen: Pen, scene: Scene, chain: Chain, origin: Size?) {
     label(text: "hotspot") called
   }
 
-  for name in written_names(scene, chain, origin) {
+  for name in final_names(scene, chain, origin) {
     (color, font) = match name.subject {
       :hotspot => ("#ffc08a", small_font)
       :volcano(id) if chain.volcanoes[id].is_above_water(scene.tick()) => ("#fff8e6", island_font)
@@ -66,7 +69,7 @@ pub fn paint_names(pen: Pen, scene: Scene, chain: Chain, origin: Size?) {
 // corners have moved them.
 spec fn displaces_hotspot(scene: Scene, chain: Chain, origin: Size?) -> Bool {
   id = origin else return false
-  names = placed_names(scene, chain, origin)
+  names = draft_names(scene, chain, origin)
   scene.shows(scene.summit(chain.volcanoes[id]))
     and (shares_place_with_hotspot(scene, chain, id) or any first in names {
       first.subject == :volcano(id)
@@ -79,8 +82,76 @@ spec fn shares_place_with_hotspot(scene: Scene, chain: Chain, island: Size) -> B
   (own.x - hotspot.x).abs() < 46.0 and (own.y - hotspot.y).abs() < 15.0
 }
 
+// The island of origin comes first, then the hotspot, and then the islands from the youngest back,
+// sunken ones too. Whatever is out of view is left out.
+fn ranked_subjects(scene: Scene, chain: Chain, origin: Size?) -> List<Subject> {
+  require is_born(scene, chain, origin)
+  claim every subject in result { is_in_view(scene, chain, subject) }
+
+  var ranked = List<Subject>()
+  if origin is some(id) and scene.shows(scene.summit(chain.volcanoes[id])) {
+    ranked.push(:volcano(id))
+  }
+
+  if scene.shows(scene.camera.hotspot) { ranked.push(:hotspot) }
+  for id, volcano in reverse chain.volcanoes {
+    has_been_island = volcano.is_above_water(scene.tick()) or volcano.has_sunk(scene.tick())
+    if has_been_island and origin != id and scene.shows(scene.summit(volcano)) {
+      ranked.push(:volcano(id))
+    }
+  }
+
+  ranked
+}
+
+// Of two rivals for a place, the one that's ranked first keeps it. The corners have no say in this.
+fn subjects_with_room(scene: Scene, chain: Chain, origin: Size?) -> List<Subject> {
+  require is_born(scene, chain, origin)
+  claim every subject in result { is_in_view(scene, chain, subject) }
+
+  spec foremost = if origin is some(id) { Subject.volcano(id) } else { Subject.hotspot }
+  claim if is_in_view(scene, chain, foremost) { result.first() == some(foremost) }
+
+  spec keeps_hotspot = scene.shows(scene.camera.hotspot)
+    and not (origin is some(id)
+      and is_in_view(scene, chain, :volcano(id))
+      and shares_place_with_hotspot(scene, chain, id))
+  claim if keeps_hotspot { result.has(:hotspot) }
+
+  ranked = ranked_subjects(scene, chain, origin)
+  var kept = List<Subject>(), taken = List<Tag>()
+  for at, subject in ranked {
+    invariant if at == 0 { taken.is_empty() and kept.is_empty() } else { kept.first() == ranked[0] }
+
+    // The hotspot is first or second in line, so only the first can be its rival.
+    invariant if at == 1 {
+      taken.size == 1 and identical(taken[0].at, usual_tag(scene, chain, ranked[0]).at)
+    }
+
+    invariant if keeps_hotspot and ranked[..at].has(:hotspot) { kept.has(:hotspot) }
+
+    tag = usual_tag(scene, chain, subject)
+    if taken.any(other => other.is_rival_of(tag)) { continue }
+    taken.push(tag)
+    kept.push(subject)
+  }
+
+  kept
+}
+
+// Each of those has a name in its usual place, or moved clear of the corners.
+fn draft_names(scene: Scene, chain: Chain, origin: Size?) -> List<Name> {
+  require is_born(scene, chain, origin)
+  claim result.map(name => name.subject) == subjects_with_room(scene, chain, origin)
+  claim every name in result { is_in_place(scene, chain, name) }
+
+  subjects = subjects_with_room(scene, chain, origin)
+  placed = tags.all_cleared(scene, subjects.map(subject => usual_tag(scene, chain, subject)))
+  List.filled_by(subjects.size, index => Name { subject: subjects[index], tag: placed[index] })
+}
+
 // The island of origin has the last word too, since a corner may have moved its name or another.
-pub fn written_names(scene: Scene, chain: Chain, origin: Size?) -> List<Name> {
+pub fn final_names(scene: Scene, chain: Chain, origin: Size?) -> List<Name> {
   require is_born(scene, chain, origin)
   claim every name in result { is_in_place(scene, chain, name) }
 
@@ -91,12 +162,12 @@ pub fn written_names(scene: Scene, chain: Chain, origin: Size?) -> List<Name> {
     }
   }
 
-  claim every name in placed_names(scene, chain, origin) {
+  claim every name in draft_names(scene, chain, origin) {
     result.any(kept => kept.subject == name.subject)
       or result.any(kept => is_of(kept, origin) and name.tag.overlaps(kept.tag))
   }
 
-  names = placed_names(scene, chain, origin)
+  names = draft_names(scene, chain, origin)
   first = names.first_where(name => is_of(name, origin)) else return names
   [first] + names.filter(name => not is_of(name, origin) and not name.tag.overlaps(first.tag))
 }
@@ -120,72 +191,6 @@ spec fn is_in_place(scene: Scene, chain: Chain, name: Name) -> Bool {
     and is_place_for(scene, usual_tag(scene, chain, name.subject), name.tag.at)
     and fits_label(scene.size, name.tag.at)
     and is_clear(scene, name.tag.at)
-}
-
-fn placed_names(scene: Scene, chain: Chain, origin: Size?) -> List<Name> {
-  require is_born(scene, chain, origin)
-  claim result.map(name => name.subject) == picked(scene, chain, origin)
-  claim every name in result { is_in_place(scene, chain, name) }
-
-  subjects = picked(scene, chain, origin)
-  placed = tags.all_cleared(scene, subjects.map(subject => usual_tag(scene, chain, subject)))
-  List.filled_by(subjects.size, index => Name { subject: subjects[index], tag: placed[index] })
-}
-
-// Where names would overlap, the island of origin keeps its own, then the hotspot, and then the
-// younger island. The corners have no say in this.
-fn picked(scene: Scene, chain: Chain, origin: Size?) -> List<Subject> {
-  require is_born(scene, chain, origin)
-  claim every subject in result { is_in_view(scene, chain, subject) }
-
-  spec foremost = if origin is some(id) { Subject.volcano(id) } else { Subject.hotspot }
-  claim if is_in_view(scene, chain, foremost) { result.first() == some(foremost) }
-
-  spec keeps_hotspot = scene.shows(scene.camera.hotspot)
-    and not (origin is some(id)
-      and is_in_view(scene, chain, :volcano(id))
-      and shares_place_with_hotspot(scene, chain, id))
-  claim if keeps_hotspot { result.has(:hotspot) }
-
-  var wanted = List<Subject>()
-  if origin is some(id) { wanted.push(:volcano(id)) }
-  wanted.push(:hotspot)
-  for id, volcano in reverse chain.volcanoes {
-    invariant every subject in wanted {
-      if subject is :volcano(other) { is_born(scene, chain, other) }
-    }
-
-    has_been_island = volcano.is_above_water(scene.tick()) or volcano.has_sunk(scene.tick())
-    if has_been_island and origin != id { wanted.push(:volcano(id)) }
-  }
-
-  var named = List<Subject>(), taken = List<Tag>()
-  for at, subject in wanted {
-    invariant if at == 0 {
-      named.is_empty() and taken.is_empty()
-    } else if is_in_view(scene, chain, foremost) {
-      named.first() == some(foremost)
-    }
-
-    // The hotspot is second in line if there's an island of origin, and otherwise first.
-    invariant if at == 1 and origin is some(id) {
-      if is_in_view(scene, chain, foremost) {
-        taken.size == 1 and identical(taken[0].at, beside(scene, chain, id).at)
-      } else {
-        taken.is_empty()
-      }
-    }
-
-    invariant if keeps_hotspot and at > (if origin is none { 0 } else { 1 }) { named.has(:hotspot) }
-
-    tag = usual_tag(scene, chain, subject)
-    if not scene.shows(tag.anchor) { continue }
-    if taken.any(other => other.is_rival_of(tag)) { continue }
-    taken.push(tag)
-    named.push(subject)
-  }
-
-  named
 }
 
 fn usual_tag(scene: Scene, chain: Chain, subject: Subject) -> Tag {

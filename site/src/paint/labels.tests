@@ -143,7 +143,7 @@ test "a name that has to move stays near its subject, and lands on no other name
     for tick in 10..=400 by 39 {
       for span in [400.0, F64(camera.longest_life(chain))] {
         scene = scene_of(chain, size, span, tick)
-        names = written_names(scene, chain, none)
+        names = final_names(scene, chain, none)
         wanted = names.map(name => usual_tag(scene, chain, name.subject))
         placed = names.map(name => name.tag)
         for index, tag in placed {
@@ -248,11 +248,11 @@ test "any island of origin that's in view is named, and no name overlaps that on
       scene = scene_of(chain, size, if n % 2 == 0 { 400.0 } else { 120.0 }, tick)
       for origin, volcano in chain.volcanoes {
         if volcano.born > tick { continue }
-        names = written_names(scene, chain, origin)
+        names = final_names(scene, chain, origin)
         own = names.filter(name => name.subject == :volcano(origin))
         expect own.size == if scene.shows(scene.summit(volcano)) { 1 } else { 0 }
         expect own.all(it => names.count(name => ink_box(name).overlaps(ink_box(it))) == 1)
-        if own.is_empty() { expect names == written_names(scene, chain, none) }
+        if own.is_empty() { expect names == final_names(scene, chain, none) }
         if not names.any(name => name.subject == :hotspot) { displaced_hotspot += 1 }
       }
     }
@@ -278,8 +278,7 @@ test "the hotspot is named unless the island of origin's name is in its place" {
 
       is_displaced = scene.shows(own.anchor)
         and box_of(own, own.width, 16.0).overlaps(box_of(hotspot, hotspot.width, 16.0))
-      expect written_names(scene, chain, origin).any(name => name.subject == :hotspot)
-        != is_displaced
+      expect final_names(scene, chain, origin).any(name => name.subject == :hotspot) != is_displaced
       if not is_displaced { named += 1 }
     }
   }

@@ -10,7 +10,7 @@ import ../rules/volcano { Volcano }
 import ./colors { species_hue }
 import ./corners { is_clear }
 import ./finches { arrowhead }
-import ./labels { written_names }
+import ./labels { final_names }
 import ./scene { Pen, Scene, circle, fits_label, label, path_through }
 import ./tags { Mark, Tag }
 
@@ -85,7 +85,7 @@ fn arrowheads(scene: Scene, lineage: Lineage, species: Size) -> List<Mark> {
 
 // Whether words here, 76 pixels wide, are clear of all the names.
 spec fn is_off_names(scene: Scene, chain: Chain, origin: Size, at: Vector) -> Bool {
-  every name in written_names(scene, chain, origin) {
+  every name in final_names(scene, chain, origin) {
     not ((at.x - name.tag.at.x).abs() < (76.0 + name.tag.width) / 2.0
       and (at.y - name.tag.at.y).abs() < 16.0)
   }
@@ -123,7 +123,7 @@ fn caption(scene: Scene, chain: Chain, origin: Size) -> Tag {
 fn other_words(scene: Scene, chain: Chain, origin: Size) -> List<Tag> {
   tag = caption(scene, chain, origin)
   star = Tag { ..tag, at: tag.anchor, width: 16.0 }
-  written_names(scene, chain, origin).map(name => name.tag) + [star]
+  final_names(scene, chain, origin).map(name => name.tag) + [star]
 }
 
 fn ring(pen: Pen, scene: Scene, island: Volcano, color: Str) {

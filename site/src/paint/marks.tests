@@ -76,7 +76,7 @@ test "an island of origin that's in view has its caption nearby, and that overla
         if volcano.born > tick or not scene.shows(summit) { continue }
         at = caption_place(scene, chain, origin, []) else panic("there's no room for the caption")
         expect (at - summit).length() < 100.0 and not touches(at, summit, 16.0)
-        expect not written_names(scene, chain, origin)
+        expect not final_names(scene, chain, origin)
           .any(name => touches(at, name.tag.at, measured_width(words(name.subject))))
       }
     }
@@ -98,7 +98,7 @@ test "every species' caption finds room nearby that's off its arrowheads, and of
       at = caption_place(scene, chain, species.origin, heads) else panic("there's no room")
       if at != caption_place(scene, chain, species.origin, []) { moved += 1 }
       expect (at - summit).length() < 100.0 and not touches(at, summit, 16.0)
-      expect not written_names(scene, chain, species.origin)
+      expect not final_names(scene, chain, species.origin)
         .any(name => touches(at, name.tag.at, measured_width(words(name.subject))))
 
       // The smallest arrowhead reaches 8 pixels from its middle.
@@ -167,7 +167,7 @@ test "on a phone held sideways, a journey's view has its flights, its origin's n
   scene.camera = camera.over_journey(lineage, journey.flights(lineage, id), scene.size, 400.0)
   heads = arrowheads(scene, lineage, id)
   expect heads.size == 7 and heads.all(head => scene.shows(head.at))
-  expect written_names(scene, lineage.chain, 7).any(name => words(name.subject) == "Humo")
+  expect final_names(scene, lineage.chain, 7).any(name => words(name.subject) == "Humo")
 
   // The star and the caption are in the same ink.
   ink = color(tab, scene.summit(lineage.chain.volcanoes[7]))

@@ -121,7 +121,9 @@ fn Tag.cost_on_anchor(self, at: Vector) -> F64 {
   200.0 * max(1.0 - (gap.x / @reach.x).hypot(gap.y / @reach.y), 0.0)
 }
 
-fn Tag.cost_on_name(self, at: Vector) -> F64 { if @could_touch(at) { 1000.0 } else { 0.0 } }
+fn Tag.cost_on_name(self, at: Vector) -> F64 {
+  if @could_touch(at) { 1000.0 } else { 0.0 }
+}
 
 // Moves each name that's covered, away from where the others are by then.
 pub fn all_cleared(scene: Scene, wanted: [Tag]) -> List<Tag> {
