@@ -13,27 +13,6 @@
   --mist: #a3c3d1;
   --lava: #ffab5e;
   --bar-height: 3.1rem;
-  --card-height: 8.25rem;
-  --tallest-card: min(13rem, 100svh - 5rem);
-  --covered-foot: 0px;
-}
-
-/* The keyboard's focus is scrolled clear of the screen's foot, where the card or Shove! may be. In
-   the notebook that's so even with no card, since Enter can open one. */
-:root:has(.notebook :focus-visible),
-:root:has(.chosen):has(.zoom:focus-visible, .timeline :focus-visible) {
-  --covered-foot: calc(var(--tallest-card) + 0.5rem);
-}
-
-:root,
-.stage {
-  scroll-padding-bottom: var(--covered-foot);
-}
-
-/* These are still given the whole screen when they're brought into view. */
-.stage,
-#map {
-  scroll-margin-bottom: calc(-1 * var(--covered-foot));
 }
 
 main {
@@ -79,12 +58,6 @@ main {
   color: var(--foam);
 }
 
-/* A card that sticks to the screen's foot can't leave its parent's box. With no box here, that's the
-   whole stage. With one, the card stays off the map. */
-.under-map:not(.gives-way) {
-  display: contents;
-}
-
 .prompt {
   display: grid;
   place-content: center;
@@ -94,19 +67,6 @@ main {
   color: var(--lava);
   font-weight: 600;
   text-align: center;
-}
-
-.band {
-  display: grid;
-  grid-template: var(--card-height) / minmax(0, 1.15fr) minmax(0, 1fr);
-  border-top: 1px solid #1b3c55;
-}
-
-/* In a low window, a card that was asked for stays in view as the stage scrolls. */
-.band:has(.chosen) {
-  position: sticky;
-  bottom: 0;
-  background: var(--deep);
 }
 
 .notebook {
@@ -194,10 +154,6 @@ h1 {
   main {
     grid-template-columns: minmax(0, 1fr) 23rem;
   }
-
-  .band {
-    grid-template: 10rem / minmax(0, 1.6fr) minmax(0, 1fr);
-  }
 }
 
 /* On a narrow screen the parts are stacked, and the page scrolls. */
@@ -222,26 +178,14 @@ h1 {
     --toasts-inset: 6.5rem auto auto 1rem;
   }
 
-  /* This lets the card stick to the screen's foot without the side view. */
-  .band {
-    display: contents;
-  }
-
-  /* Its last row can be scrolled clear of the tallest card. */
+  /* Its last row can be scrolled clear of a long card. */
   .notebook {
-    padding: 1rem 1rem 13rem;
+    padding: 1rem 1rem var(--long-card-height);
   }
 
   .stage,
   .notebook,
   .sheet {
     overflow: visible;
-  }
-}
-
-/* A long card would fill a window this small, so it scrolls inside. */
-@media (width < 30rem) and (height < 24rem) {
-  :root {
-    --tallest-card: var(--card-height);
   }
 }

@@ -1,5 +1,6 @@
 import widgets/toasts
 import widgets/tooltips
+import ./card_place { UnderMap }
 import ./game
 import ./views/card { Card }
 import ./views/map { SeaMap }
@@ -12,16 +13,18 @@ view Page() {
     <h1>"Shove an Ocean Plate"</h1>
     <section class="stage dark" id="stage" aria-label="The ocean">
       <div class="sea"><SeaMap/></div>
-      <div class="under-map" class.gives-way={game.puts_map_first}>
-        if game.is_aiming {
-          <p class="prompt">
-            "Drag on the ocean to aim the arrow. Slide the blue knob round to add spin."
-          </p>
-        } else {
-          <Timeline/>
+      <UnderMap is_chosen={game.chosen is not none}>
+        view bar() {
+          if game.is_aiming {
+            <p class="prompt">
+              "Drag on the ocean to aim the arrow. Slide the blue knob round to add spin."
+            </p>
+          } else {
+            <Timeline/>
+          }
         }
-        <div class="band"><Card/><SideView/></div>
-      </div>
+        view band() { <Card/><SideView/> }
+      </UnderMap>
     </section>
     <Notebook/>
     <toasts.ToastList/>

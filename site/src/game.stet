@@ -1,4 +1,5 @@
 // The state of the page: the shove that's being aimed, or the history that it made.
+import ./card_place { First }
 import ./link
 import ./rules/census { Crossing }
 import ./rules/chain { Chain }
@@ -43,13 +44,10 @@ pub live shows_whole_chain = @wants_whole_chain else @is_over
 pub var shows_journey = false
 tested claim if @shows_journey { not @is_playing and not @chosen_journey.is_empty() }
 
-// From Show journey or an entry of the story until the next choice, the card stays off the map.
-pub var puts_map_first = false
-
 pub fn show_journey() {
   @is_playing = false
   @shows_journey = true
-  @puts_map_first = true
+  card_place.put_first(:map)
 }
 
 // From a journey, it goes back to the view that there was before.
@@ -84,10 +82,10 @@ pub live chosen_journey: List<Crossing> = if @chosen_species is some(id) {
   []
 }
 
-fn choose(wanted: Choice?) {
+fn choose(wanted: Choice?, first: First = :card) {
   @choice = wanted
   @shows_journey = false
-  @puts_map_first = false
+  card_place.put_first(first)
 }
 
 pub fn toggle(wanted: Choice) {
@@ -135,15 +133,15 @@ pub fn wind_to(wanted: Tick) {
 
 // Goes to an entry of the story, and chooses its island or the first species that it names.
 pub fn visit(entry: Entry) {
-  wind_to(entry.tick)
-  choose(match entry.event {
+  subject: Choice = match entry.event {
     :begins => :species(0)
     :rises(id) | :sinks(id) => :island(id)
     :flies(crossing) => :species(crossing.species)
     :arises(id) | :dies_out(id) => :species(id)
-  })
+  }
 
-  @puts_map_first = true
+  wind_to(entry.tick)
+  choose(subject, first: :map)
 }
 
 task pass_time {

@@ -1,3 +1,4 @@
+/* How the card looks. Where it sits is in ../card_place.css. */
 .note {
   position: relative;
   display: flex;
@@ -72,30 +73,5 @@ p {
   .note:has(.beside) p {
     font-size: 0.8rem;
     line-height: 1.3;
-  }
-}
-
-/* On a phone, a card that was asked for stays at the screen's foot while its place is out of view.
-   It sticks there if its place is lower, and floats there once that has been scrolled past. */
-@media (width < 56rem) {
-  .note {
-    height: var(--card-height);
-    border-top: 1px solid #1b3c55;
-  }
-
-  .chosen {
-    position: sticky;
-    z-index: 1;
-    bottom: 0;
-    height: auto;
-    min-height: min(var(--card-height), 30svh);
-    max-height: var(--tallest-card);
-    background: var(--deep);
-  }
-
-  .afloat {
-    position: fixed;
-    inset: auto 0 0;
-    min-height: 7rem;
   }
 }

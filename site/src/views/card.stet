@@ -1,37 +1,21 @@
-// The card under the map, about the species or the island that's chosen.
+// The card under the map, about the species or the island that's chosen. This is what it says,
+// and card_place.stet has where it sits.
 import icons { Icon }
-import page
 import ../game
 import ../rules/describe
 import ../rules/ending
 import ../rules/names { island_name, species_name }
 import ../rules/ticks { in_words }
-import ./map { show_map }
 import ./portrait { Portrait }
 
 pub view Card() {
-  // The card's place is just under the timeline.
-  var is_scrolled_past = false
-  live is_chosen = game.chosen is not none
-
-  task watch_place {
-    await page.watch_rect(".timeline", box => {
-      @is_scrolled_past = box is some(bar) and bar.y + bar.height < 0.0
-    })
-  }
-
-  <article
-    class="note"
-    class.chosen={@is_chosen}
-    class.afloat={@is_chosen and @is_scrolled_past}
-    tabindex="-1"
-  >
+  <article class="note" tabindex="-1">
     match game.chosen {
       some(:species(id)) => <SpeciesCard id={id}/>
       some(:island(id)) => <IslandCard id={id}/>
       none => <News/>
     }
-    if @is_chosen {
+    if game.chosen is not none {
       <button
         class="ghost icon small close"
         aria-label="Close the card"
@@ -130,14 +114,9 @@ view SpeciesCard(id: Size) {
   <div class="beside">
     <Portrait species={id} food={species.food}/>
     if not game.chosen_journey.is_empty() {
-      <button class="small" on.click={show_journey()}>"Show journey"</button>
+      <button class="small" on.click={game.show_journey()}>"Show journey"</button>
     }
   </div>
-}
-
-fn show_journey() {
-  game.show_journey()
-  show_map()
 }
 
 view IslandCard(id: Size) {

@@ -133,13 +133,6 @@ fn choose_island(event: PointerEvent) {
   }
 }
 
-// In a small window, the map may have been scrolled away. What's under it comes too, as far as
-// there's room.
-pub fn show_map() {
-  Window.scroll_into_view("stage")
-  Window.scroll_into_view("map")
-}
-
 pub view SeaMap() {
   // A click is only a shortcut, since the keyboard chooses an island from the table of islands.
   <div role="presentation" on.click={choose_island(event)}>

@@ -27,12 +27,7 @@ figcaption {
 
 @media (width < 56rem) {
   .side-view {
-    height: 6.5rem;
+    height: calc(6.5rem + var(--left-by-card, 0px));
     border-left: none;
-  }
-
-  /* It fills the place that the card has left, so the notebook stays where it was. */
-  :global(.afloat) + .side-view {
-    height: calc(6.5rem + var(--card-height));
   }
 }

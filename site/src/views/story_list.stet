@@ -5,7 +5,6 @@ import page
 import ../game
 import ../rules/story { Entry }
 import ../rules/ticks { Tick, in_words }
-import ./map { show_map }
 
 pub view StoryList() {
   live entries = story.entries(game.lineage, game.reached)
@@ -26,7 +25,6 @@ pub view StoryList() {
   fn choose(entry: Entry) {
     @chosen_tick = entry.tick
     game.visit(entry)
-    show_map()
   }
 
   <p class="unit">"Million years"</p>
