@@ -1,8 +1,8 @@
 // The state of the page: the shove that's being aimed, or the history that it made.
 import ./card_place { First }
 import ./link
-import ./rules/census { Crossing }
 import ./rules/chain { Chain }
+import ./rules/crossing { Crossing }
 import ./rules/ending
 import ./rules/family
 import ./rules/journey

@@ -1,7 +1,8 @@
 // The flocks that wheel round their islands, and the crossings that brought them.
 import browser
 import math { tau }
-import ../rules/census { Crossing }
+import ../rules/census
+import ../rules/crossing { Crossing, crossings }
 import ../rules/journey
 import ../rules/lineage { Flock, Lineage, has_flock }
 import ../rules/route
@@ -18,7 +19,7 @@ fn plumage(species: Size) -> Text { "hsl({species_hue(species)} 90% 70%)" }
 // `chosen` is the species that the player has picked out, if any.
 pub fn paint_finches(pen: Pen, scene: Scene, lineage: Lineage, chosen: Size?) {
   // It draws every crossing so far, and no other.
-  spec flown = census.crossings(lineage, scene.tick())
+  spec flown = crossings(lineage, scene.tick())
   claim before paint_crossing(_, _, _, crossing, _) { flown.has(crossing) }
   claim every flight in flown { paint_crossing(crossing: flight) called }
 
@@ -48,14 +49,14 @@ pub fn paint_finches(pen: Pen, scene: Scene, lineage: Lineage, chosen: Size?) {
     has_flock(lineage.flocks, species, scene.tick())
   }
 
-  crossings = census.crossings(lineage, scene.tick())
-  for crossing in crossings {
+  so_far = crossings(lineage, scene.tick())
+  for crossing in so_far {
     is_faded = chosen is some(species) and crossing.species != species
     paint_crossing(pen, scene, lineage, crossing, is_faded)
   }
 
   if chosen is some(species) { paint_journey(pen, scene, lineage, species) }
-  paint_flocks(pen, scene, lineage, crossings)
+  paint_flocks(pen, scene, lineage, so_far)
 }
 
 fn paint_flocks(pen: Pen, scene: Scene, lineage: Lineage, crossings: [Crossing]) {

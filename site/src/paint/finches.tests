@@ -109,7 +109,7 @@ fn has_flier(tab: BrowserTab, tick: Int) -> Bool {
     clock: 0.0,
   }
 
-  flight = census.crossings(lineage, 137).last() else panic("there are four")
+  flight = crossings(lineage, 137).last() else panic("there are four")
   List
     .filled_by(33, step => along(scene, lineage, flight, F64(step) / 32.0) + Vector { x: 5.0 })
     .any(at => is_near(color(tab, at), brisa_finch))
@@ -140,7 +140,7 @@ fn still_at(tab: BrowserTab, made: Shove, tick: ticks.Tick) -> Still {
   }
 
   scene = scene_through(tab, close_up(tab, made, tick), made, tick)
-  Still { tab, scene, lineage, flown: census.crossings(lineage, tick) }
+  Still { tab, scene, lineage, flown: crossings(lineage, tick) }
 }
 
 fn Still.wind_to(edit self, tick: ticks.Tick) {

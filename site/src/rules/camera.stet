@@ -1,12 +1,13 @@
 // Which part of the sea is in view. While a shove plays out, the camera only zooms around the
 // hotspot, so that stays at one spot on the screen. It leaves it only to show a journey.
-import ./census { Crossing }
 import ./chain { Chain }
+import ./crossing { Crossing }
 import ./lineage { Lineage }
 import ./plate { Plate }
 import ./route
 import ./ticks { last_tick }
 import ./vector { Vector }
+import ./volcano { island_loss_per_tick }
 
 // `hotspot` is in pixels from the top left corner, and `zoom` is in pixels to a kilometer.
 pub data Camera { hotspot: Vector, zoom: F64 }
@@ -83,6 +84,8 @@ pub fn trail(plate: Plate, since: F64, time: F64) -> List<Vector> {
 
 // The most ticks that any of a chain's volcanoes takes from its birth to its drowning.
 pub fn longest_life(chain: Chain) -> Int {
-  lives = chain.volcanoes.map(volcano => volcano.quiet - volcano.born + volcano.peak() / 15)
+  lives = chain.volcanoes.map(
+    volcano => volcano.quiet - volcano.born + volcano.peak() / island_loss_per_tick
+  )
   lives.max() else panic("a chain always has a volcano")
 }

@@ -1,4 +1,5 @@
-// Which islands a finch can fly between.
+// Which islands a finch can fly between. The flights that were made, and when they land, are in
+// crossing.stet.
 import ./plate { Plate }
 import ./ticks { Tick }
 import ./vector { Vector }

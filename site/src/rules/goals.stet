@@ -1,6 +1,7 @@
 // Things to try for, roughly from the easiest to the hardest.
 import json { Json }
-import ./census { Census, crossings }
+import ./census { Census }
+import ./crossing { crossings }
 import ./ending { all_gone_at }
 import ./family { ancestry }
 import ./lineage { Lineage }

@@ -1,5 +1,5 @@
 // How a species' ancestors came from Alba to its island of origin.
-import ./census { Crossing, crossing_from, is_flown }
+import ./crossing { Crossing, crossing_from, is_flown }
 import ./lineage { Lineage }
 
 // The flights of a species' own ancestors, flock by flock, oldest first.

@@ -221,8 +221,9 @@ pub fn Lineage.has_room(self, island: Size, food: Food) -> Bool {
     )
 }
 
-// A flock has no offshoots in its first tick, so nothing can hop along two straits at once.
-pub fn Lineage.is_settled(self, flock: Flock) -> Bool { flock.from < @now < flock.until }
+// Whether a flock is alive, and wasn't founded in this tick. Until then it has no offshoots, so
+// nothing can hop along two straits at once. Settling in takes longer, and is ecology.stet's rule.
+pub fn Lineage.is_past_first_tick(self, flock: Flock) -> Bool { flock.from < @now < flock.until }
 
 // Whether a species has a flock within visiting range of an island, besides the one that's on it.
 fn Lineage.has_kin_near(self, species: Size, island: Size) -> Bool {
@@ -253,7 +254,7 @@ spec fn is_offshoot(flock: Flock, source: Int, species: Int, island: Int, now: T
     and flock.from == now
 }
 
-// Some of a flock fly to another island, and settle there. Returns false if they can't.
+// Some of a flock fly to another island, and found a flock there. Returns false if they can't.
 pub fn Lineage.cross(edit self, source: Size, island: Size) -> Bool {
   require source < @flocks.size and island < @chain.volcanoes.size
   spec flier = old @flocks[source]
@@ -274,7 +275,7 @@ pub fn Lineage.cross(edit self, source: Size, island: Size) -> Bool {
   flock = @flocks[source]
   (from, to) = (@chain.volcanoes[flock.island], @chain.volcanoes[island])
   food = @food_of(flock)
-  if flock.island == island or not @is_settled(flock) { return false }
+  if flock.island == island or not @is_past_first_tick(flock) { return false }
   if not can_fly(@chain.plate, from, to, @now) or not @has_room(island, food) { return false }
   if @has_split_near(flock.species, island) { return false }
   until = starves_at(to, food, @now)
@@ -317,7 +318,10 @@ pub fn Lineage.branch(edit self, source: Size, food: Food) -> Bool {
 
   flock = @flocks[source]
   is_replaced = food == @food_of(flock)
-  if not @is_settled(flock) or not (is_replaced or @has_room(flock.island, food)) { return false }
+  if not @is_past_first_tick(flock) or not (is_replaced or @has_room(flock.island, food)) {
+    return false
+  }
+
   if is_replaced and @has_kin_near(flock.species, flock.island) { return false }
   until = starves_at(@chain.volcanoes[flock.island], food, @now)
   if is_replaced { @flocks[source].until = @now }

@@ -1,5 +1,5 @@
 // The arc that a crossing is drawn along, in kilometers on the sea's map.
-import ./census { Crossing }
+import ./crossing { Crossing }
 import ./lineage { Lineage }
 import ./plate { Pose }
 import ./vector { Vector }

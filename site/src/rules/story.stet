@@ -1,5 +1,5 @@
 // A history as a list of what happened, with a sentence for each event.
-import ./census { Crossing, crossings, is_flown }
+import ./crossing { Crossing, crossings, is_flown }
 import ./family { dies_out_at }
 import ./flight { whole_strait_km }
 import ./lineage { Lineage, has_flock }

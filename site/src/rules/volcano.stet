@@ -11,6 +11,7 @@ pub type BirthTick = Int where -head_start <= it <= last_tick
 // In each tick, a quiet volcano sinks, and also wears down for as long as it's above water.
 const sinking = 5
 const wear = 10
+pub const island_loss_per_tick = sinking + wear
 
 // The hotspot feeds it in each tick from `born` up to `quiet`, and never again.
 pub data Volcano { place: Spot, born: BirthTick, quiet: Tick } where born <= quiet
@@ -30,7 +31,7 @@ pub fn Volcano.peak(self) -> Int { height_after_feeding(@quiet - @born) }
 pub fn Volcano.height(self, tick: Tick) -> Int {
   if tick <= @quiet { return height_after_feeding(max(tick - @born, 0)) }
   age = tick - @quiet
-  ticks_above_water = max(@peak(), 0) / (sinking + wear)
+  ticks_above_water = max(@peak(), 0) / island_loss_per_tick
   @peak() - sinking * age - wear * min(age, ticks_above_water)
 }
 

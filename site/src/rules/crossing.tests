@@ -40,7 +40,7 @@ test "a flight lands before the island that it left sinks" {
   expect flights_in(shove, 120) == ["Brisa ground finch, Espuma to Faro, lands at 138"]
 }
 
-// This follows each flock a tick at a time, from the ticket's words.
+// This follows each flock a tick at a time, by README.md's rule for when a flight lands.
 test "every flight lasts until its first reason to land" (shove: Shove) {
   lineage = play_out(shove)
   var expected = List<(Int, Int)>()
