@@ -1,5 +1,6 @@
 import test_tabs { BoundingBox, BrowserTab, css, role, wait }
-import ./helpers { is_on_screen, map, map_size, open_page, shove, wheel_to }
+import ./helpers { is_on_screen, make_shove, map, map_size, open_page, wheel_to }
+import ./rules/shove { Shove }
 
 with test_tabs
 
@@ -85,7 +86,7 @@ test "the page fits its window, and the button to shove is in view from the star
   tab.resize(width, height)
   button = tab.bounding_box("Shove!")
   expect button.y + button.height <= F64(height)
-  shove(tab, 90, 60)
+  make_shove(tab, Shove { heading: 90, speed: 60, spin: 0 })
   expect tab.bounding_box(map()).y >= -1.0
   tab.click("Skip to the end")
   for sheet in ["Story", "Islands", "Goals", "Family tree"] {
@@ -141,7 +142,8 @@ test "any window from 280 pixels high can show a map of 240 whole, with the whol
   width = each(1152, 1151, 896, 895, 576, 575, 320)
   tab = open_page()
   for is_shoved in [false, true] {
-    if is_shoved { shove(tab, 65, 60) }
+    if is_shoved { make_shove(tab, Shove { heading: 65, speed: 60, spin: 0 }) }
+
     for height in [280, 340, 383, 384, 420, 460] {
       tab.resize(width, height)
       tab.scroll_by(css("html"), 0.0, tab.bounding_box(map()).y)

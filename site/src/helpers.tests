@@ -1,4 +1,4 @@
-// Steps that the page tests share.
+// The shoves, steps and measures that the tests share.
 import test_tabs { BoundingBox, BrowserTab, TestColor, css, open_tab, wait }
 import ./paint/scene { Scene }
 import ./rules/camera { Camera }
@@ -6,6 +6,24 @@ import ./rules/chain { Chain }
 import ./rules/plate { Plate }
 import ./rules/shove { Shove }
 import ./rules/vector { Vector }
+
+// The shove that the page starts with.
+pub const default_shove = Shove { heading: 65, speed: 60, spin: 9 }
+
+// Two shoves to the east. Both keep their finches, and the slow one has the tallest islands.
+pub const slow_east = Shove { heading: 90, speed: 20, spin: 0 }
+pub const fast_east = Shove { heading: 90, speed: 100, spin: 0 }
+
+// This history is short enough to check by hand. Its ticks are these.
+//
+//   Island  Born  Dry  Quiet  Peak  Sinks  Flocks
+//   Alba      -6    0      7  1800    127  Alba ground 0 to 118, Alba cactus 12 to 81
+//   Brisa     12   17     19   900     79  Alba cactus 21 to 33, Alba ground 30 to 58, Brisa ground to 70
+//   Coral     27   32     34   900     94  Alba ground 40 to 85
+//   Duna      45   50     52   900    112  Alba ground 52 to 82, Duna ground to 103
+//   Espuma    61   66     68   900    128  Alba ground 80 to 119
+//   Faro      82   87     90  1050    160  none, and nor have the 15 islands after it
+pub const doomed = Shove { heading: 90, speed: 120, spin: 0 }
 
 pub fn map() -> Text { css("#map") }
 
@@ -18,45 +36,26 @@ pub fn open_page(address: Str = "/") -> BrowserTab {
 }
 
 // Aims with the sliders, and shoves.
-pub fn shove(tab: BrowserTab, heading: Int, speed: Int, spin: Int = 0) {
-  tab.type("Direction", "{heading}")
-  tab.type("Speed", "{speed}")
-  tab.type("Spin", "{spin}")
+pub fn make_shove(tab: BrowserTab, made: Shove) {
+  tab.type("Direction", "{made.heading}")
+  tab.type("Speed", "{made.speed}")
+  tab.type("Spin", "{made.spin}")
   tab.click("Shove!")
 }
 
-// Makes a shove in a window of this size. The default is one with the notebook beside the map.
+// Opens a page with no link, and shoves. The default window has the notebook beside the map.
 pub fn open_shoved(made: Shove, width: Int = 1280, height: Int = 800) -> BrowserTab {
-  tab = open_page("/?heading={made.heading}&speed={made.speed}&spin={made.spin}")
+  tab = open_page()
   tab.resize(width, height)
-  tab.click("Shove!")
+  make_shove(tab, made)
   tab
 }
-
-pub const default_shove = Shove { heading: 65, speed: 60, spin: 9 }
 
 // Winds the timeline to a tick, and lets the camera come to rest.
 pub fn wind_to(tab: BrowserTab, tick: Int) {
   tab.type("Time", "{tick}")
   wait(3s)
 }
-
-// Makes a shove whose history is short enough to check by hand. Its ticks are these.
-//
-//   Island  Born  Dry  Quiet  Peak  Sinks  Flocks
-//   Alba      -6    0      7  1800    127  Alba ground 0 to 118, Alba cactus 12 to 81
-//   Brisa     12   17     19   900     79  Alba cactus 21 to 33, Alba ground 30 to 58, Brisa ground to 70
-//   Coral     27   32     34   900     94  Alba ground 40 to 85
-//   Duna      45   50     52   900    112  Alba ground 52 to 82, Duna ground to 103
-//   Espuma    61   66     68   900    128  Alba ground 80 to 119
-//   Faro      82   87     90  1050    160  none, and nor have the 15 islands after it
-pub fn open_doomed() -> BrowserTab {
-  tab = open_page()
-  shove(tab, 90, 120)
-  tab
-}
-
-pub const doomed = Shove { heading: 90, speed: 120, spin: 0 }
 
 pub fn map_size(tab: BrowserTab) -> Vector {
   box = tab.bounding_box(map())

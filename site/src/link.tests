@@ -1,5 +1,5 @@
 import test_tabs { BrowserTab, css }
-import ./helpers { open_page, shove }
+import ./helpers { open_page, open_shoved }
 import ./rules/ecology
 import ./rules/family
 import ./rules/names { species_name }
@@ -16,8 +16,7 @@ fn final_tree(tab: BrowserTab) -> List<Text> {
 }
 
 test "a copied link gives a friend the same shove, and the same family tree" {
-  tab = open_page()
-  shove(tab, 200, 47, -13)
+  tab = open_shoved(Shove { heading: 200, speed: 47, spin: -13 })
   tab.click("Copy link")
   query = "?heading=200&speed=47&spin=-13"
   expect tab.copied() is some(copied) and copied.starts_with("http") and copied.ends_with(query)

@@ -1,14 +1,14 @@
 import test_tabs { BrowserTab, css, open_blank_tab, role, wait }
-import ./helpers { open_page, shove }
+import ./helpers { fast_east, make_shove, open_page, open_shoved, slow_east }
 import ./rules/ecology
+import ./rules/shove { Speed }
 
 with test_tabs
 
 fn met(tab: BrowserTab) -> List<Text> { tab.texts(css(".met b")) }
 
 test "goals are met at the end and not before, once each, and are kept" {
-  tab = open_page()
-  shove(tab, 90, 20)
+  tab = open_shoved(slow_east)
   tab.click(role(:tab, "Goals"))
   tab.type("Time", "399")
   expect tab.is_visible("Goals: 0 of 7 met")
@@ -23,11 +23,10 @@ test "goals are met at the end and not before, once each, and are kept" {
 }
 
 test "a goal remembers the shove that first met it" {
-  tab = open_page()
-  shove(tab, 90, 20)
+  tab = open_shoved(slow_east)
   tab.click("Skip to the end")
   tab.click("New shove")
-  shove(tab, 90, 100)
+  make_shove(tab, fast_east)
   tab.click("Skip to the end")
   tab.click(role(:tab, "Goals"))
   expect met(tab) == ["Keep up", "High life", "Tailwind"]
@@ -74,9 +73,7 @@ fn covers_title_or_button(tab: BrowserTab) -> Bool {
 }
 
 test "on a phone, the toast covers neither the title nor the zoom button" {
-  tab = open_page()
-  tab.resize(390, 800)
-  shove(tab, 90, 100)
+  tab = open_shoved(fast_east, width: 390)
   tab.click("Skip to the end")
   wait(1s)
   expect tab.is_visible("Goal met: Keep up and Tailwind") and not covers_title_or_button(tab)
@@ -138,7 +135,7 @@ fn aimed_at(tab: BrowserTab) -> List<Text> {
 test "goals that couldn't be saved are saved by a replay, without a second toast" {
   tab = open_page()
   tab.set_storage_full(true)
-  shove(tab, 90, 20)
+  make_shove(tab, slow_east)
   tab.click("Skip to the end")
   expect tab.is_visible("Your changes couldn't be saved on this device.")
   expect tab.count(css(".toast")) == 1
@@ -157,10 +154,10 @@ test "goals that couldn't be saved are saved by a replay, without a second toast
 }
 
 // Three shoves to the east, and the goals that each one meets.
-table East | speed: Int | goals: List<Goal> {
-  slow     | 20         | [:keep_up, :high_life]
-  fast     | 100        | [:keep_up, :tailwind]
-  doomed   | 120        | []
+table East | speed: Speed | goals: List<Goal> {
+  slow     | 20           | [:keep_up, :high_life]
+  fast     | 100          | [:keep_up, :tailwind]
+  doomed   | 120          | []
 }
 
 fn saved(tab: BrowserTab) -> List<Trophy> {
@@ -182,12 +179,11 @@ test "any end saves every goal so far, with its first shove, and none is announc
       wanted.push(theirs)
     }
 
-    shove(tab, 90, east.speed)
+    made = Shove { heading: 90, speed: east.speed, spin: 0 }
+    make_shove(tab, made)
     tab.click("Skip to the end")
     won = east.goals.filter(goal => not wanted.any(trophy => trophy.goal == goal))
-    for goal in won {
-      wanted.push(Trophy { goal, shove: Shove { heading: 90, speed: east.speed, spin: 0 } })
-    }
+    for goal in won { wanted.push(Trophy { goal, shove: made }) }
 
     expect tab.count(css(".toast")) == min(won.size, 1)
     if not won.is_empty() { tab.click(css(".toast button")) }
@@ -199,13 +195,12 @@ test "any end saves every goal so far, with its first shove, and none is announc
 }
 
 test "while the storage stays full, goals stay met, and another tab's are left as they are" {
-  (tab, other) = (open_page(), open_page())
-  shove(other, 90, 100)
+  (tab, other) = (open_page(), open_shoved(fast_east))
   other.click("Skip to the end")
   other.close()
   before = saved(tab)
   tab.set_storage_full(true)
-  shove(tab, 90, 20)
+  make_shove(tab, slow_east)
   tab.click("Skip to the end")
   tab.click(css(".toast button"))
   finish_again(tab)

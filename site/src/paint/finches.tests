@@ -1,7 +1,7 @@
 import test_tabs { BrowserTab, TestColor, css, wait }
 import ../helpers {
-  close_up, color, default_shove, doomed, is_land, is_near, map_size, on_screen, open_doomed,
-  open_page, open_shoved, scene_through, wind_to,
+  close_up, color, default_shove, doomed, is_land, is_near, map_size, on_screen, open_shoved,
+  scene_through, slow_east, wind_to,
 }
 import ../rules/ecology
 import ../rules/food { Food }
@@ -12,7 +12,7 @@ with test_tabs
 
 // That flight is from tick 40 to tick 52, when its flock sends one on to Duna.
 test "a finch in its species' color is halfway from Brisa to Coral six ticks after it set off" {
-  tab = open_doomed()
+  tab = open_shoved(doomed)
   wind_to(tab, 46)
 
   // The route bows to the south, by a fifth of its length.
@@ -24,7 +24,7 @@ test "a finch in its species' color is halfway from Brisa to Coral six ticks aft
 
 // A quarter of the way along, and three quarters, the route has bowed by 0.15 of its length.
 test "a flight goes from the old home to the new, and its route isn't drawn ahead of it" {
-  tab = open_doomed()
+  tab = open_shoved(doomed)
   wind_to(tab, 43)
   expect is_founder(color(tab, on_screen(tab, 43, 93.7 - 2.0, -5.8 + 13.2)))
   expect color(tab, on_screen(tab, 43, 137.8 - 2.0, 0.8 + 13.2)).r < 80
@@ -44,7 +44,7 @@ fn middle_of_route(tab: BrowserTab, tick: Int, bow: F64) -> TestColor {
 // The cactus finches set off in tick 21, and the founders in tick 30. Both islands have sunk by
 // tick 130.
 test "each route is in the color of the species that flew it, and stays on the map" {
-  tab = open_doomed()
+  tab = open_shoved(doomed)
   wind_to(tab, 27)
   expect is_near(middle_of_route(tab, 27, 0.3125), cactus_finch)
   expect middle_of_route(tab, 27, 0.2).g < 100
@@ -72,20 +72,20 @@ fn has_founders(tab: BrowserTab, tick: Int, shore_km: F64) -> Bool {
 }
 
 test "a flock wheels round its island only while it lives there" {
-  tab = open_doomed()
+  tab = open_shoved(doomed)
   expect not has_founders(tab, 39, 11.8)
   expect has_founders(tab, 60, 9.6)
   expect not has_founders(tab, 86, 2.3)
 }
 
 test "a flock doesn't wheel round its new island until it has flown there" {
-  tab = open_doomed()
+  tab = open_shoved(doomed)
   expect not has_founders(tab, 44, 11.3) and not has_founders(tab, 48, 10.8)
   expect has_founders(tab, 52, 10.4)
 }
 
 test "a flock that becomes a new species takes that one's color" {
-  tab = open_doomed()
+  tab = open_shoved(doomed)
   before = off_shore(tab, 57, 71.6, -9.0, 6.3)
   expect before.any(is_founder) and not before.any(seen => is_near(seen, brisa_finch))
   after = off_shore(tab, 58, 71.6, -9.0, 6.0)
@@ -116,8 +116,7 @@ fn has_flier(tab: BrowserTab, tick: Int) -> Bool {
 }
 
 test "no bird is still flying once the finches are gone" {
-  tab = open_page()
-  helpers.shove(tab, last_gasp.heading, last_gasp.speed, last_gasp.spin)
+  tab = open_shoved(last_gasp)
   expect has_flier(tab, 140)
   expect not has_flier(tab, 143) and tab.is_visible("The finches are gone")
 }
@@ -196,7 +195,7 @@ test "a chosen species' journey is bold, its own routes stay as they were, and t
 
 // An arrowhead is wide at its back, and no wider than its route at its tip.
 test "each flight has an arrowhead that points its way, in the color of the species that flew it" {
-  still = open_still(Shove { heading: 90, speed: 20, spin: 0 }, 200)
+  still = open_still(slow_east, 200)
   still.choose("Alba warbler finch")
 
   // The founders flew from Alba to Brisa, and the second species flew back.
@@ -283,7 +282,7 @@ test "a bird whose flock starves flies its whole route first, and is then gone" 
 }
 
 test "the flights that are in the air at the end are drawn as finished" {
-  var still = open_still(Shove { heading: 90, speed: 20, spin: 0 }, 399)
+  var still = open_still(slow_east, 399)
   flights = still.flown.filter(flight => flight.to == faro)
   foods = flights.map(flight => still.lineage.species[flight.species].food)
   shares = [0.6, 0.4, 0.4]

@@ -1,11 +1,11 @@
 import test_tabs { BrowserTab, wait }
-import ../helpers { close_up, color, is_land, on_screen, open_doomed, open_page, wind_to }
+import ../helpers { close_up, color, doomed, is_land, on_screen, open_shoved, slow_east, wind_to }
 import ../rules/shove { Shove }
 
 with test_tabs
 
 test "an island is drawn where the plate has carried it, for as long as it's above water" {
-  tab = open_doomed()
+  tab = open_shoved(doomed)
   for (tick, is_dry) in [(60, true), (85, true), (100, false)] {
     wind_to(tab, tick)
 
@@ -17,7 +17,7 @@ test "an island is drawn where the plate has carried it, for as long as it's abo
 
 // At tick 20 Alba is 1,605 m high, so its woodland reaches about 4 km from its summit.
 test "an island is green only where it's high enough for woodland" {
-  tab = open_doomed()
+  tab = open_shoved(doomed)
   wind_to(tab, 20)
   (summit, slope) =
     (color(tab, on_screen(tab, 20, 1.5, -1.5)), color(tab, on_screen(tab, 20, 6.0, -6.0)))
@@ -27,16 +27,16 @@ test "an island is green only where it's high enough for woodland" {
 // In three million years the plate makes a quarter turn. Alba's 175 km are then an arc of a circle
 // whose radius is about 111 km, and it ends up northeast of the hotspot.
 test "a spin to the right carries an island round to the right of the heading" {
-  tab = open_page()
-  helpers.shove(tab, 0, 60, 30)
+  made = Shove { heading: 0, speed: 60, spin: 30 }
+  tab = open_shoved(made)
   wind_to(tab, 60)
-  lens = close_up(tab, Shove { heading: 0, speed: 60, spin: 30 }, 60)
+  lens = close_up(tab, made, 60)
   expect is_land(color(tab, lens.on_screen(Vector { x: 122.0, y: -110.0 })))
 }
 
 // At tick 100 Faro is 900 m high, so its shore is 12.3 km from its summit. It has no finches.
 test "a drawn coast stays within a third of the shore that the rules measure from" {
-  tab = open_doomed()
+  tab = open_shoved(doomed)
   wind_to(tab, 100)
   for bearing in 0..360 by 30 {
     way = Vector.toward(F64(bearing), 12.3)
@@ -65,19 +65,18 @@ fn lava_and_smoke(tab: BrowserTab, made: Shove, id: Size, tick: Int) -> (Bool, B
 
 // Alba is 29.9 km from the hotspot in tick 5, 41.9 km in tick 7, and 47.8 km in tick 8.
 test "a volcano has lava and smoke inside the hotspot's ring, and none outside it" {
-  tab = open_doomed()
+  tab = open_shoved(doomed)
   for (tick, is_hot) in [(5, true), (7, false), (8, false)] {
     wind_to(tab, tick)
     wait(3s)
-    expect lava_and_smoke(tab, helpers.doomed, 0, tick) == (is_hot, is_hot)
+    expect lava_and_smoke(tab, doomed, 0, tick) == (is_hot, is_hot)
   }
 }
 
 test "a volcano that the end cuts short still has its lava and smoke" {
-  tab = open_page()
-  helpers.shove(tab, 90, 20)
+  tab = open_shoved(slow_east)
   wind_to(tab, 400)
   tab.click("Close up")
   wait(3s)
-  expect lava_and_smoke(tab, Shove { heading: 90, speed: 20, spin: 0 }, 5, 400) == (true, true)
+  expect lava_and_smoke(tab, slow_east, 5, 400) == (true, true)
 }

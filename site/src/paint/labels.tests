@@ -1,7 +1,7 @@
 import test_tabs { BoundingBox, BrowserTab, TestColor, css, wait }
 import ../helpers {
-  close_up, color, default_shove, doomed, map_size, measured_width, on_screen, open_doomed,
-  open_page, sampled, scene_of, scene_through, open_shoved, wind_to,
+  close_up, color, default_shove, doomed, map_size, measured_width, on_screen, open_shoved, sampled,
+  scene_of, scene_through, wind_to,
 }
 import ../rules/camera
 import ../rules/ecology
@@ -31,7 +31,7 @@ fn width_of_white(row: [TestColor]) -> Int {
 // A test can't read a canvas's text, but in any font "Espuma" is the longest of these names, and
 // "Alba" the shortest.
 test "each island has its own name beside it, and one that has sunk has a dim one" with test_tabs {
-  tab = open_doomed()
+  tab = open_shoved(doomed)
   wind_to(tab, 80)
   alba = width_of_white(name_row(tab, 0.0, 0.0, 10.9))
   coral = width_of_white(name_row(tab, 159.8, 4.0, 4.0))
@@ -43,7 +43,7 @@ test "each island has its own name beside it, and one that has sunk has a dim on
 }
 
 test "the hotspot's name isn't cut off by the edge of the map" with test_tabs {
-  tab = open_doomed()
+  tab = open_shoved(doomed)
   wind_to(tab, 80)
   y = close_up(tab, doomed, 80).hotspot.y
   ink = List
@@ -53,30 +53,21 @@ test "the hotspot's name isn't cut off by the edge of the map" with test_tabs {
 }
 
 test "the hotspot is still named when its ring touches the top of the map" with test_tabs {
-  tab = open_page()
-  helpers.shove(tab, 180, 60)
+  made = Shove { heading: 180, speed: 60, spin: 0 }
+  tab = open_shoved(made)
   wind_to(tab, 20)
-  x = close_up(tab, Shove { heading: 180, speed: 60, spin: 0 }, 20).hotspot.x
+  x = close_up(tab, made, 20).hotspot.x
   row = List.filled_by(61, step => color(tab, Vector { x: x + F64(step - 30), y: 11.0 }))
   expect row.count(seen => seen.r > 230 and seen.b > 120) > 10
 }
 
 // Brisa is then 89 pixels from the right edge, and its name is on that side of it.
 test "an island's name isn't cut off by the edge of the map" with test_tabs {
-  tab = open_page()
-  helpers.shove(tab, 180, 110, 20)
+  tab = open_shoved(Shove { heading: 180, speed: 110, spin: 20 })
   wind_to(tab, 20)
   inward =
     List.filled_by(40, x => color(tab, Vector { x: map_size(tab).x - 1.0 - F64(x), y: 253.0 }))
   expect inward.find_where(is_white) is some(x) and 5 <= x < 30
-}
-
-fn open_at(width: Int, made: Shove, tick: Int) -> BrowserTab {
-  tab = open_page()
-  tab.resize(width, 800)
-  helpers.shove(tab, made.heading, made.speed, made.spin)
-  wind_to(tab, tick)
-  tab
 }
 
 fn is_hotspot_ink(seen: TestColor) -> Bool { seen.r > 230 and 170 < seen.g < 200 and seen.b > 120 }
@@ -106,19 +97,22 @@ fn under_button(tab: BrowserTab) -> BoundingBox {
 }
 
 test "on a phone, the hotspot's name is clear of the zoom button" with test_tabs {
-  tab = open_at(390, Shove { heading: 225, speed: 60, spin: 0 }, 100)
+  tab = open_shoved(Shove { heading: 225, speed: 60, spin: 0 }, width: 390)
+  wind_to(tab, 100)
   expect count_in(tab, under_button(tab), is_hotspot_ink) == 0
   expect count_in(tab, around(352.0, 48.0), is_hotspot_ink) > 15
 }
 
 test "on a phone, an island's name is clear of the zoom button" with test_tabs {
-  tab = open_at(390, Shove { heading: 45, speed: 60, spin: 0 }, 100)
+  tab = open_shoved(Shove { heading: 45, speed: 60, spin: 0 }, width: 390)
+  wind_to(tab, 100)
   expect count_in(tab, under_button(tab), is_island_ink) == 0
   expect count_in(tab, around(289.0, 48.0), is_island_ink) > 10
 }
 
 test "on a phone, the hotspot's name is clear of the scale" with test_tabs {
-  tab = open_at(390, Shove { heading: 45, speed: 60, spin: 0 }, 100)
+  tab = open_shoved(Shove { heading: 45, speed: 60, spin: 0 }, width: 390)
+  wind_to(tab, 100)
   scale = BoundingBox { x: 16.0, y: map_size(tab).y - 38.0, width: 110.0, height: 24.0 }
   expect count_in(tab, scale, is_hotspot_ink) == 0
   expect count_in(tab, around(38.0, 381.0), is_hotspot_ink) > 15
@@ -164,7 +158,8 @@ test "a name that has to move stays near its subject, and lands on no other name
 // The chain then arches over the top of the map.
 test "after a spin to the left, names are on the outside of the curve" with test_tabs {
   made = Shove { heading: 0, speed: 114, spin: -30 }
-  tab = open_at(1280, made, 112)
+  tab = open_shoved(made)
+  wind_to(tab, 112)
   (chain, lens) = (Chain(Plate(made)), close_up(tab, made, 112))
   for duna_or_espuma in chain.volcanoes[3..5] {
     summit = lens.on_screen(chain.plate.pose(112.0).on_map(duna_or_espuma.place.km()))
@@ -204,7 +199,8 @@ fn ink_of(tab: BrowserTab, tag: Tag) -> Int {
 // Coral's name is usually written in its stead, a little to one side.
 test "a chosen species' island of origin is named, ahead of a younger island" with test_tabs {
   made = Shove { heading: 270, speed: 90, spin: 0 }
-  tab = open_at(1280, made, 400)
+  tab = open_shoved(made)
+  wind_to(tab, 400)
   chain = Chain(Plate(made))
   scene = scene_of(chain, map_size(tab), 400.0, 400)
   (brisa, coral) = (beside(scene, chain, 1), beside(scene, chain, 2))
@@ -224,7 +220,8 @@ fn sunken_names(tab: BrowserTab, scene: Scene, chain: Chain) -> List<Text> {
 test "an island of origin's name takes the place of both its neighbors', and of no other"
     with test_tabs {
   made = Shove { heading: 90, speed: 60, spin: 0 }
-  tab = open_at(1280, made, 400)
+  tab = open_shoved(made)
+  wind_to(tab, 400)
   chain = Chain(Plate(made))
   scene = scene_of(chain, map_size(tab), 400.0, 400)
   expect sunken_names(tab, scene, chain) == ["Brisa", "Duna", "Faro", "Garza"]
@@ -287,7 +284,8 @@ test "the hotspot is named unless the island of origin's name is in its place" {
 }
 
 test "the hotspot is still named while an island of origin is in view" with test_tabs {
-  tab = open_at(1280, default_shove, 400)
+  tab = open_shoved(default_shove)
+  wind_to(tab, 400)
   tab.click("Faro cactus finch †")
   wait(1s)
   chain = Chain(Plate(default_shove))

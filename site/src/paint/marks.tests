@@ -1,7 +1,7 @@
 import test_tabs { BrowserTab, TestColor, css, wait }
 import ../helpers {
-  close_up, color, default_shove, doomed, is_near, map_size, measured_width, on_screen, open_doomed,
-  open_shoved, sampled, scene_of, wind_to,
+  close_up, color, default_shove, doomed, is_near, map_size, measured_width, on_screen, open_shoved,
+  sampled, scene_of, wind_to,
 }
 import ../rules/camera
 import ../rules/ecology
@@ -11,7 +11,7 @@ import ../rules/shove { Shove }
 import ./labels { words }
 
 test "a chosen species' island of origin gets a star in its color" with test_tabs {
-  tab = open_doomed()
+  tab = open_shoved(doomed)
   wind_to(tab, 110)
   tab.click("Duna ground finch †")
   wait(1s)
@@ -39,7 +39,7 @@ fn ringed(tab: BrowserTab, wanted: TestColor) -> List<Text> {
 }
 
 test "a chosen species' homes are ringed in its color, and no other island is" with test_tabs {
-  tab = open_doomed()
+  tab = open_shoved(doomed)
   wind_to(tab, 60)
 
   // The hues are 42, 179 and 317. The cactus finch had a flock on Brisa, until tick 33.

@@ -1,5 +1,5 @@
 import test_tabs { BrowserTab, wait }
-import ../helpers { close_up, color, doomed, on_screen, open_doomed, wind_to }
+import ../helpers { close_up, color, doomed, on_screen, open_shoved, wind_to }
 
 with test_tabs
 
@@ -11,7 +11,7 @@ fn greenest(tab: BrowserTab, km: F64) -> Int {
 }
 
 test "the hotspot's dashed ring is 40 km from its center" {
-  tab = open_doomed()
+  tab = open_shoved(doomed)
   tab.set_reduced_motion(true)
   wind_to(tab, 80)
   expect [37.0, 40.0, 43.0].map(km => greenest(tab, km) > 100) == [false, true, false]
@@ -27,7 +27,7 @@ fn difference(a: [Int], b: [Int]) -> Int { List.filled_by(a.size, i => (a[i] - b
 
 // The plate goes 104.4 km between these two ticks.
 test "the seafloor slides along with the islands" {
-  tab = open_doomed()
+  tab = open_shoved(doomed)
   tab.set_reduced_motion(true)
   before = shades(tab, 120, 620.0)
   (carried, left_behind) = (shades(tab, 140, 620.0), shades(tab, 140, 724.4))
@@ -62,7 +62,7 @@ fn next_gust(tab: BrowserTab) -> Vector {
 
 test "a gust is farther west a moment later" {
   set_time_limit(120s)
-  tab = open_doomed()
+  tab = open_shoved(doomed)
   wind_to(tab, 8)
   (start, east) = (next_gust(tab) - Vector { x: 60.0 }, Vector { x: 1.0 })
   before = reds(tab, start, east, 120)

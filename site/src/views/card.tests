@@ -1,9 +1,9 @@
 import test_tabs { BoundingBox, BrowserTab, css, role, wait }
 import ../helpers {
-  default_shove, is_on_screen, map, open_doomed, open_page, open_shoved, shove, wheel_to,
+  default_shove, doomed, is_on_screen, map, open_page, open_shoved, slow_east, wheel_to,
 }
 import ../rules/ecology
-import ../rules/shove as rules_shove { Shove }
+import ../rules/shove { Shove }
 
 with test_tabs
 
@@ -12,7 +12,7 @@ fn card(tab: BrowserTab) -> List<Text> { tab.texts(css(".note h2, .note p")) }
 fn follow(tab: BrowserTab, link: Str) { tab.click(css(".note button", text: link)) }
 
 test "a species' card gives its parent, its island of origin and its fate" {
-  tab = open_doomed()
+  tab = open_shoved(doomed)
   tab.type("Time", "60")
   tab.click("Brisa ground finch")
   origin = "It cracks seeds with a heavy beak. It arose on Brisa at 2.9 million years, from the Alba ground finch."
@@ -136,18 +136,13 @@ fn shows_whole_map(tab: BrowserTab, height: Int) -> Bool {
     and tab.bounding_boxes(css(".note, .side-view")).all(it => it.y > box.y + box.height - 0.1)
 }
 
-fn open_ended(made: Shove, width: Int, height: Int) -> BrowserTab {
-  tab = open_shoved(made, width: width, height: height)
-  tab.click("Skip to the end")
-  tab
-}
-
 const due_north = Shove { heading: 0, speed: 40, spin: 0 }
 
 test "on a phone held sideways, Show journey shows the whole map, and the card takes a scroll" {
   set_time_limit(120s)
   (width, height) = each((844, 340), (800, 280), (932, 340))
-  tab = open_ended(due_north, width, height)
+  tab = open_shoved(due_north, width: width, height: height)
+  tab.click("Skip to the end")
   tab.click(css(".tree button", showing: "Humo parrot finch"))
   wait(1s)
   expect is_on_screen(tab.bounding_box(css(".note")), height)
@@ -158,7 +153,8 @@ test "on a phone held sideways, Show journey shows the whole map, and the card t
 }
 
 test "on a phone held sideways, an entry shows the whole map, and the card is back at the story" {
-  tab = open_ended(due_north, 844, 340)
+  tab = open_shoved(due_north, width: 844, height: 340)
+  tab.click("Skip to the end")
   tab.click(role(:tab, "Story"))
   tab.click(css(".story button", showing: "The Humo parrot finch arises"))
   wait(1s)
@@ -170,7 +166,8 @@ test "on a phone held sideways, an entry shows the whole map, and the card is ba
 
 test "on a phone held sideways, the next choice brings the whole card back" {
   width = each(844, 932)
-  tab = open_ended(due_north, width, 340)
+  tab = open_shoved(due_north, width: width, height: 340)
+  tab.click("Skip to the end")
   tab.click(css(".tree button", showing: "Humo parrot finch"))
   tab.click("Show journey")
   wait(1s)
@@ -184,7 +181,8 @@ test "on a phone held sideways, the next choice brings the whole card back" {
 test "in any window, an entry or Show journey shows the whole map, and the whole card can follow" {
   set_time_limit(5m)
   width = each(320, 568, 895, 896, 1152)
-  tab = open_ended(Shove { heading: 195, speed: 95, spin: -25 }, width, 800)
+  tab = open_shoved(Shove { heading: 195, speed: 95, spin: -25 }, width: width)
+  tab.click("Skip to the end")
   tab.click(role(:tab, "Story"))
   for height in [280, 420, 560] {
     tab.resize(width, height)
@@ -248,7 +246,8 @@ fn tab_through(tab: BrowserTab, list: Str, count: Int, height: Int) {
 test "Tab shows each of the tree's rows and the story's entries, clear of the card" {
   set_time_limit(5m)
   (width, height) = each((800, 600), (853, 533))
-  tab = open_ended(default_shove, width, height)
+  tab = open_shoved(default_shove, width: width, height: height)
+  tab.click("Skip to the end")
   tab.press_in("Alba ground finch †", "enter")
   tab_through(tab, ".tree", 29, height)
   tab.press_in(role(:tab, "Family tree"), "right")
@@ -293,7 +292,7 @@ test "in any window, every stop of Tab and Shift+Tab is on the screen, with noth
 }
 
 test "an island's card follows it from its eruption to its drowning" {
-  tab = open_doomed()
+  tab = open_shoved(doomed)
   tab.type("Time", "60")
   tab.click("Brisa ground finch")
   follow(tab, "Brisa")
@@ -322,7 +321,7 @@ fn choose_island(tab: BrowserTab, name: Str) {
 }
 
 test "an island's card lapses before its birth, and is back from that tick" {
-  tab = open_doomed()
+  tab = open_shoved(doomed)
   tab.type("Time", "60")
   choose_island(tab, "Coral")
   tab.type("Time", "26")
@@ -346,7 +345,7 @@ test "Alba's card has it erupting at the shove, with the founders on it" {
 }
 
 test "with nothing chosen, the card tells of the newest species, and then of the end" {
-  tab = open_doomed()
+  tab = open_shoved(doomed)
   tab.type("Time", "11")
   expect card(tab)[0] == "One flock, on one volcano"
   tab.type("Time", "12")
@@ -367,8 +366,7 @@ test "with nothing chosen, the card tells of the newest species, and then of the
 }
 
 test "the news of the newest species says when it died out, once it has" {
-  tab = open_page()
-  shove(tab, 0, 114, -30)
+  tab = open_shoved(Shove { heading: 0, speed: 114, spin: -30 })
   tab.type("Time", "80")
   [tip, name, news] = card(tab) else panic("the card has three parts")
   expect tip == "Newest species" and not news.contains("died")
@@ -379,8 +377,7 @@ test "the news of the newest species says when it died out, once it has" {
 }
 
 test "the news of a species names its own parent, and shows its own color and beak" {
-  tab = open_page()
-  shove(tab, 90, 20)
+  tab = open_shoved(slow_east)
   tab.type("Time", "194")
   expect card(tab)[1..]
     == ["Brisa parrot finch", "Found a new food, and split from the Brisa warbler finch."]
@@ -394,8 +391,7 @@ test "the news of a species names its own parent, and shows its own color and be
 }
 
 test "if the finches survive, the ending agrees with the tree" {
-  tab = open_page()
-  shove(tab, 90, 20)
+  tab = open_shoved(slow_east)
   tab.click("Skip to the end")
   expect (tab.count(css(".tree li")), tab.count(css(".tree .extinct"))) == (10, 5)
   expect card(tab)[0] == "The finches made it"
@@ -417,8 +413,7 @@ test "if the last finch starves in the very last tick, the finches are gone" {
 
 // The founders spread to five more islands before their first split, in tick 129.
 test "the card doesn't speak of one flock once the founders have spread" {
-  tab = open_page()
-  shove(tab, 345, 64, -24)
+  tab = open_shoved(Shove { heading: 345, speed: 64, spin: -24 })
   tab.type("Time", "128")
   expect card(tab) == [
     "One species, on 6 islands",
@@ -428,11 +423,10 @@ test "the card doesn't speak of one flock once the founders have spread" {
 
 test "until the first split, the card counts the islands that have finches in the table" {
   set_time_limit(120s)
-  (heading, speed, spin) = (each(90, 345), each(20, 64, 120), each(-24, 30))
-  tab = open_page()
-  shove(tab, heading, speed, spin)
+  made = Shove { heading: each(90, 345), speed: each(20, 64, 120), spin: each(-24, 30) }
+  tab = open_shoved(made)
   tab.click(role(:tab, "Islands"))
-  lineage = ecology.play_out(Shove { heading, speed, spin })
+  lineage = ecology.play_out(made)
   for tick in lineage.flocks.flat_map(flock => [Int(flock.from), flock.until]) {
     if lineage.species.count(species => species.born <= tick) > 1 or tick > 400 { continue }
     tab.type("Time", "{tick}")

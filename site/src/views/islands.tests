@@ -1,10 +1,10 @@
 import test_tabs { css, role }
-import ../helpers { default_shove, open_doomed, open_shoved }
+import ../helpers { default_shove, doomed, open_shoved }
 
 with test_tabs
 
 test "the table lists the volcanoes so far in birth order, and can be sorted by height" {
-  tab = open_doomed()
+  tab = open_shoved(doomed)
   tab.type("Time", "83")
   tab.click(role(:tab, "Islands"))
   expect tab.texts(css("tbody tr")) == [
@@ -20,7 +20,7 @@ test "the table lists the volcanoes so far in birth order, and can be sorted by 
 }
 
 test "the keyboard can choose an island from the table" {
-  tab = open_doomed()
+  tab = open_shoved(doomed)
   tab.type("Time", "83")
   tab.click(role(:tab, "Islands"))
   tab.press_in(css("tbody button", text: "Duna"), "enter")

@@ -1,5 +1,5 @@
 import test_tabs { BrowserTab, css, role, wait }
-import ../helpers { close_up, color, doomed, is_land, map, on_screen, open_doomed, wind_to }
+import ../helpers { close_up, color, doomed, is_land, map, on_screen, open_shoved, wind_to }
 import ../rules/chain { Chain }
 import ../rules/plate { Plate }
 
@@ -13,7 +13,7 @@ fn click_map(tab: BrowserTab, at: Vector) {
 }
 
 test "a click on an island opens its card, and a click on open water closes it" {
-  tab = open_doomed()
+  tab = open_shoved(doomed)
   wind_to(tab, 60)
   click_map(tab, on_screen(tab, 60, 159.8, 4.0))
   expect tab.texts(css(".note h2")) == ["Coral"]
@@ -24,7 +24,7 @@ test "a click on an island opens its card, and a click on open water closes it" 
 }
 
 test "a chosen island's flying range reaches 95 km downwind of its shore, and 45 km upwind" {
-  tab = open_doomed()
+  tab = open_shoved(doomed)
   wind_to(tab, 60)
 
   // Coral is 510 m high, so its shore is 9.6 km from its summit. The range is tinted white,
@@ -37,7 +37,7 @@ test "a chosen island's flying range reaches 95 km downwind of its shore, and 45
 }
 
 test "an island that has sunk has no flying range" {
-  tab = open_doomed()
+  tab = open_shoved(doomed)
   tab.set_reduced_motion(true)
   wind_to(tab, 80)
   probe = on_screen(tab, 80, 71.6, -9.0 + 55.0)
@@ -52,7 +52,7 @@ test "an island that has sunk has no flying range" {
 }
 
 test "the map draws back at the end, and a button overrides that until the next shove" {
-  tab = open_doomed()
+  tab = open_shoved(doomed)
   wind_to(tab, 400)
   roca = Chain(Plate(doomed)).volcanoes[17].place.km()
   in_close_up = on_screen(tab, 400, -roca.x, roca.y)
@@ -69,14 +69,14 @@ test "the map draws back at the end, and a button overrides that until the next 
 }
 
 test "the map's name lists the islands that are above water" {
-  tab = open_doomed()
+  tab = open_shoved(doomed)
   tab.type("Time", "80")
   expect tab.name_of(map())
     == "A map of the sea round the hotspot, with Alba, Coral, Duna and Espuma"
 }
 
 test "someone who has asked for less motion gets a still map during a pause" {
-  tab = open_doomed()
+  tab = open_shoved(doomed)
   tab.set_reduced_motion(true)
   wind_to(tab, 120)
   hotspot_glow = on_screen(tab, 120, 676.8, 20.0)
@@ -88,7 +88,7 @@ test "someone who has asked for less motion gets a still map during a pause" {
 // In tick 150 the hotspot glows on the west of the usual view, and the journey is far to its east.
 test "Show journey pauses, and lasts until the time, the zoom or the choice is touched" {
   set_time_limit(120s)
-  tab = open_doomed()
+  tab = open_shoved(doomed)
   tab.set_reduced_motion(true)
   tab.type("Time", "150")
   glow = close_up(tab, doomed, 150).hotspot + Vector { y: 20.0 }
@@ -118,7 +118,7 @@ test "Show journey pauses, and lasts until the time, the zoom or the choice is t
 }
 
 test "a story's entry or a new shove also ends a journey's view" {
-  tab = open_doomed()
+  tab = open_shoved(doomed)
   tab.type("Time", "150")
   tab.click(role(:tab, "Story"))
   for _ in 0..2 {

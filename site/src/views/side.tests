@@ -1,5 +1,6 @@
 import test_tabs { BrowserTab, css, wait }
-import ../helpers { open_doomed, open_page, shove, wind_to }
+import ../helpers { doomed, open_page, open_shoved, wind_to }
+import ../rules/shove { Shove }
 
 with test_tabs
 
@@ -13,7 +14,7 @@ fn has_land(tab: BrowserTab, km: F64, meters: F64) -> Bool {
 // By tick 20 the plate has gone 118.8 km, and Alba has worn down to 1,605 m. Brisa is 71.6 km
 // behind it, and 885 m high.
 test "each island stands at its height, and at its distance from the hotspot" {
-  tab = open_doomed()
+  tab = open_shoved(doomed)
   wind_to(tab, 20)
   expect has_land(tab, 118.8, 1450.0) and not has_land(tab, 118.8, 1750.0)
   expect has_land(tab, 47.2, 750.0) and not has_land(tab, 47.2, 1050.0)
@@ -56,9 +57,7 @@ fn letters(tab: BrowserTab) -> List<Letter> {
 // chain than this Alba, which sinks in tick 138.
 test "an island is in the side view, with its whole letter, until it sinks" {
   set_time_limit(120s)
-  tab = open_page()
-  tab.resize(each(1280, 896, 390), 800)
-  shove(tab, 0, 114, -30)
+  tab = open_shoved(Shove { heading: 0, speed: 114, spin: -30 }, width: each(1280, 896, 390))
   wind_to(tab, 112)
   early = letters(tab)
   expect early.size == 5
@@ -75,8 +74,7 @@ test "an island is in the side view, with its whole letter, until it sinks" {
 }
 
 test "islands that are far along the chain stand on the same scale as the near ones" {
-  tab = open_page()
-  shove(tab, 0, 114, -30)
+  tab = open_shoved(Shove { heading: 0, speed: 114, spin: -30 })
   wind_to(tab, 112)
   expect has_land(tab, 602.6, 250.0) and not has_land(tab, 602.6, 550.0)
   km_per_pixel = 820.0 / tab.bounding_box(css("#side")).width

@@ -1,8 +1,8 @@
 import test_tabs { css }
-import ../helpers { open_doomed }
+import ../helpers { doomed, open_shoved }
 
 test "the figures are those of the time that's shown" with test_tabs {
-  tab = open_doomed()
+  tab = open_shoved(doomed)
   expect tab.texts(css(".tally dt")) == ["Islands", "Sunk", "Crossings", "Living", "Extinct"]
   for (tick, figures) in [
     (1, "1 0 0 1 0"),

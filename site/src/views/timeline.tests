@@ -1,5 +1,6 @@
 import test_tabs { BrowserTab, css, wait }
-import ../helpers { map, open_page, shove, wind_to }
+import ../helpers { default_shove, make_shove, map, open_page, open_shoved, wind_to }
+import ../rules/shove { Shove }
 
 with test_tabs
 
@@ -7,8 +8,7 @@ fn years(tab: BrowserTab) -> Text { tab.texts(css(".years"))[0] }
 
 test "twenty million years take 32 seconds, and can then be replayed" {
   set_time_limit(120s)
-  tab = open_page()
-  tab.click("Shove!")
+  tab = open_shoved(default_shove)
   expect years(tab) == "0.0 million years" and tab.is_focused("Pause")
   wait(31s)
   expect years(tab).starts_with("19.")
@@ -26,7 +26,7 @@ test "time plays four times as fast once the finches are gone, and not before" {
   set_time_limit(120s)
   tab = open_page()
   tab.set_frame_rate(10)
-  shove(tab, 270, 90)
+  make_shove(tab, Shove { heading: 270, speed: 90, spin: 0 })
   wait(11.2s)
   expect 138 <= tick(tab) <= 140
   wait(5.1s)
@@ -41,8 +41,7 @@ test "time plays four times as fast once the finches are gone, and not before" {
 }
 
 test "a pause holds the time, winding pauses, and Play goes on from there" {
-  tab = open_page()
-  tab.click("Shove!")
+  tab = open_shoved(default_shove)
   wait(2s)
   tab.click("Pause")
   paused_at = years(tab)
@@ -57,8 +56,7 @@ test "a pause holds the time, winding pauses, and Play goes on from there" {
 }
 
 test "no time passes while the tab is hidden" {
-  tab = open_page()
-  tab.click("Shove!")
+  tab = open_shoved(default_shove)
   tab.hide()
   wait(1m)
   tab.show()
@@ -67,8 +65,7 @@ test "no time passes while the tab is hidden" {
 }
 
 test "a shove can't be changed once it's made" {
-  tab = open_page()
-  shove(tab, 180, 45, -3)
+  tab = open_shoved(Shove { heading: 180, speed: 45, spin: -3 })
   tab.point_at(map(), 100.0, 200.0)
   tab.pointer_down()
   tab.point_at(map(), 200.0, 200.0)
@@ -90,8 +87,7 @@ test "a drag that's still held at the shove can't change it, by moving on or by 
 }
 
 test "a new shove in the middle of one keeps the aim, and starts from the beginning" {
-  tab = open_page()
-  shove(tab, 180, 45)
+  tab = open_shoved(Shove { heading: 180, speed: 45, spin: 0 })
   expect tab.is_visible("Shoved south at 4.5 cm a year, with no spin.")
   wait(3s)
   tab.click("New shove")

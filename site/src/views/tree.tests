@@ -1,12 +1,12 @@
 import test_tabs { BrowserTab, css }
-import ../helpers { open_doomed, open_page, shove }
+import ../helpers { doomed, open_shoved, slow_east }
 
 with test_tabs
 
 fn names(tab: BrowserTab) -> List<Text> { tab.texts(css(".tree .name")) }
 
 test "the tree has the species that have been born, and marks those that have died out" {
-  tab = open_doomed()
+  tab = open_shoved(doomed)
   tab.type("Time", "11")
   expect names(tab) == ["Alba ground finch"]
   tab.type("Time", "81")
@@ -17,7 +17,7 @@ test "the tree has the species that have been born, and marks those that have di
 }
 
 test "each bar spans its species' life, and hangs from its parent's" {
-  tab = open_doomed()
+  tab = open_shoved(doomed)
   tab.type("Time", "110")
   lane = tab.bounding_boxes(css(".lane"))[0]
   (bars, descents) = (tab.bounding_boxes(css(".life")), tab.bounding_boxes(css(".descent")))
@@ -32,7 +32,7 @@ test "each bar spans its species' life, and hangs from its parent's" {
 
 // The map's tests find these same hues on the birds and the rings.
 test "each row has its species' color, which is the key to the map" {
-  tab = open_doomed()
+  tab = open_shoved(doomed)
   tab.type("Time", "60")
   for at, (hue, bar) in [(42, "207, 159, 48"), (317, "207, 48, 162"), (179, "48, 207, 204")] {
     row = ".tree li:nth-child({at + 1})"
@@ -42,7 +42,7 @@ test "each row has its species' color, which is the key to the map" {
 }
 
 test "choosing a species marks its line of descent, until it's chosen again" {
-  tab = open_doomed()
+  tab = open_shoved(doomed)
   tab.type("Time", "60")
   tab.click("Brisa ground finch")
   expect tab.texts(css(".in-line")) == ["Alba ground finch", "Brisa ground finch"]
@@ -51,7 +51,7 @@ test "choosing a species marks its line of descent, until it's chosen again" {
 }
 
 test "a choice lapses before its species is born, and is forgotten at a new shove" {
-  tab = open_doomed()
+  tab = open_shoved(doomed)
   tab.type("Time", "60")
   tab.click("Brisa ground finch")
   tab.type("Time", "57")
@@ -65,8 +65,7 @@ test "a choice lapses before its species is born, and is forgotten at a new shov
 }
 
 test "in a deep tree, each line hangs from the parent that its species' card names" {
-  tab = open_page()
-  shove(tab, 90, 20)
+  tab = open_shoved(slow_east)
   tab.click("Skip to the end")
   listed = names(tab).map(name => name.replace(" †", ""))
   for row in 1..listed.size {
