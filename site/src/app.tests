@@ -1,5 +1,5 @@
 import test_tabs { BoundingBox, BrowserTab, css, role, wait }
-import ./helpers { is_on_screen, make_shove, map, map_size, open_page, wheel_to }
+import ./helpers { aimed_at, is_on_screen, make_shove, map, map_size, open_page, wheel_to }
 import ./rules/shove { Shove }
 
 with test_tabs
@@ -58,7 +58,7 @@ test "a drag aims the arrow, a drag of the knob spins, and a pointer that's up d
   point_on_dial(tab, -0.7, 0.0)
   tab.pointer_up()
   expect readings(tab) == ["west, 270°", "7.0 cm a year", "no spin"]
-  expect (tab.value("Direction"), tab.value("Speed"), tab.value("Spin")) == ("270", "70", "0")
+  expect aimed_at(tab) == ["270", "70", "0"]
 }
 
 test "a second finger doesn't take over, and an interrupted drag is undone" {

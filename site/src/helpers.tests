@@ -3,6 +3,8 @@ import test_tabs { BoundingBox, BrowserTab, TestColor, css, open_tab, wait }
 import ./paint/scene { Scene }
 import ./rules/camera { Camera }
 import ./rules/chain { Chain }
+import ./rules/lineage { Lineage }
+import ./rules/names { species_name }
 import ./rules/plate { Plate }
 import ./rules/shove { Shove }
 import ./rules/vector { Vector }
@@ -25,6 +27,21 @@ pub const fast_east = Shove { heading: 90, speed: 100, spin: 0 }
 //   Faro      82   87     90  1050    160  none, and nor have the 15 islands after it
 pub const doomed = Shove { heading: 90, speed: 120, spin: 0 }
 
+// Shoves of all kinds, for a test that needs more than it could be given at random.
+pub fn sampled(n: Size) -> Shove {
+  Shove { heading: n * 47 % 360, speed: 20 + n * 13 % 101, spin: n * 7 % 61 - 30 }
+}
+
+pub fn species_named(lineage: Lineage, name: Str) -> Size {
+  names = List.filled_by(lineage.species.size, id => species_name(lineage, id))
+  names.find(name) else panic("there's no such species")
+}
+
+// The map's size in windows of 1280 by 800, 390 by 800 and 320 by 568.
+pub const wide_map = Vector { x: 848.0, y: 617.0 }
+pub const phone_map = Vector { x: 390.0, y: 429.0 }
+pub const small_phone_map = Vector { x: 320.0, y: 318.0 }
+
 pub fn map() -> Text { css("#map") }
 
 // Every frame of a wait has to be painted, so these tests make do with few.
@@ -41,6 +58,11 @@ pub fn make_shove(tab: BrowserTab, made: Shove) {
   tab.type("Speed", "{made.speed}")
   tab.type("Spin", "{made.spin}")
   tab.click("Shove!")
+}
+
+// What the three sliders are set to.
+pub fn aimed_at(tab: BrowserTab) -> List<Text> {
+  ["Direction", "Speed", "Spin"].map(name => tab.value(name))
 }
 
 // Opens a page with no link, and shoves. The default window has the notebook beside the map.
@@ -99,11 +121,6 @@ pub fn scene_of(chain: Chain, size: Vector, span: F64, tick: Int) -> Scene {
 
 // No name in the pictures of the map is wider than this.
 pub fn measured_width(name: Str) -> F64 { min(8.5 * F64(name.size) + 5.0, 59.0) }
-
-// Shoves of all kinds, for a test that needs more than it could be given at random.
-pub fn sampled(n: Size) -> Shove {
-  Shove { heading: n * 47 % 360, speed: 20 + n * 13 % 101, spin: n * 7 % 61 - 30 }
-}
 
 // Where a point of the doomed shove's plate is on the screen. It's given in kilometers west and
 // south of Alba, which has gone east by 6 km a tick, less the drag.

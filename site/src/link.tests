@@ -1,14 +1,10 @@
 import test_tabs { BrowserTab, css }
-import ./helpers { open_page, open_shoved }
+import ./helpers { aimed_at, open_page, open_shoved }
 import ./rules/ecology
 import ./rules/family
 import ./rules/names { species_name }
 
 with test_tabs
-
-fn aim(tab: BrowserTab) -> List<Text> {
-  ["Direction", "Speed", "Spin"].map(name => tab.value(name))
-}
 
 fn final_tree(tab: BrowserTab) -> List<Text> {
   tab.click("Skip to the end")
@@ -23,7 +19,7 @@ test "a copied link gives a friend the same shove, and the same family tree" {
   tree = final_tree(tab)
 
   friend = open_page("/{query}")
-  expect aim(friend) == ["200", "47", "-13"]
+  expect aimed_at(friend) == ["200", "47", "-13"]
   friend.click("Shove!")
   expect final_tree(friend) == tree and tree.size > 10
 }
@@ -47,5 +43,5 @@ test "a link goes on giving the history that it always has" {
 
 test "a link that's damaged gives the usual aim" {
   query = each("heading=360&speed=50&spin=0", "heading=1&speed=fast&spin=0", "heading=1&speed=50")
-  expect aim(open_page("/?{query}")) == ["65", "60", "9"]
+  expect aimed_at(open_page("/?{query}")) == ["65", "60", "9"]
 }

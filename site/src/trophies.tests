@@ -1,5 +1,5 @@
 import test_tabs { BrowserTab, css, open_blank_tab, role, wait }
-import ./helpers { fast_east, make_shove, open_page, open_shoved, slow_east }
+import ./helpers { aimed_at, fast_east, make_shove, open_page, open_shoved, slow_east }
 import ./rules/ecology
 import ./rules/shove { Speed }
 
@@ -126,10 +126,6 @@ test "where the notebook is beside the map, toasts stay off the map, the title a
 fn finish_again(tab: BrowserTab) {
   tab.click("Replay")
   tab.click("Skip to the end")
-}
-
-fn aimed_at(tab: BrowserTab) -> List<Text> {
-  ["Direction", "Speed", "Spin"].map(it => tab.value(it))
 }
 
 test "goals that couldn't be saved are saved by a replay, without a second toast" {

@@ -1,7 +1,7 @@
 import test_tabs { BrowserTab, TestColor, css, wait }
 import ../helpers {
-  close_up, color, default_shove, doomed, is_land, is_near, map_size, on_screen, open_shoved,
-  scene_through, slow_east, wind_to,
+  close_up, color, default_shove, doomed, is_land, is_near, on_screen, open_shoved, scene_through,
+  slow_east, wind_to,
 }
 import ../rules/ecology
 import ../rules/food { Food }
@@ -90,35 +90,6 @@ test "a flock that becomes a new species takes that one's color" {
   expect before.any(is_founder) and not before.any(seen => is_near(seen, brisa_finch))
   after = off_shore(tab, 58, 71.6, -9.0, 6.0)
   expect after.any(seen => is_near(seen, brisa_finch)) and not after.any(is_founder)
-}
-
-// Its last flight is the third species', from Duna to Espuma in tick 137. That flock starves in
-// tick 143, and no finch is left.
-const last_gasp = Shove { heading: 75, speed: 92, spin: -15 }
-
-// Whether a wing reaches out beside that flight's route, which runs south.
-fn has_flier(tab: BrowserTab, tick: Int) -> Bool {
-  wind_to(tab, tick)
-  (lineage, time) = (ecology.play_out(last_gasp), F64(tick))
-  pose = lineage.chain.plate.pose(time)
-  scene = Scene {
-    size: map_size(tab),
-    camera: close_up(tab, last_gasp, tick),
-    pose,
-    time,
-    clock: 0.0,
-  }
-
-  flight = crossings(lineage, 137).last() else panic("there are four")
-  List
-    .filled_by(33, step => along(scene, lineage, flight, F64(step) / 32.0) + Vector { x: 5.0 })
-    .any(at => is_near(color(tab, at), brisa_finch))
-}
-
-test "no bird is still flying once the finches are gone" {
-  tab = open_shoved(last_gasp)
-  expect has_flier(tab, 140)
-  expect not has_flier(tab, 143) and tab.is_visible("The finches are gone")
 }
 
 // A shove's map in a tick, with nothing moving, and the crossings that are on it.
@@ -279,6 +250,24 @@ test "a bird whose flock starves flies its whole route first, and is then gone" 
   still.wind_to(33)
   expect still.has_line(flight, 0.7) and still.has_line(flight, 0.96)
   expect not still.has_flier(flight, 1.0) and not still.wheels(brisa, :cactus)
+}
+
+// Whether a wing of this color reaches out anywhere beside a route that runs south.
+fn Still.has_wing_beside(self, flight: Crossing, plumage: TestColor) -> Bool {
+  List
+    .filled_by(33, step => along(@scene, @lineage, flight, F64(step) / 32.0) + Vector { x: 5.0 })
+    .any(at => is_near(color(@tab, at), plumage))
+}
+
+// The last flight is the third species', from Duna to Espuma in tick 137. That flock starves in
+// tick 143, and no finch is left.
+test "no bird is still flying once the finches are gone" {
+  var still = open_still(Shove { heading: 75, speed: 92, spin: -15 }, 140)
+  flight = still.flight(137)
+  expect still.has_wing_beside(flight, brisa_finch)
+  still.wind_to(143)
+  expect not still.has_wing_beside(flight, brisa_finch)
+  expect still.tab.is_visible("The finches are gone")
 }
 
 test "the flights that are in the air at the end are drawn as finished" {

@@ -1,13 +1,12 @@
 import test_tabs { BoundingBox, BrowserTab, TestColor, css, wait }
 import ../helpers {
-  close_up, color, default_shove, doomed, map_size, measured_width, on_screen, open_shoved, sampled,
-  scene_of, scene_through, wind_to,
+  close_up, color, default_shove, doomed, map_size, measured_width, on_screen, open_shoved,
+  phone_map, sampled, scene_of, scene_through, small_phone_map, species_named, wide_map, wind_to,
 }
 import ../rules/camera
 import ../rules/ecology
 import ../rules/journey
 import ../rules/lineage { Lineage }
-import ../rules/names { species_name }
 import ../rules/route
 import ../rules/plate { Plate }
 import ../rules/shove { Shove }
@@ -124,7 +123,7 @@ fn box_of(tag: Tag, width: F64, height: F64) -> BoundingBox {
 
 // The boxes of the button, the legend and the shortest scale were measured from pictures.
 test "a name that has to move stays near its subject, and lands on no other name" {
-  size = each(Vector { x: 848.0, y: 617.0 }, Vector { x: 390.0, y: 429.0 })
+  size = each(wide_map, phone_map)
   fixtures = [
     BoundingBox { x: size.x - 132.0, y: 12.0, width: 120.0, height: 36.0 },
     BoundingBox { x: size.x - 108.0, y: size.y - 30.0, width: 92.0, height: 16.0 },
@@ -236,7 +235,7 @@ fn ink_box(name: Name) -> BoundingBox {
 
 test "any island of origin that's in view is named, and no name overlaps that one" {
   set_time_limit(120s)
-  size = each(Vector { x: 848.0, y: 617.0 }, Vector { x: 320.0, y: 318.0 })
+  size = each(wide_map, small_phone_map)
   var displaced_hotspot = 0
   for n in 0..100 {
     made = sampled(n)
@@ -261,7 +260,7 @@ test "any island of origin that's in view is named, and no name overlaps that on
 // A name in a corner can be moved, so this only asks about names that are outside them.
 test "the hotspot is named unless the island of origin's name is in its place" {
   set_time_limit(120s)
-  size = each(Vector { x: 848.0, y: 617.0 }, Vector { x: 320.0, y: 318.0 })
+  size = each(wide_map, small_phone_map)
   var named = 0
   for n in 0..100 {
     chain = Chain(Plate(sampled(n)))
@@ -301,8 +300,7 @@ fn show_journey(tab: BrowserTab, lineage: Lineage, name: Str) -> Scene {
   tab.press_in(css(".tree button", showing: name), "enter")
   tab.click("Show journey")
   wait(6s)
-  species = List.filled_by(lineage.species.size, id => species_name(lineage, id)).find(name)
-  flights = journey.flights(lineage, species else panic("there's no such species"))
+  flights = journey.flights(lineage, species_named(lineage, name))
   lens = camera.over_journey(lineage, flights, map_size(tab), 400.0)
   scene_through(tab, lens, lineage.chain.plate.shove, 400)
 }

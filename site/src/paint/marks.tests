@@ -1,11 +1,10 @@
 import test_tabs { BrowserTab, TestColor, css, wait }
 import ../helpers {
   close_up, color, default_shove, doomed, is_near, map_size, measured_width, on_screen, open_shoved,
-  sampled, scene_of, wind_to,
+  phone_map, sampled, scene_of, small_phone_map, species_named, wide_map, wind_to,
 }
 import ../rules/camera
 import ../rules/ecology
-import ../rules/names { species_name }
 import ../rules/plate { Plate }
 import ../rules/shove { Shove }
 import ./labels { words }
@@ -62,11 +61,7 @@ fn touches(caption: Vector, other: Vector, width: F64) -> Bool {
 
 test "an island of origin that's in view has its caption nearby, and that overlaps no name" {
   set_time_limit(120s)
-  size = each(
-    Vector { x: 848.0, y: 617.0 },
-    Vector { x: 390.0, y: 429.0 },
-    Vector { x: 320.0, y: 318.0 },
-  )
+  size = each(wide_map, phone_map, small_phone_map)
   for n in 0..100 {
     chain = Chain(Plate(sampled(n)))
     for tick in [100, 250, 400] {
@@ -85,7 +80,7 @@ test "an island of origin that's in view has its caption nearby, and that overla
 
 test "every species' caption finds room nearby that's off its arrowheads, and off the names" {
   set_time_limit(120s)
-  size = each(Vector { x: 848.0, y: 617.0 }, Vector { x: 320.0, y: 318.0 })
+  size = each(wide_map, small_phone_map)
   var moved = 0
   for n in 0..100 {
     lineage = ecology.play_out(sampled(n))
@@ -111,7 +106,7 @@ test "every species' caption finds room nearby that's off its arrowheads, and of
 
 test "a caption that has no room off the arrowheads is still written" {
   chain = Chain(Plate(default_shove))
-  scene = scene_of(chain, Vector { x: 848.0, y: 617.0 }, 400.0, 400)
+  scene = scene_of(chain, wide_map, 400.0, 400)
   everywhere = Mark { at: scene.summit(chain.volcanoes[5]), radius: 200.0 }
   expect caption_place(scene, chain, 5, [everywhere]) is some(at)
     and caption_place(scene, chain, 5, []) == at
@@ -130,8 +125,7 @@ test "the caption is clear of a journey's arrowheads, in the whole chain and in 
   tab.set_reduced_motion(true)
   tab.click("Skip to the end")
   tab.click("Faro cactus finch †")
-  id = List.filled_by(29, species => species_name(lineage, species)).find("Faro cactus finch")
-    else panic("there's no such species")
+  id = species_named(lineage, "Faro cactus finch")
   var scene = scene_of(lineage.chain, map_size(tab), 400.0, 400)
   if each(false, true) {
     tab.click("Show journey")
@@ -159,10 +153,7 @@ test "on a phone held sideways, a journey's view has its flights, its origin's n
   tab.click(css(".tree button", showing: "Humo parrot finch"))
   tab.click("Show journey")
   wait(1s)
-  id = List
-      .filled_by(lineage.species.size, species => species_name(lineage, species))
-      .find("Humo parrot finch")
-    else panic("there's no such species")
+  id = species_named(lineage, "Humo parrot finch")
   var scene = scene_of(lineage.chain, map_size(tab), 400.0, 400)
   scene.camera = camera.over_journey(lineage, journey.flights(lineage, id), scene.size, 400.0)
   heads = arrowheads(scene, lineage, id)

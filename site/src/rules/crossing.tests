@@ -1,8 +1,7 @@
+import ../helpers { default_shove, doomed, slow_east }
 import ./ecology { play_out }
 import ./names { island_name, species_name }
 import ./shove { Shove }
-
-const default_shove = Shove { heading: 65, speed: 60, spin: 9 }
 
 // The flights that set off in a tick.
 fn flights_in(shove: Shove, tick: Tick) -> List<Text> {
@@ -22,12 +21,11 @@ test "a flight lands once its flock sends out a flight, gives rise to a species 
   expect flights_in(default_shove, 79) == ["Alba cactus finch, Coral to Duna, lands at 93"]
   expect flights_in(default_shove, 226) == ["Garza cactus finch, Garza to Humo, lands at 236"]
   expect flights_in(default_shove, 300) == ["Humo ground finch, Kelp to Luna, lands at 308"]
-  expect flights_in(Shove { heading: 90, speed: 120, spin: 0 }, 21)
-    == ["Alba cactus finch, Alba to Brisa, lands at 33"]
+  expect flights_in(doomed, 21) == ["Alba cactus finch, Alba to Brisa, lands at 33"]
 }
 
 test "the end of time doesn't hurry a flight" {
-  flights = crossings(play_out(Shove { heading: 90, speed: 20, spin: 0 }), last_tick)
+  flights = crossings(play_out(slow_east), last_tick)
   expect flights.filter(it => island_name(it.to) == "Faro").map(it => (Int(it.tick), it.lands))
     == [(387, 407), (391, 411), (391, 411)]
 }

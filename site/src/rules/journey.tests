@@ -1,3 +1,4 @@
+import ../helpers { default_shove, slow_east, species_named }
 import ./ecology { play_out }
 import ./family { ancestry }
 import ./names { island_name, species_name }
@@ -5,29 +6,27 @@ import ./shove { Shove }
 
 fn journey_of(shove: Shove, name: Str) -> List<Text> {
   lineage = play_out(shove)
-  names = List.filled_by(lineage.species.size, id => species_name(lineage, id))
-  flights(lineage, names.find(name) else panic("there's no such species")).map(flight => {
-    "{flight.tick}: {names[flight.species]}, {island_name(flight.from)} to {island_name(flight.to)}"
+  flights(lineage, species_named(lineage, name)).map(flight => {
+    way = "{island_name(flight.from)} to {island_name(flight.to)}"
+    "{flight.tick}: {species_name(lineage, flight.species)}, {way}"
   })
 }
 
 // The Alba cactus finch also flew to Brisa in tick 63, and to Duna in tick 79.
 test "a journey leaves out the flights of its parent species' other flocks" {
-  shove = Shove { heading: 65, speed: 60, spin: 9 }
-  expect journey_of(shove, "Faro cactus finch") == [
+  expect journey_of(default_shove, "Faro cactus finch") == [
     "66: Alba cactus finch, Alba to Coral",
     "110: Alba cactus finch, Coral to Espuma",
     "123: Alba cactus finch, Espuma to Faro",
   ]
-  expect journey_of(shove, "Alba cactus finch").is_empty()
-  expect journey_of(shove, "Alba ground finch").is_empty()
+  expect journey_of(default_shove, "Alba cactus finch").is_empty()
+  expect journey_of(default_shove, "Alba ground finch").is_empty()
 }
 
 test "a journey can come back to where it began" {
-  shove = Shove { heading: 90, speed: 20, spin: 0 }
-  expect journey_of(shove, "Alba warbler finch")
+  expect journey_of(slow_east, "Alba warbler finch")
     == ["78: Alba ground finch, Alba to Brisa", "138: Brisa cactus finch, Brisa to Alba"]
-  expect journey_of(shove, "Brisa parrot finch").size == 1
+  expect journey_of(slow_east, "Brisa parrot finch").size == 1
 }
 
 // This goes forward in time, and hands each flock the flights of the one that it came from.

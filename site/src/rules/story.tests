@@ -1,5 +1,6 @@
 import codec
 import sha256 { sha256 }
+import ../helpers { doomed }
 import ./census { Census }
 import ./ecology { play_out }
 import ./shove { Shove }
@@ -34,7 +35,6 @@ test "a strait of a whole number of kilometers isn't rounded up to the next" {
 
 // helpers.tests has this history's ticks.
 test "a species dies out in its first tick with no flock, and an island sinks in its first wet one" {
-  doomed = Shove { heading: 90, speed: 120, spin: 0 }
   expect told_in(doomed, 70) == ["The Brisa ground finch dies out."]
   expect told_in(doomed, 79) == ["Brisa sinks."]
 }

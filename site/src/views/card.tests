@@ -1,7 +1,5 @@
 import test_tabs { BoundingBox, BrowserTab, css, role, wait }
-import ../helpers {
-  default_shove, doomed, is_on_screen, map, open_page, open_shoved, slow_east, wheel_to,
-}
+import ../helpers { default_shove, doomed, is_on_screen, map, open_page, open_shoved, slow_east, wheel_to }
 import ../rules/ecology
 import ../rules/shove { Shove }
 
