@@ -84,6 +84,16 @@ pub fn map_size(tab: BrowserTab) -> Vector {
   Vector { x: box.width, y: box.height }
 }
 
+// A point of the map, given in the dial's radii to the east and to the south of its center.
+pub fn on_dial(tab: BrowserTab, east: F64, south: F64) -> (F64, F64) {
+  box = tab.bounding_box(map())
+  radius = 0.39 * min(box.width, box.height)
+  (box.width / 2.0 + east * radius, box.height / 2.0 + south * radius)
+}
+
+// The card's heading and paragraphs.
+pub fn card(tab: BrowserTab) -> List<Text> { tab.texts(css(".note h2, .note p")) }
+
 // The page can only be scrolled by whole pixels, so a box may stick out by less than one.
 pub fn is_on_screen(box: BoundingBox, height: Int) -> Bool {
   box.y > -1.0 and box.y + box.height < F64(height) + 1.0
