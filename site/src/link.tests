@@ -1,5 +1,5 @@
 import test_tabs { BrowserTab, css }
-import ./helpers { aimed_at, open_page, open_shoved }
+import ./helpers { aimed_at, card, open_page, open_shoved }
 import ./rules/ecology
 import ./rules/family
 import ./rules/names { species_name }
@@ -39,6 +39,13 @@ test "a link goes on giving the history that it always has" {
   expect final_tree(tab) == family.rows(lineage, 400)
     .map(row => species_name(lineage, row.species) + if row.is_living { "" } else { " †" })
   expect tab.texts(css(".tally dd")).join(" ") == figures
+}
+
+test "README.md's example ends as it says" {
+  tab = open_page("/?heading=65&speed=60&spin=9")
+  tab.click("Shove!")
+  tab.click("Skip to the end")
+  expect card(tab)[1].starts_with("One flock became 29 species, with 8 still living on 4 islands.")
 }
 
 test "a link that's damaged gives the usual aim" {
